@@ -1,0 +1,15 @@
+# Notes
+
+## Open questions about the spec
+- **Does an added range fill a hole that it covers?** Here it does. A hole is not part of the domain, so its values count as new. To keep them out, name the hole again in that call.
+- **Can a hole be cut after dealing has begun?** Not here. The spec puts holes in the domain's description, and has no such change among the later ones. A single value can be claimed instead.
+- **Does "the whole state" include the random generator?** Here it does, so a restored deck deals just what the saved one would have.
+
+## Rules that must always hold
+1. I am never dealt a value twice, unless I returned it.
+2. I am only dealt values of my domain, and never one from a hole.
+3. Every available value is equally likely to come next.
+4. The remaining count is exact.
+5. Adding a range gives me only its new values, and doesn't bring back any that were dealt.
+6. A restored deck is the one that I saved.
+7. Memory depends on what I've dealt and described, and not on how many values the domain has.

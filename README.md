@@ -1,0 +1,2 @@
+# unused
+Deals numbers from enormous ranges in uniformly random order, without repeats.
