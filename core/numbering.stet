@@ -1,0 +1,211 @@
+// Gives each value in a union of ranges an index, counting from 0 with no gaps. A value keeps its
+// index when more are added, so a shuffle of the indexes stays valid.
+
+import sorted { SortedMap }
+import ./range { Range }
+import ./shuffle { Count }
+
+// Consecutive values that have consecutive indexes, from `start` on.
+type Run { values: Range, start: Count }
+
+pub type Numbering {
+  pub readonly size: Count,
+  // In order of their indexes.
+  runs: List<Run>,
+  // Each run's position in `runs`, by its last value.
+  by_last: SortedMap<Int, Size>,
+}
+  // The runs use each index below `size` once.
+  claim if @runs.is_empty() {
+    @size == 0
+  } else {
+    @runs[0].start == 0 and @runs[@runs.size - 1].end() == @size
+  }
+  claim every i in 1..@runs.size { @runs[i - 1].end() == @runs[i].start }
+  claim every run in @runs { run.end() <= @size }
+  // No two runs share an index or a value.
+  claim every j in 0..@runs.size {
+    every i in 0..j {
+      @runs[i].end() <= @runs[j].start and are_apart(@runs[i], @runs[j])
+    }
+  }
+  // The map agrees with the list.
+  claim @by_last.is_valid()
+  claim every i, run in @runs { @by_last.get(run.values.last) == i }
+  claim every entry in @by_last.entries() {
+    entry.value < @runs.size and @runs[entry.value].values.last == entry.key
+  }
+
+pub fn Numbering.new() -> Numbering {
+  claim result.size == 0 and every value: Int { not result.has(value) }
+
+  Numbering { size: 0, runs: [], by_last: SortedMap.new() }
+}
+
+pub fn Numbering.index_of(self, value: Int) -> Count? {
+  claim (result is not none) == @has(value)
+  claim if result is some(index) { index < @size and @is_numbered(value, index) }
+
+  run = try @run_reaching(value)
+  if run.values.has(value) { run.start + (i128(value) - run.values.first) } else { none }
+}
+
+pub fn Numbering.value_at(self, index: Count) -> Int {
+  require index < @size
+  claim @is_numbered(result, index)
+
+  run = @runs[@runs.partition_point(run => run.start <= index) - 1]
+  Int(index - run.start + run.values.first)
+}
+
+// Gives the next indexes to the values that are in `ranges`, aren't in `holes` and have none yet.
+pub fn Numbering.add(edit self, ranges: [Range], holes: [Range]) {
+  claim @extends(old self)
+  claim every value: Int {
+    @has(value) == ((old self).has(value) or (covers(ranges, value) and not covers(holes, value)))
+  }
+
+  excluded = union(holes)
+  wanted = union(ranges)
+  for at, run in wanted.runs {
+    invariant @extends(old self)
+    invariant every value: Int {
+      @has(value)
+        == ((old self).has(value)
+          or (not excluded.has(value) and any i in 0..at { wanted.runs[i].values.has(value) }))
+    }
+
+    @add_range(run.values, excluded)
+  }
+}
+
+fn union(ranges: [Range]) -> Numbering {
+  claim every value: Int { result.has(value) == covers(ranges, value) }
+
+  // In this order, ranges that overlap join into one run, so none has many runs to step over.
+  ascending = ranges.sorted_by(range => range.first)
+  no_holes = Numbering.new()
+  var joined = Numbering.new()
+  for at, range in ascending {
+    invariant every value: Int {
+      joined.has(value) == any i in 0..at { ascending[i].has(value) }
+    }
+
+    joined.add_range(range, no_holes)
+  }
+
+  joined
+}
+
+fn Numbering.add_range(edit self, range: Range, holes: Numbering) {
+  claim @extends(old self)
+  claim every value: Int {
+    @has(value) == ((old self).has(value) or (range.has(value) and not holes.has(value)))
+  }
+
+  var first = range.first
+  loop {
+    invariant range.has(first) and @extends(old self)
+    invariant every value: Int {
+      @has(value)
+        == ((old self).has(value) or (range.first <= value < first and not holes.has(value)))
+    }
+
+    decreases range.last - first
+
+    known = @stretch_from(first)
+    hole = holes.stretch_from(first)
+    last = min(range.last, min(known.last, hole.last))
+    if not known.is_inside and not hole.is_inside { @append(Range { first, last }) }
+    if last == range.last { return }
+    first = last + 1
+  }
+}
+
+// Values up to `last` that are all in a numbering, or all outside it.
+type Stretch { is_inside: Bool, last: Int }
+
+fn Numbering.stretch_from(self, first: Int) -> Stretch {
+  claim result.last >= first
+  claim every value: Int {
+    if first <= value <= result.last { @has(value) == result.is_inside }
+  }
+
+  run = @run_reaching(first) else return Stretch { is_inside: false, last: Int.max_value() }
+  if run.values.has(first) {
+    Stretch { is_inside: true, last: run.values.last }
+  } else {
+    Stretch { is_inside: false, last: run.values.first - 1 }
+  }
+}
+
+// Returns the run that has the value, or else the nearest one above it.
+fn Numbering.run_reaching(self, value: Int) -> Run? {
+  claim if result is some(found) { @runs.has(found) and found.values.last >= value }
+  claim every run in @runs {
+    if run.values.last >= value {
+      result is some(found) and found.values.first <= run.values.first
+    }
+  }
+
+  entry = try @by_last.iter().at_least(value).first()
+  prove every other in @by_last.entries() { other.key < value or entry.key <= other.key }
+  prove every run in @runs { run.values.last < value or entry.key <= run.values.last }
+  @runs[entry.value]
+}
+
+fn Numbering.append(edit self, range: Range) {
+  proved require every value: Int {
+    if range.has(value) { not @has(value) }
+  }
+
+  claim @extends(old self)
+  claim every value: Int { @has(value) == ((old self).has(value) or range.has(value)) }
+
+  // A run that overlapped the range would share the later of their first values with it.
+  prove every run in @runs { run.values.last < range.first or range.last < run.values.first } by {
+    prove @has(max(run.values.first, range.first)) or run.values.last < range.first
+  }
+
+  // A domain that keeps growing at its end stays one run.
+  if @runs.last() is some(run) and i128(run.values.last) + 1 == range.first {
+    _ = @by_last.remove(run.values.last)
+    @runs[@runs.size - 1].values.last = range.last
+  } else {
+    @runs.push(Run { values: range, start: @size })
+  }
+
+  _ = @by_last.put(range.last, @runs.size - 1)
+  @size += range.size()
+}
+
+// The claims above are written in these terms.
+
+pub spec fn covers(ranges: [Range], value: Int) -> Bool {
+  any range in ranges { range.first <= value <= range.last }
+}
+
+pub spec fn Numbering.has(self, value: Int) -> Bool {
+  any run in @runs { run.values.first <= value <= run.values.last }
+}
+
+pub spec fn Numbering.is_numbered(self, value: Int, index: Int) -> Bool {
+  any run in @runs {
+    run.values.first <= value <= run.values.last and index == run.start + value - run.values.first
+  }
+}
+
+// The earlier values have kept their indexes, and no other value has been given one of those.
+pub spec fn Numbering.extends(self, earlier: Numbering) -> Bool {
+  @size >= earlier.size and every value: Int {
+    every index: Count {
+      earlier.is_numbered(value, index) == (index < earlier.size and @is_numbered(value, index))
+    }
+  }
+}
+
+spec fn Run.end(self) -> Int { @start + @values.last - @values.first + 1 }
+
+spec fn are_apart(a: Run, b: Run) -> Bool {
+  a.values.last < b.values.first or b.values.last < a.values.first
+}
