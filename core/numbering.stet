@@ -163,7 +163,9 @@ fn Numbering.append(edit self, range: Range) {
   claim every value: Int { @has(value) == ((old self).has(value) or range.has(value)) }
 
   // A run that overlapped the range would share the later of their first values with it.
-  prove every run in @runs { run.values.last < range.first or range.last < run.values.first } by {
+  prove every run in @runs {
+    run.values.last < range.first or range.last < run.values.first
+  } by {
     prove @has(max(run.values.first, range.first)) or run.values.last < range.first
   }
 

@@ -1,0 +1,82 @@
+// A deck of integers: a numbering gives each value an index, and a shuffle deals the indexes.
+
+import random { Rng }
+import ./numbering { Numbering, covers }
+import ./range { Range }
+import ./shuffle { Count, Shuffle }
+import ./uniform
+
+// Where a value stands. One that's in a hole is outside the domain.
+pub type Status = available | dealt | outside
+
+// The values of some ranges, to be dealt in random order. A copy deals what the original would.
+pub type Deck { numbering: Numbering, shuffle: Shuffle, rng: Rng }
+  claim @shuffle.size == @numbering.size
+
+// Returns a deck of the values that are in any of `ranges` and in none of `holes`. These may
+// overlap, and be in any order. The same seed and the same calls always deal the same values.
+pub fn Deck.new(seed: i128, ranges: [Range], holes: [Range] = []) -> Deck {
+  claim every value: Int {
+    result.status(value) == if is_wanted(ranges, holes, value) { :available } else { :outside }
+  }
+
+  var deck = Deck { numbering: Numbering.new(), shuffle: Shuffle.new(), rng: random.new(seed) }
+  deck.add(ranges, holes)
+  deck
+}
+
+// Returns the number of values in the domain, whether they've been dealt or not.
+pub fn Deck.size(self) -> Count { @shuffle.size }
+
+// Returns the number of values that are available.
+pub fn Deck.remaining(self) -> Count { @shuffle.remaining() }
+
+pub fn Deck.status(self, value: Int) -> Status {
+  index = @numbering.index_of(value) else return :outside
+  if @shuffle.is_dealt(index) { :dealt } else { :available }
+}
+
+// Deals one of the available values, each equally likely, or returns none if there are none.
+pub fn Deck.draw(edit self) -> Int? {
+  claim (result is none) == ((old self).remaining() == 0)
+  claim if result is some(value) {
+    (old self).status(value) == :available
+      and @status(value) == :dealt
+      and @remaining() == (old self).remaining() - 1
+  } else {
+    identical(self, old self)
+  }
+
+  claim every other: Int {
+    result == other or @status(other) == (old self).status(other)
+  }
+
+  if @remaining() == 0 { return none }
+  index = @shuffle.available_at(uniform.below(edit @rng, @shuffle.remaining()))
+  @shuffle.deal(index)
+  @numbering.value_at(index)
+}
+
+// Adds the values that are in any of `ranges` and in none of `holes`, and returns how many of them
+// were new. Values that are already in the domain stay as they are, even if they're in `holes`.
+// Earlier holes aren't remembered, so pass those again to keep them out.
+pub fn Deck.add(edit self, ranges: [Range], holes: [Range] = []) -> ignorable Count {
+  claim every value: Int {
+    if (old self).status(value) == :outside and is_wanted(ranges, holes, value) {
+      @status(value) == :available
+    } else {
+      @status(value) == (old self).status(value)
+    }
+  }
+
+  claim @remaining() == (old self).remaining() + result
+
+  @numbering.add(ranges, holes)
+  added = @numbering.size - @shuffle.size
+  @shuffle.grow_to(@numbering.size)
+  added
+}
+
+spec fn is_wanted(ranges: [Range], holes: [Range], value: Int) -> Bool {
+  covers(ranges, value) and not covers(holes, value)
+}

@@ -1,0 +1,32 @@
+import random
+
+const draws = 12_000
+
+// Pearson's statistic for twelve equally likely outcomes. A fair source tops 45 about once in
+// 200,000 tries, and the seeds here are fixed.
+fn is_even(tally: [Int; 12]) -> Bool {
+  expected = draws / 12
+  tally.sum(seen => (seen - expected) * (seen - expected)) < 45 * expected
+}
+
+test "the high and the low digits are both even, on each side of every boundary" {
+  count = each(
+    i128(144),
+    i128(Int.max_value()),
+    i128(1) << 63,
+    i128(3) << 62,
+    i128(1) << 64,
+    i128(3) << 63,
+    i128(5) << 100,
+    i128.max_value(),
+  )
+
+  var rng = random.new(1), high = [0; 12], low = [0; 12]
+  for _ in 0..draws {
+    number = below(edit rng, count)
+    high[Int(number / ((count - 1) / 12 + 1))] += 1
+    low[Int(number % 12)] += 1
+  }
+
+  expect is_even(high) and is_even(low)
+}
