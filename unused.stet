@@ -8,6 +8,7 @@ pub module
 import ./core/deck
 import ./core/range
 import ./core/shuffle
+import ./core/status
 
 // The integers from `first` to `last`, including both. Make one with `Range(first, last)`.
 pub type Range = range.Range
@@ -16,7 +17,10 @@ pub type Range = range.Range
 pub type Deck = deck.Deck
 
 // Whether a value is `:available`, `:dealt` or `:outside` the domain.
-pub type Status = deck.Status
+pub type Status = status.Status
+
+// Why a value couldn't be claimed or put back: `:outside`, `:already_dealt` or `:not_dealt`.
+pub type Refusal = status.Refusal
 
 // A number of values. It's an i128, since a domain can have more than an Int can count.
 pub type Count = shuffle.Count

@@ -4,10 +4,8 @@ import random { Rng }
 import ./numbering { Numbering, covers }
 import ./range { Range }
 import ./shuffle { Count, Shuffle }
+import ./status { Refusal, Status }
 import ./uniform
-
-// Where a value stands. One that's in a hole is outside the domain.
-pub type Status = available | dealt | outside
 
 // The values of some ranges, to be dealt in random order. A copy deals what the original would.
 pub type Deck { numbering: Numbering, shuffle: Shuffle, rng: Rng }
@@ -55,6 +53,39 @@ pub fn Deck.draw(edit self) -> Int? {
   index = @shuffle.available_at(uniform.below(edit @rng, @shuffle.remaining()))
   @shuffle.deal(index)
   @numbering.value_at(index)
+}
+
+// Deals a value by name, so that no draw gives it. A refusal changes nothing.
+pub fn Deck.claim(edit self, value: Int) fails Refusal {
+  claim succeeds == ((old self).status(value) == :available)
+  claim if succeeds {
+    @status(value) == :dealt and @remaining() == (old self).remaining() - 1
+  } else {
+    identical(self, old self)
+  }
+
+  claim every other: Int { other == value or @status(other) == (old self).status(other) }
+
+  index = @numbering.index_of(value) else fail :outside
+  if @shuffle.is_dealt(index) { fail :already_dealt }
+  @shuffle.deal(index)
+}
+
+// Returns a value that was drawn or claimed, which is then as likely to be drawn as any other. A
+// refusal changes nothing.
+pub fn Deck.put_back(edit self, value: Int) fails Refusal {
+  claim succeeds == ((old self).status(value) == :dealt)
+  claim if succeeds {
+    @status(value) == :available and @remaining() == (old self).remaining() + 1
+  } else {
+    identical(self, old self)
+  }
+
+  claim every other: Int { other == value or @status(other) == (old self).status(other) }
+
+  index = @numbering.index_of(value) else fail :outside
+  if not @shuffle.is_dealt(index) { fail :not_dealt }
+  @shuffle.put_back(index)
 }
 
 // Adds the values that are in any of `ranges` and in none of `holes`, and returns how many of them

@@ -55,3 +55,21 @@ test "the seed decides the order" {
   order = draw_all(edit deck)
   expect order == draw_all(edit twin) and order != draw_all(edit other)
 }
+
+test "a claimed value isn't drawn until it's put back" (seed: Int) {
+  var deck = Deck(seed, [Range(1, 4)])
+  deck.claim(3)
+  expect draw_all(edit deck).sorted() == [1, 2, 4]
+  deck.put_back(3)
+  expect draw_all(edit deck) == [3]
+}
+
+test "a refusal says why, and leaves the count alone" {
+  var deck = Deck(1, [Range(1, 9)], holes: [Range(5, 5)])
+  deck.claim(1)
+  expect deck.claim(1) fails :already_dealt
+  expect deck.put_back(2) fails :not_dealt
+  expect deck.claim(each(0, 5, 10)) fails :outside
+  expect deck.put_back(each(0, 5, 10)) fails :outside
+  expect deck.remaining() == 7
+}
