@@ -49,6 +49,14 @@ pub fn Deck.draw(edit self) -> Int? {
     result == other or @status(other) == (old self).status(other)
   }
 
+  // The value is the one whose rank came up, in a single pick among all the ranks.
+  claim uniform.below.calls.size <= 1
+  claim if result is some(value) {
+    any uniform.below(_, count) returned rank {
+      count == (old self).remaining() and (old self).has_rank(value, rank)
+    }
+  }
+
   if @remaining() == 0 { return none }
   index = @shuffle.available_at(uniform.below(edit @rng, @shuffle.remaining()))
   @shuffle.deal(index)
@@ -106,6 +114,39 @@ pub fn Deck.add(edit self, ranges: [Range], holes: [Range] = []) -> ignorable Co
   added = @numbering.size - @shuffle.size
   @shuffle.grow_to(@numbering.size)
   added
+}
+
+// These three laws match the available values one to one with the ranks from 0 up to `remaining()`.
+// So that count is exact, and an even pick of a rank is an even pick of a value.
+
+pub proof fn each_available_value_has_a_rank(deck: Deck, value: Int) {
+  require deck.status(value) == :available
+  claim any rank: Count { rank < deck.remaining() and deck.has_rank(value, rank) }
+
+  if deck.numbering.index_of(value) is some(index) {
+    prove deck.has_rank(value, deck.shuffle.rank_of(index))
+  }
+}
+
+pub proof fn each_rank_has_an_available_value(deck: Deck, rank: Count) {
+  require rank < deck.remaining()
+  claim any value: Int {
+    deck.status(value) == :available and deck.has_rank(value, rank)
+  }
+
+  value = deck.numbering.value_at(deck.shuffle.available_at(rank))
+  prove deck.status(value) == :available and deck.has_rank(value, rank)
+}
+
+pub proof fn ranks_are_not_shared(deck: Deck, a: Int, a_rank: Count, b: Int, b_rank: Count) {
+  require deck.has_rank(a, a_rank), deck.has_rank(b, b_rank)
+  claim (a == b) == (a_rank == b_rank)
+}
+
+spec fn Deck.has_rank(self, value: Int, rank: Int) -> Bool {
+  any index: Count {
+    @numbering.is_numbered(value, index) and @shuffle.rank_of(index) == rank
+  }
 }
 
 spec fn is_wanted(ranges: [Range], holes: [Range], value: Int) -> Bool {

@@ -1,13 +1,5 @@
 import random
-
-const draws = 12_000
-
-// Pearson's statistic for twelve equally likely outcomes. A fair source tops 45 about once in
-// 200,000 tries, and the seeds here are fixed.
-fn is_even(tally: [Int; 12]) -> Bool {
-  expected = draws / 12
-  tally.sum(seen => (seen - expected) * (seen - expected)) < 45 * expected
-}
+import /tests/statistics { is_even }
 
 test "the high and the low digits are both even, on each side of every boundary" {
   count = each(
@@ -22,7 +14,7 @@ test "the high and the low digits are both even, on each side of every boundary"
   )
 
   var rng = random.new(1), high = [0; 12], low = [0; 12]
-  for _ in 0..draws {
+  for _ in 0..12_000 {
     number = below(edit rng, count)
     high[Int(number / ((count - 1) / 12 + 1))] += 1
     low[Int(number % 12)] += 1
