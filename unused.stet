@@ -7,6 +7,7 @@ pub module
 
 import ./core/deck
 import ./core/range
+import ./core/saving
 import ./core/shuffle
 import ./core/status
 
@@ -27,3 +28,6 @@ pub type Count = shuffle.Count
 
 // The failure of a range that ends before it begins.
 pub type Backward = range.Backward
+
+// Why saved bytes couldn't be restored: they're `:damaged` or `:invalid`.
+pub type Unreadable = saving.Unreadable

@@ -1,8 +1,10 @@
 // A deck of integers: a numbering gives each value an index, and a shuffle deals the indexes.
 
+import bytes { Bytes }
 import random { Rng }
 import ./numbering { Numbering, covers }
 import ./range { Range }
+import ./saving { Unreadable }
 import ./shuffle { Count, Shuffle }
 import ./status { Refusal, Status }
 import ./uniform
@@ -10,6 +12,9 @@ import ./uniform
 // The values of some ranges, to be dealt in random order. A copy deals what the original would.
 pub type Deck { numbering: Numbering, shuffle: Shuffle, rng: Rng }
   claim @shuffle.size == @numbering.size
+
+// A deck can be a field of a caller's own saved type.
+pub Deck is Bytes
 
 // Returns a deck of the values that are in any of `ranges` and in none of `holes`. These may
 // overlap, and be in any order. The same seed and the same calls always deal the same values.
@@ -115,6 +120,12 @@ pub fn Deck.add(edit self, ranges: [Range], holes: [Range] = []) -> ignorable Co
   @shuffle.grow_to(@numbering.size)
   added
 }
+
+// Returns the whole state as bytes, including that of the random generator.
+pub fn Deck.save(self) -> List<u8> { saving.save(self) }
+
+// Returns the deck that was saved, which goes on to deal just what the original would have.
+pub fn Deck.restore(saved: [u8]) -> Deck fails Unreadable { saving.restore<Deck>(saved) }
 
 // These three laws match the available values one to one with the ranks from 0 up to `remaining()`.
 // So that count is exact, and an even pick of a rank is an even pick of a value.

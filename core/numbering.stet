@@ -181,6 +181,22 @@ fn Numbering.append(edit self, range: Range) {
   @size += range.size()
 }
 
+// A numbering is saved as its runs, in order of their indexes.
+pub Numbering is StandIn {
+  fn stand_in(self) -> List<Range> { @runs.map(run => run.values) }
+
+  fn from_stand_in(take ranges: List<Range>) -> Numbering? {
+    var numbering = Numbering.new()
+    for range in ranges {
+      stretch = numbering.stretch_from(range.first)
+      if stretch.is_inside or stretch.last < range.last { return none }
+      numbering.append(range)
+    }
+
+    numbering
+  }
+}
+
 // The claims above are written in these terms.
 
 pub spec fn covers(ranges: [Range], value: Int) -> Bool {

@@ -96,3 +96,32 @@ fn move_to_edge(edit partners: Map<Count, Count>, index: Count, edge: Count) {
     partners[displaced] = vacated
   }
 }
+
+// What's saved of a shuffle. It has each pair once, with its lower index first.
+pub data SavedShuffle { size: Count, dealt: Count, pairs: List<(Count, Count)> }
+
+pub Shuffle is StandIn {
+  fn stand_in(self) -> SavedShuffle {
+    pairs = @partners.filter_map((low, high) => if low < high { (low, high) } else { none })
+    SavedShuffle { size: @size, dealt: @dealt, pairs }
+  }
+
+  fn from_stand_in(take saved: SavedShuffle) -> Shuffle? {
+    if saved.dealt > saved.size { return none }
+    var partners = Map<Count, Count>()
+    for (low, high) in saved.pairs {
+      invariant every index, partner in partners {
+        index < saved.size
+          and partners.get(partner) == index
+          and (index < saved.dealt) != (partner < saved.dealt)
+      }
+
+      if not (low < saved.dealt <= high < saved.size) { return none }
+      if partners.has(low) or partners.has(high) { return none }
+      partners[low] = high
+      partners[high] = low
+    }
+
+    Shuffle { size: saved.size, dealt: saved.dealt, partners }
+  }
+}

@@ -6,7 +6,7 @@ import unused { Deck, Range, Status }
 type Value = Int where -6 <= it <= 6
 type Ends = (Value, Value)
 data Domain { ranges: List<Ends>, holes: List<Ends> }
-type Step = draw | claim_value(Value) | put_back(Value) | add(Domain)
+type Step = draw | claim_value(Value) | put_back(Value) | add(Domain) | save_and_restore
 
 type Model { available: Set<Int> = Set(), dealt: Set<Int> = Set() }
 
@@ -65,6 +65,12 @@ fn take_step(edit deck: Deck, edit model: Model, step: Step) {
     }
     :add(domain) => {
       expect deck.add(to_ranges(domain.ranges), to_ranges(domain.holes)) == model.add(domain)
+    }
+    :save_and_restore => {
+      var original = copy deck
+      deck = Deck.restore(deck.save())
+      var restored = copy deck
+      for _ in 0..=model.available.size { expect restored.draw() == original.draw() }
     }
   }
 }
