@@ -5,7 +5,10 @@
 
 pub module
 
+import ./core/block
 import ./core/deck
+import ./core/grid
+import ./core/layout
 import ./core/range
 import ./core/saving
 import ./core/shuffle
@@ -16,6 +19,13 @@ pub type Range = range.Range
 
 // A deck of the integers in some ranges.
 pub type Deck = deck.Deck
+
+// A rectangle in n dimensions. Make one with `Block([rows, columns])`, from a Range for each axis,
+// or with `Block.of_cell([row, column])`.
+pub type Block<n> = block.Block<n>
+
+// A deck of the cells in some blocks. It has the same methods as a Deck, and a cell is `[Int; n]`.
+pub type Grid<n> = grid.Grid<n>
 
 // Whether a value is `:available`, `:dealt` or `:outside` the domain.
 pub type Status = status.Status
@@ -31,3 +41,6 @@ pub type Backward = range.Backward
 
 // Why saved bytes couldn't be restored: they're `:damaged` or `:invalid`.
 pub type Unreadable = saving.Unreadable
+
+// The failure of a grid that would have more than 2^127 - 1 cells.
+pub type TooLarge = layout.TooLarge

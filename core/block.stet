@@ -71,6 +71,8 @@ internal fn Block.joined<n>(self, other: Block<n>) -> Block<n> {
 
 // Returns the cells whose coordinate on the axis is below `at`, and then the rest.
 internal fn Block.split<n>(self, axis: Size, at: Int) -> (Block<n>, Block<n>) {
+  require axis < n
+
   var lower = copy self, upper = copy self
   lower.sides[axis].last = at - 1
   upper.sides[axis].first = at

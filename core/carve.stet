@@ -13,8 +13,7 @@ pub fn carve<n>(wanted: [Block<n>], holes: [Block<n>]) -> List<Block<n>> {
   pieces
 }
 
-// Splits the region until each part is all in or all out. A split halves the edges on one axis, so
-// the depth is at most n times the logarithm of the number of edges.
+// Splits the region until each part is all in or all out.
 fn carve_region<n>(
   region: Block<n>,
   all_wanted: [Block<n>],
@@ -33,6 +32,9 @@ fn carve_region<n>(
   // With no edge inside the region, each block that overlaps it has all of it.
   (axis, at) = middle_edge(region, wanted + holes) else return pieces.push(region)
   (lower, upper) = region.split(axis, at)
+
+  // allow(may-not-terminate): a split halves the edges on one axis, so the depth is at most about n
+  // times the logarithm of the number of edges.
   carve_region(lower, wanted, holes, edit pieces)
   carve_region(upper, wanted, holes, edit pieces)
 }

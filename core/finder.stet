@@ -49,6 +49,7 @@ fn Tree.gather<n>(self, block: Block<n>, edit found: List<Entry<n>>) {
 
 fn build<n>(edit entries: [Entry<n>]) -> Tree<n> {
   require entries.size > 0
+  decreases entries.size
 
   var bounds = entries[0].block
   for entry in entries { bounds = bounds.joined(entry.block) }
@@ -72,6 +73,8 @@ fn build<n>(edit entries: [Entry<n>]) -> Tree<n> {
 // Moves the entries that begin lowest on the axis to the first half, and returns how many of those
 // reach into the second.
 fn halve<n>(edit entries: [Entry<n>], axis: Size) -> Size {
+  require axis < n
+
   middle = entries.size / 2
   sorted.select_nth(
     edit entries,
