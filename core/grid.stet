@@ -1,8 +1,10 @@
 // A deck of a grid's cells: a layout gives each cell an index, and a shuffle deals the indexes.
 
+import bytes { Bytes }
 import random { Rng }
 import ./block { Block }
 import ./layout { Layout, TooLarge }
+import ./saving { Unreadable }
 import ./shuffle { Count, Shuffle }
 import ./status { Refusal, Status }
 import ./uniform
@@ -12,10 +14,15 @@ import ./uniform
 pub type Grid<n> { layout: Layout<n>, shuffle: Shuffle, rng: Rng }
   claim @shuffle.size == @layout.size
 
+// A grid can be a field of a caller's own saved type.
+pub Grid<n> is Bytes
+
 // Returns a grid of the cells that are in any of `blocks` and in none of `holes`. These may
 // overlap, and be in any order. The same seed and the same calls always deal the same cells.
 pub fn Grid.new<n>(seed: i128, blocks: [Block<n>], holes: [Block<n>] = []) -> Grid<n>
     fails TooLarge {
+  require n > 0
+
   var grid = Grid { layout: Layout<n>.new(), shuffle: Shuffle.new(), rng: random.new(seed) }
   grid.add(blocks, holes)
   grid
@@ -60,8 +67,16 @@ pub fn Grid.put_back<n>(edit self, cell: [Int; n]) fails Refusal {
 // Earlier holes aren't remembered, so pass those again to keep them out. A failure changes nothing.
 pub fn Grid.add<n>(edit self, blocks: [Block<n>], holes: [Block<n>] = []) -> ignorable Count
     fails TooLarge {
+  require n > 0
+
   @layout.add(blocks, holes)
   added = @layout.size - @shuffle.size
   @shuffle.grow_to(@layout.size)
   added
 }
+
+// Returns the whole state as bytes, including that of the random generator.
+pub fn Grid.save<n>(self) -> List<u8> { saving.save(self) }
+
+// Returns the grid that was saved, which goes on to deal just what the original would have.
+pub fn Grid.restore<n>(saved: [u8]) -> Grid<n> fails Unreadable { saving.restore<Grid<n>>(saved) }

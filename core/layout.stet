@@ -60,3 +60,18 @@ fn Layout.append<n>(edit self, blocks: [Block<n>]) fails TooLarge {
   @finder.add(blocks)
   @size = size
 }
+
+// A layout is saved as its pieces, in order of their indexes.
+pub Layout<n> is StandIn {
+  fn stand_in(self) -> List<Block<n>> { @pieces.map(piece => piece.block) }
+
+  fn from_stand_in(take blocks: List<Block<n>>) -> Layout<n>? {
+    if n == 0 { return none }  // A grid has at least one axis.
+    var layout = Layout<n>.new()
+    layout.append(blocks) catch TooLarge {} { return none }
+
+    // A block that overlaps more than itself would have its cells dealt twice.
+    if blocks.any(block => layout.finder.overlapping(block).size > 1) { return none }
+    layout
+  }
+}

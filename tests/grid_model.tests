@@ -9,7 +9,13 @@ type Place = [Coordinate; 3]
 data Domain { blocks: List<Corners>, holes: List<Corners> }
 
 // A named cell has seldom been dealt, so `put_back_first` picks one that has.
-type Step = draw | claim_cell(Place) | put_back(Place) | put_back_first | add(Domain)
+type Step =
+  | draw
+  | claim_cell(Place)
+  | put_back(Place)
+  | put_back_first
+  | add(Domain)
+  | save_and_restore
 
 fn add_to(edit model: Model, domain: Domain) -> Int {
   var added = 0
@@ -66,6 +72,12 @@ fn take_step(edit grid: Grid<3>, edit model: Model, step: Step) {
     :add(domain) => {
       expect grid.add(to_blocks(domain.blocks), to_blocks(domain.holes))
         == add_to(edit model, domain)
+    }
+    :save_and_restore => {
+      var original = copy grid
+      grid = Grid<3>.restore(grid.save())
+      var restored = copy grid
+      for _ in 0..=all_cells.size { expect restored.draw() == original.draw() }
     }
   }
 }

@@ -1,5 +1,5 @@
 import bytes { Bytes }
-import unused { Deck, Range }
+import unused { Block, Deck, Grid, Range }
 
 fn deck_in_use() -> Deck {
   var deck = Deck(1, [Range(Int.min_value(), Int.max_value())], holes: [Range(-9, 9)])
@@ -37,4 +37,13 @@ test "a deck can be saved inside a caller's own type" {
   var survey = Survey { title: "birds", rows: deck_in_use() }
   var read_back = bytes.try_decode<Survey>(bytes.encode(survey)) else panic("it was just written")
   expect read_back.rows.draw() == survey.rows.draw()
+}
+
+test "a save is only restored as its own kind, with its own number of dimensions" {
+  saved = Grid(1, [Block([Range(1, 9), Range(1, 9)])]).save()
+  expect Grid<2>.restore(saved).remaining() == 81
+  expect Grid<1>.restore(saved) fails :invalid
+  expect Grid<3>.restore(saved) fails :invalid
+  expect Deck.restore(saved) fails :invalid
+  expect Grid<1>.restore(deck_in_use().save()) fails :invalid
 }
