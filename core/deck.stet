@@ -35,12 +35,15 @@ pub fn Deck.size(self) -> Count { @shuffle.size }
 pub fn Deck.remaining(self) -> Count { @shuffle.remaining() }
 
 pub fn Deck.status(self, value: Int) -> Status {
+  claim never panics
+
   index = @numbering.index_of(value) else return :outside
   if @shuffle.is_dealt(index) { :dealt } else { :available }
 }
 
 // Deals one of the available values, each equally likely, or returns none if there are none.
 pub fn Deck.draw(edit self) -> Int? {
+  claim never panics
   claim (result is none) == ((old self).remaining() == 0)
   claim if result is some(value) {
     (old self).status(value) == :available
@@ -70,6 +73,7 @@ pub fn Deck.draw(edit self) -> Int? {
 
 // Deals a value by name, so that no draw gives it. A refusal changes nothing.
 pub fn Deck.claim(edit self, value: Int) fails Refusal {
+  claim never panics
   claim succeeds == ((old self).status(value) == :available)
   claim if succeeds {
     @status(value) == :dealt and @remaining() == (old self).remaining() - 1
@@ -87,6 +91,7 @@ pub fn Deck.claim(edit self, value: Int) fails Refusal {
 // Returns a value that was drawn or claimed, which is then as likely to be drawn as any other. A
 // refusal changes nothing.
 pub fn Deck.put_back(edit self, value: Int) fails Refusal {
+  claim never panics
   claim succeeds == ((old self).status(value) == :dealt)
   claim if succeeds {
     @status(value) == :available and @remaining() == (old self).remaining() + 1
