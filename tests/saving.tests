@@ -1,4 +1,5 @@
 import bytes { Bytes }
+import codec
 import unused { Block, Deck, Grid, Range }
 
 fn deck_in_use() -> Deck {
@@ -46,4 +47,24 @@ test "a save is only restored as its own kind, with its own number of dimensions
   expect Grid<3>.restore(saved) fails :invalid
   expect Deck.restore(saved) fails :invalid
   expect Grid<1>.restore(deck_in_use().save()) fails :invalid
+}
+
+// These were saved by the first version. Every later one has to carry on from them in the same way.
+const first_deck =
+  "83a20d4250e05d641fc15c0289ec2d0a911f67ec8e65a18debbe1f5e5532fbeea293f81f0bc942ee"
+    + "9086c171831c74fcbefcfa016162000507a202c090f8bb0103060923df11f9"
+
+const first_grid =
+  "83a20d42503eb6641fc15c0289ec2d0a911f67ec8e65a18debbe1f5e5532fbeea293f81f0bc942ee"
+    + "9086c171831c74fcbefcfa016162000405a301b5c7a202c090f8bb00000000a202c090f8bb00000202a202c090f8"
+    + "bb0101000286e02137"
+
+test "the first version's saves are still read" {
+  var deck = Deck.restore(codec.from_hex(first_deck) else panic("it's hex"))
+  for value in [1, 7, 2, 6, 9, 3] { expect deck.draw() == value }
+  expect deck.remaining() == 0 and deck.status(8) == :dealt
+
+  var grid = Grid<2>.restore(codec.from_hex(first_grid) else panic("it's hex"))
+  for cell in [[1, 1], [0, 2], [0, 0], [1, 0]] { expect grid.draw() == cell }
+  expect grid.remaining() == 0 and grid.status([1, 2]) == :dealt
 }
