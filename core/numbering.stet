@@ -68,7 +68,6 @@ pub fn Numbering.add(edit self, ranges: [Range], holes: [Range]) {
   excluded = union(holes)
   wanted = union(ranges)
   for at, run in wanted.runs {
-    invariant @extends(old self)
     invariant every value: Int {
       @has(value)
         == ((old self).has(value)

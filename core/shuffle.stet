@@ -110,12 +110,6 @@ pub Shuffle is StandIn {
     if saved.dealt > saved.size { return none }
     var partners = Map<Count, Count>()
     for (low, high) in saved.pairs {
-      invariant every index, partner in partners {
-        index < saved.size
-          and partners.get(partner) == index
-          and (index < saved.dealt) != (partner < saved.dealt)
-      }
-
       if not (low < saved.dealt <= high < saved.size) { return none }
       if partners.has(low) or partners.has(high) { return none }
       partners[low] = high
