@@ -13,3 +13,9 @@
 5. Adding a range gives me only its new values, and doesn't bring back any that were dealt.
 6. A restored deck is the one that I saved.
 7. Memory depends on what I've dealt and described, and not on how many values the domain has.
+
+## Other rules that a user would notice
+- A range can't be empty, since swapped ends would silently let a hole's values be dealt. An empty domain is an empty list of ranges.
+- A hole may reach outside the domain. A hole that's passed to `add` only limits that call, and never removes a value.
+- Drawn and claimed values are alike: both count as dealt, and either can be put back.
+- A grid's number of dimensions is part of its type, and is at least one. An added block may lie anywhere, even outside the first ones.

@@ -50,7 +50,7 @@ A call that fails changes nothing. A deck can hold every Int. A grid can hold 2^
 A copy or a restored save deals just what the original would. So keep one in use, and save it before you act on a value that must never come up again. The generator uses 64 bits of the seed and can be predicted from its output, so don't deal secrets with it.
 
 ## Costs
-Each value has an index, and a sparse Fisher-Yates shuffle deals the indexes. It stores only those that are out of place: about 100 bytes of memory for each value that's currently dealt. The domain is kept as pieces that don't overlap. A hole in a range adds at most one piece, and a lone hole in a grid about two for each axis. Holes that cross multiply, so 500 missing rows and 500 missing columns leave at least 501 × 501 pieces. `add` visits each piece that it overlaps.
+Each value has an index, and a sparse Fisher-Yates shuffle deals the indexes. It stores only those that are out of place: about 100 bytes of memory for each dealt value, which are reused once it's put back. The domain is kept as pieces that don't overlap. A hole in a range adds at most one piece, and a lone hole in a grid about two for each axis. Holes that cross multiply, so 500 missing rows and 500 missing columns leave at least 501 × 501 pieces. `add` visits each piece that it overlaps.
 
 test/scale.stet printed these times on one machine:
 
