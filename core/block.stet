@@ -1,6 +1,5 @@
 // Rectangles in any number of dimensions.
 
-import arrays
 import ./range { Range }
 import ./shuffle { Count }
 
@@ -11,7 +10,9 @@ pub fn Block.new<n>(sides: [Range; n]) -> Block<n> { Block { sides } }
 
 // Returns the block that has just one cell.
 pub fn Block.of_cell<n>(cell: [Int; n]) -> Block<n> {
-  Block { sides: arrays.map(cell, at => Range { first: at, last: at }) }
+  var sides = [Range { first: 0, last: 0 }; n]
+  for axis, at in cell { sides[axis] = Range { first: at, last: at } }
+  Block { sides }
 }
 
 // Returns the number of cells, or none if that's too many for a Count.

@@ -1,6 +1,5 @@
 // Generated blocks in a world that's small enough to list.
 
-import arrays
 import /core/block { Block }
 import /core/range { Range }
 
@@ -10,10 +9,10 @@ pub type Coordinate = Int where -2 <= it <= 2
 pub data Corners { a: [Coordinate; 3], b: [Coordinate; 3] }
 
 pub fn to_blocks(all: [Corners]) -> List<Block<3>> {
-  all.map(Corners { a, b } => {
-    Block(arrays.filled_by<3, Range>(axis => Range(min(a[axis], b[axis]), max(a[axis], b[axis]))))
-  })
+  all.map(Corners { a, b } => Block([side(a[0], b[0]), side(a[1], b[1]), side(a[2], b[2])]))
 }
+
+fn side(a: Int, b: Int) -> Range { Range(min(a, b), max(a, b)) }
 
 pub fn is_in_any(all: [Corners], cell: [Int; 3]) -> Bool {
   all.any(Corners { a, b } => {
