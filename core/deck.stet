@@ -1,5 +1,7 @@
 // A deck of integers: a numbering gives each value an index, and a shuffle deals the indexes.
 
+must only panic explicitly
+
 import bytes { Bytes }
 import random { Rng }
 import ./numbering { Numbering, covers }
@@ -19,6 +21,7 @@ pub Deck is Bytes
 // Returns a deck of the values that are in any of `ranges` and in none of `holes`. These may
 // overlap, and be in any order. The same seed and the same calls always deal the same values.
 pub fn Deck.new(seed: i128, ranges: [Range], holes: [Range] = []) -> Deck {
+  claim result.remaining() == result.size() and identical(result.rng, random.new(seed))
   claim every value: Int {
     result.status(value) == if is_wanted(ranges, holes, value) { :available } else { :outside }
   }
@@ -44,6 +47,7 @@ pub fn Deck.status(self, value: Int) -> Status {
 // Deals one of the available values, each equally likely, or returns none if there are none.
 pub fn Deck.draw(edit self) -> Int? {
   claim never panics
+  claim @size() == (old self).size()
   claim (result is none) == ((old self).remaining() == 0)
   claim if result is some(value) {
     (old self).status(value) == :available
@@ -74,6 +78,7 @@ pub fn Deck.draw(edit self) -> Int? {
 // Deals a value by name, so that no draw gives it. A refusal changes nothing.
 pub fn Deck.claim(edit self, value: Int) fails Refusal {
   claim never panics
+  claim @size() == (old self).size()
   claim succeeds == ((old self).status(value) == :available)
   claim if succeeds {
     @status(value) == :dealt and @remaining() == (old self).remaining() - 1
@@ -92,6 +97,7 @@ pub fn Deck.claim(edit self, value: Int) fails Refusal {
 // refusal changes nothing.
 pub fn Deck.put_back(edit self, value: Int) fails Refusal {
   claim never panics
+  claim @size() == (old self).size()
   claim succeeds == ((old self).status(value) == :dealt)
   claim if succeeds {
     @status(value) == :available and @remaining() == (old self).remaining() + 1
@@ -118,6 +124,7 @@ pub fn Deck.add(edit self, ranges: [Range], holes: [Range] = []) -> ignorable Co
     }
   }
 
+  claim @size() == (old self).size() + result
   claim @remaining() == (old self).remaining() + result
 
   @numbering.add(ranges, holes)

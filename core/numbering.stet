@@ -1,6 +1,8 @@
 // Gives each value in a union of ranges an index, counting from 0 with no gaps. A value keeps its
 // index when more are added, so a shuffle of the indexes stays valid.
 
+must only panic explicitly
+
 import sorted { SortedMap }
 import ./range { Range }
 import ./shuffle { Count }
@@ -167,6 +169,9 @@ fn Numbering.append(edit self, range: Range) {
   } by {
     prove @has(max(run.values.first, range.first)) or run.values.last < range.first
   }
+
+  // No run has over 2^64 values, so a list can't hold enough of them to overflow the size.
+  prove every i in 0..@runs.size { @runs[i].start <= i * (1 << 64) }
 
   // A domain that keeps growing at its end stays one run.
   if @runs.last() is some(run) and i128(run.values.last) + 1 == range.first {

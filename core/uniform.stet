@@ -1,3 +1,5 @@
+must only panic explicitly
+
 import random { Rng }
 import ./shuffle { Count }
 
