@@ -1,15 +1,23 @@
 // Rectangles in any number of dimensions.
 
+part proofs/block
+
 import ./range { Range }
 import ./shuffle { Count }
 
 // The cells whose coordinate on each axis is in that axis's range.
 pub data Block<n> { sides: [Range; n] }
 
-pub fn Block.new<n>(sides: [Range; n]) -> Block<n> { Block { sides } }
+pub fn Block.new<n>(sides: [Range; n]) -> Block<n> {
+  claim result.sides == sides
+
+  Block { sides }
+}
 
 // Returns the block that has just one cell.
 pub fn Block.of_cell<n>(cell: [Int; n]) -> Block<n> {
+  claim every axis, side in result.sides { side.first == cell[axis] and side.last == cell[axis] }
+
   var sides = [Range { first: 0, last: 0 }; n]
   for axis, at in cell { sides[axis] = Range { first: at, last: at } }
   Block { sides }
@@ -17,17 +25,33 @@ pub fn Block.of_cell<n>(cell: [Int; n]) -> Block<n> {
 
 // Returns the number of cells, or none if that's too many for a Count.
 internal fn Block.size<n>(self) -> Count? {
+  claim if result is some(size) { size == @volume() } else { @volume() > i128.max_value() }
+
   var size: i128 = 1
-  for side in @sides { size = try size.checked_mul(side.size()) }
+  for axis, side in @sides {
+    invariant size == volume_of(@sides, axis)
+
+    proof volume_grows(@sides, axis + 1, n)
+
+    size = try size.checked_mul(side.size())
+  }
+
   size
 }
 
 // Counts the cells that come before this one, in the order where the last axis changes fastest.
 internal fn Block.offset_of<n>(self, cell: [Int; n]) -> Count {
-  require @contains(Block.of_cell(cell))
+  proved require @has(cell) and @volume() <= i128.max_value()
+  claim result == @offset(cell) and result < @volume()
 
+  proof offset_fits(@sides, cell, n)
   var offset: Count = 0
   for axis, side in @sides {
+    invariant offset == offset_in(@sides, cell, axis)
+
+    proof offset_fits(@sides, cell, axis + 1)
+    proof volume_grows(@sides, axis + 1, n)
+
     offset = offset * side.size() + (i128(cell[axis]) - side.first)
   }
 
@@ -36,12 +60,19 @@ internal fn Block.offset_of<n>(self, cell: [Int; n]) -> Count {
 
 // Undoes `offset_of`.
 internal fn Block.cell_at<n>(self, offset: Count) -> [Int; n] {
+  proved require offset < @volume()
+  claim @has(result) and @offset(result) == offset
+
   var cell = [0; n], rest = offset
   for axis, side in reverse @sides {
+    invariant rest == quotient(@sides, offset, axis)
+    invariant every later in axis..n { cell[later] == digit(@sides, offset, later) }
+
     cell[axis] = Int(rest % side.size() + side.first)
     rest /= side.size()
   }
 
+  proof digits_give_offset(@sides, cell, offset, n)
   cell
 }
 
@@ -59,6 +90,11 @@ internal fn Block.contains<n>(self, other: Block<n>) -> Bool {
 
 // Returns the smallest block that contains both.
 internal fn Block.joined<n>(self, other: Block<n>) -> Block<n> {
+  claim every axis, side in result.sides {
+    side.first == min(@sides[axis].first, other.sides[axis].first)
+      and side.last == max(@sides[axis].last, other.sides[axis].last)
+  }
+
   var joined = copy self
   for axis, side in @sides {
     joined.sides[axis] = Range {
@@ -72,10 +108,48 @@ internal fn Block.joined<n>(self, other: Block<n>) -> Block<n> {
 
 // Returns the cells whose coordinate on the axis is below `at`, and then the rest.
 internal fn Block.split<n>(self, axis: Size, at: Int) -> (Block<n>, Block<n>) {
-  require axis < n
+  require axis < n, @sides[axis].first < at <= @sides[axis].last
+  claim every cell: [Int; n] {
+    result.0.has(cell) == (@has(cell) and cell[axis] < at)
+      and result.1.has(cell) == (@has(cell) and cell[axis] >= at)
+  }
 
   var lower = copy self, upper = copy self
   lower.sides[axis].last = at - 1
   upper.sides[axis].first = at
   (lower, upper)
 }
+
+// Claims about blocks are written in these terms.
+
+pub spec fn Block.has<n>(self, cell: [Int; n]) -> Bool {
+  every axis in 0..n { @sides[axis].first <= cell[axis] <= @sides[axis].last }
+}
+
+pub spec fn covers<n>(blocks: [Block<n>], cell: [Int; n]) -> Bool {
+  any block in blocks { block.has(cell) }
+}
+
+pub spec fn Block.volume<n>(self) -> Int {
+  claim result >= 1
+
+  volume_of(@sides, n)
+}
+
+pub spec fn Block.offset<n>(self, cell: [Int; n]) -> Int { offset_in(@sides, cell, n) }
+
+// The number of cells, counting only the first few axes.
+spec fn volume_of(sides: [Range], axes: Int) -> Int {
+  claim result >= 1
+
+  if 0 < axes <= sides.size { volume_of(sides, axes - 1) * length(sides[axes - 1]) } else { 1 }
+}
+
+// A cell's offset, counting only the first few axes.
+spec fn offset_in(sides: [Range], cell: [Int], axes: Int) -> Int {
+  if not (0 < axes <= min(sides.size, cell.size)) { return 0 }
+  side = sides[axes - 1]
+  offset_in(sides, cell, axes - 1) * length(side) + (cell[axes - 1] - side.first)
+}
+
+spec fn length(side: Range) -> Int { side.last - side.first + 1 }

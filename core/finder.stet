@@ -9,20 +9,52 @@ import ./block { Block }
 
 const leaf_capacity = 8
 
-type Entry<n> { block: Block<n>, id: Size }
+pub data Entry<n> { block: Block<n>, id: Size }
+
 type Tree<n> { bounds: Block<n>, size: Size, node: Node<n> }
+  claim match @node {
+    :leaf(entries) => every entry in entries { @bounds.contains(entry.block) }
+    :branch(halves) => every half in halves { @bounds.contains(half.bounds) }
+  }
+
 type Node<n> = leaf(List<Entry<n>>) | branch(List<Tree<n>>)
 
-pub type Finder<n> { trees: List<Tree<n>>, size: Size }
+pub type Finder<n> { trees: List<Tree<n>>, pub readonly size: Size }
 
-pub fn Finder.new<n>() -> Finder<n> { Finder { trees: [], size: 0 } }
+pub fn Finder.new<n>() -> Finder<n> {
+  claim result.lists([])
+
+  Finder { trees: [], size: 0 }
+}
 
 // Adds some blocks. A block's id is the number of those that were added before it.
 pub fn Finder.add<n>(edit self, blocks: [Block<n>]) {
+  require n > 0
+  claim @size == old @size + blocks.size
+  claim every entry: Entry<n> {
+    @has(entry) == ((old self).has(entry) or is_listed(entry, blocks, old @size))
+  }
+
   if blocks.is_empty() { return }
   var entries = List.filled_by(blocks.size, i => Entry { block: blocks[i], id: @size + i })
+  prove every entry: Entry<n> { entries.has(entry) == is_listed(entry, blocks, @size) } by {
+    prove if is_listed(entry, blocks, @size) { entries[entry.id - @size] == entry }
+  }
+
   @size += blocks.size
   while @trees.last() is some(tree) and tree.size <= 2 * entries.size {
+    invariant entries.size > 0
+    invariant every entry: Entry<n> {
+      (any_holds(@trees, entry) or entries.has(entry))
+        == ((old self).has(entry) or is_listed(entry, blocks, old @size))
+    }
+
+    prove every entry: Entry<n> {
+      if tree.holds(entry) { entry.block.overlaps(tree.bounds) }
+    } by {
+      bounds_contain(tree, entry)
+    }
+
     tree.gather(tree.bounds, edit entries)
     _ = @trees.pop()
   }
@@ -32,27 +64,79 @@ pub fn Finder.add<n>(edit self, blocks: [Block<n>]) {
 
 // Returns the ids of the blocks that share a cell with this one, in no particular order.
 pub fn Finder.overlapping<n>(self, block: Block<n>) -> List<Size> {
+  claim every id: Size {
+    result.has(id) == any entry: Entry<n> {
+      entry.id == id and @has(entry) and entry.block.overlaps(block)
+    }
+  }
+
   var found = List<Entry<n>>()
-  for tree in @trees { tree.gather(block, edit found) }
+  for at, tree in @trees {
+    invariant every entry: Entry<n> {
+      found.has(entry)
+        == (entry.block.overlaps(block) and any i in 0..at { @trees[i].holds(entry) })
+    }
+
+    tree.gather(block, edit found)
+  }
+
   found.map(entry => entry.id)
 }
 
 fn Tree.gather<n>(self, block: Block<n>, edit found: List<Entry<n>>) {
+  claim found.size >= old found.size
+  claim every entry: Entry<n> {
+    found.has(entry) == ((old found).has(entry) or (@holds(entry) and entry.block.overlaps(block)))
+  }
+
+  prove every entry: Entry<n> {
+    if @holds(entry) and entry.block.overlaps(block) { @bounds.overlaps(block) }
+  } by {
+    bounds_contain(self, entry)
+  }
+
   if not @bounds.overlaps(block) { return }
   match @node {
-    :leaf(entries) => for entry in entries {
+    :leaf(entries) => for at, entry in entries {
+      invariant every other: Entry<n> {
+        found.has(other)
+          == ((old found).has(other)
+            or (other.block.overlaps(block) and any i in 0..at { entries[i] == other }))
+      }
+
       if entry.block.overlaps(block) { found.push(entry) }
     }
-    :branch(halves) => for half in halves { half.gather(block, edit found) }
+    :branch(halves) => for at, half in halves {
+      invariant every other: Entry<n> {
+        found.has(other)
+          == ((old found).has(other)
+            or (other.block.overlaps(block) and any i in 0..at { halves[i].holds(other) }))
+      }
+
+      half.gather(block, edit found)
+    }
   }
 }
 
 fn build<n>(edit entries: [Entry<n>]) -> Tree<n> {
-  require entries.size > 0
+  require n > 0, entries.size > 0
+  claim every entry: Entry<n> { result.holds(entry) == (old entries).has(entry) }
+  claim every outer: Block<n> {
+    if every entry in old entries { outer.contains(entry.block) } { outer.contains(result.bounds) }
+  }
+
   decreases entries.size
 
   var bounds = entries[0].block
-  for entry in entries { bounds = bounds.joined(entry.block) }
+  for at, entry in entries {
+    invariant every i in 0..at { bounds.contains(entries[i].block) }
+    invariant every outer: Block<n> {
+      if every other in entries { outer.contains(other.block) } { outer.contains(bounds) }
+    }
+
+    bounds = bounds.joined(entry.block)
+  }
+
   if entries.size <= leaf_capacity {
     return Tree { bounds, size: entries.size, node: :leaf(copy entries) }
   }
@@ -60,12 +144,20 @@ fn build<n>(edit entries: [Entry<n>]) -> Tree<n> {
   // Split on the axis where the halves overlap least, so that a search seldom has to enter both.
   var best_axis: Size = 0, least_overlap = entries.size
   for axis in 0..n {
+    invariant best_axis < n
+    invariant is_permutation(entries, old entries)
+
     overlap = halve(edit entries, axis)
     if overlap < least_overlap { (best_axis, least_overlap) = (axis, overlap) }
   }
 
   _ = halve(edit entries, best_axis)
   middle = entries.size / 2
+  prove every entry: Entry<n> { entries.has(entry) == (old entries).has(entry) }
+  prove every entry: Entry<n> {
+    entries.has(entry) == (entries[..middle].has(entry) or entries[middle..].has(entry))
+  }
+
   halves: List<Tree<n>> = [build(edit entries[..middle]), build(edit entries[middle..])]
   Tree { bounds, size: entries.size, node: :branch(halves) }
 }
@@ -73,14 +165,67 @@ fn build<n>(edit entries: [Entry<n>]) -> Tree<n> {
 // Moves the entries that begin lowest on the axis to the first half, and returns how many of those
 // reach into the second.
 fn halve<n>(edit entries: [Entry<n>], axis: Size) -> Size {
-  require axis < n
+  require axis < n, entries.size > 0
+  claim is_permutation(entries, old entries)
 
   middle = entries.size / 2
-  sorted.select_nth(
-    edit entries,
-    middle,
-    (a, b) => a.block.sides[axis].first < b.block.sides[axis].first,
-  )
-  border = entries[middle].block.sides[axis].first
+  var firsts = entries.map(entry => entry.block.sides[axis].first)
+  sorted.select_nth(edit firsts, middle, (a, b) => a < b)
+  border = firsts[middle]
+
+  // Those below the border go first, and then those on it.
+  var placed: Size = 0
+  for at in 0..entries.size {
+    invariant placed <= at and is_permutation(entries, old entries)
+
+    if entries[at].block.sides[axis].first < border {
+      entries.swap(placed, at)
+      placed += 1
+    }
+  }
+
+  for at in placed..entries.size {
+    invariant placed <= at and is_permutation(entries, old entries)
+
+    if entries[at].block.sides[axis].first == border {
+      entries.swap(placed, at)
+      placed += 1
+    }
+  }
+
   entries[..middle].count(entry => entry.block.sides[axis].last >= border)
+}
+
+// Whether the finder has just these blocks, with their positions as their ids.
+pub spec fn Finder.lists<n>(self, blocks: [Block<n>]) -> Bool {
+  @size == blocks.size and every entry: Entry<n> { @has(entry) == is_listed(entry, blocks, 0) }
+}
+
+pub spec fn Finder.has<n>(self, entry: Entry<n>) -> Bool { any_holds(@trees, entry) }
+
+pub spec fn is_listed<n>(entry: Entry<n>, blocks: [Block<n>], first_id: Int) -> Bool {
+  first_id <= entry.id < first_id + blocks.size and blocks[entry.id - first_id] == entry.block
+}
+
+spec fn any_holds<n>(trees: [Tree<n>], entry: Entry<n>) -> Bool {
+  any tree in trees { tree.holds(entry) }
+}
+
+spec fn Tree.holds<n>(self, entry: Entry<n>) -> Bool {
+  match @node {
+    :leaf(entries) => entries.has(entry)
+    :branch(halves) => any half in halves { half.holds(entry) }
+  }
+}
+
+proof fn bounds_contain<n>(tree: Tree<n>, entry: Entry<n>) {
+  claim if tree.holds(entry) { tree.bounds.contains(entry.block) }
+
+  if tree.node is :branch(halves) {
+    prove every half in halves {
+      if half.holds(entry) { half.bounds.contains(entry.block) }
+    } by {
+      bounds_contain(half, entry)
+    }
+  }
 }

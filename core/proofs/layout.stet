@@ -1,0 +1,91 @@
+part of layout
+
+pub proof fn Layout.is_one_to_one<n>(self, a: [Int; n], a_index: Int, b: [Int; n], b_index: Int) {
+  claim if @is_numbered(a, a_index) and @is_numbered(b, b_index) {
+    (a == b) == (a_index == b_index)
+  }
+
+  prove every i, piece in @pieces {
+    every j, other in @pieces {
+      if piece.block.has(a) and other.block.has(a) { i == j }
+    }
+  } by {
+    piece.block.overlap_is_a_shared_cell(other.block)
+    other.block.overlap_is_a_shared_cell(piece.block)
+  }
+
+  prove if a == b {
+    every piece in @pieces {
+      piece.block.has(a) == piece.block.has(b) and piece.block.offset(a) == piece.block.offset(b)
+    }
+  }
+
+  prove every piece in @pieces {
+    if piece.block.has(a) { 0 <= piece.block.offset(a) < piece.block.volume() }
+  } by {
+    piece.block.offset_is_in_range(a)
+  }
+
+  prove every piece in @pieces {
+    if piece.block.has(b) { 0 <= piece.block.offset(b) < piece.block.volume() }
+  } by {
+    piece.block.offset_is_in_range(b)
+  }
+
+  prove every piece in @pieces {
+    if piece.block.has(a)
+        and piece.block.has(b)
+        and piece.block.offset(a) == piece.block.offset(b) {
+      a == b
+    }
+  } by {
+    piece.block.offsets_differ(a, b)
+  }
+}
+
+proof fn appending_extends<n>(earlier: Layout<n>, later: Layout<n>) {
+  require earlier.pieces.size <= later.pieces.size
+  require every i, piece in earlier.pieces { later.pieces[i] == piece }
+  claim later.extends(earlier)
+
+  prove every i in earlier.pieces.size..later.pieces.size { later.pieces[i].start >= earlier.size }
+  prove every cell: [Int; n] {
+    every piece in later.pieces {
+      if piece.block.has(cell) { 0 <= piece.block.offset(cell) < piece.block.volume() }
+    }
+  } by {
+    piece.block.offset_is_in_range(cell)
+  }
+}
+
+proof fn counted_once_is_apart<n>(blocks: [Block<n>]) {
+  require every cell: [Int; n] { times_in(blocks, cell) <= 1 }
+  claim are_apart(blocks)
+
+  prove every j in 0..blocks.size {
+    every i in 0..j { not blocks[i].overlaps(blocks[j]) }
+  } by {
+    blocks[i].overlap_is_a_shared_cell(blocks[j])
+    prove every cell: [Int; n] { not (blocks[i].has(cell) and blocks[j].has(cell)) } by {
+      counted_twice(blocks, i, j, cell)
+    }
+  }
+}
+
+proof fn counted_twice<n>(blocks: [Block<n>], i: Int, j: Int, cell: [Int; n]) {
+  require 0 <= i < j < blocks.size
+  claim if blocks[i].has(cell) and blocks[j].has(cell) { times_in(blocks, cell) >= 2 }
+
+  prove times_in(blocks, cell) == times_in(blocks[..j], cell) + times_in(blocks[j..], cell)
+  prove blocks[..j][i] == blocks[i] and blocks[j..][0] == blocks[j]
+}
+
+proof fn total_grows<n>(blocks: [Block<n>], few: Int, many: Int) {
+  claim if 0 <= few <= many <= blocks.size {
+    total_volume(blocks, few) <= total_volume(blocks, many)
+  }
+
+  decreases many - few
+
+  if few < many { total_grows(blocks, few, many - 1) }
+}
