@@ -2,7 +2,7 @@
 
 import bytes { Bytes }
 import random { Rng }
-import ./block { Block }
+import ./block { Block, covers }
 import ./layout { Layout, TooLarge }
 import ./saving { Unreadable }
 import ./shuffle { Count, Shuffle }
@@ -22,6 +22,15 @@ pub Grid<n> is Bytes
 pub fn Grid.new<n>(seed: i128, blocks: [Block<n>], holes: [Block<n>] = []) -> Grid<n>
     fails TooLarge {
   require n > 0
+  claim if succeeds {
+    result.remaining() == result.size() and identical(result.rng, random.new(seed))
+  }
+
+  claim if succeeds {
+    every cell: [Int; n] {
+      result.status(cell) == if is_wanted(blocks, holes, cell) { :available } else { :outside }
+    }
+  }
 
   var grid = Grid { layout: Layout<n>.new(), shuffle: Shuffle.new(), rng: random.new(seed) }
   grid.add(blocks, holes)
@@ -41,6 +50,28 @@ pub fn Grid.status<n>(self, cell: [Int; n]) -> Status {
 
 // Deals one of the available cells, each equally likely, or returns none if there are none.
 pub fn Grid.draw<n>(edit self) -> [Int; n]? {
+  claim @size() == (old self).size()
+  claim (result is none) == ((old self).remaining() == 0)
+  claim if result is some(cell) {
+    (old self).status(cell) == :available
+      and @status(cell) == :dealt
+      and @remaining() == (old self).remaining() - 1
+  } else {
+    identical(self, old self)
+  }
+
+  claim every other: [Int; n] {
+    result == other or @status(other) == (old self).status(other)
+  }
+
+  // The cell is the one whose rank came up, in a single pick among all the ranks.
+  claim uniform.below.calls.size <= 1
+  claim if result is some(cell) {
+    any uniform.below(_, count) returned rank {
+      count == (old self).remaining() and (old self).has_rank(cell, rank)
+    }
+  }
+
   if @remaining() == 0 { return none }
   index = @shuffle.available_at(uniform.below(edit @rng, @shuffle.remaining()))
   @shuffle.deal(index)
@@ -49,6 +80,16 @@ pub fn Grid.draw<n>(edit self) -> [Int; n]? {
 
 // Deals a cell by name, so that no draw gives it. A refusal changes nothing.
 pub fn Grid.claim<n>(edit self, cell: [Int; n]) fails Refusal {
+  claim @size() == (old self).size()
+  claim succeeds == ((old self).status(cell) == :available)
+  claim if succeeds {
+    @status(cell) == :dealt and @remaining() == (old self).remaining() - 1
+  } else {
+    identical(self, old self)
+  }
+
+  claim every other: [Int; n] { other == cell or @status(other) == (old self).status(other) }
+
   index = @layout.index_of(cell) else fail :outside
   if @shuffle.is_dealt(index) { fail :already_dealt }
   @shuffle.deal(index)
@@ -57,6 +98,16 @@ pub fn Grid.claim<n>(edit self, cell: [Int; n]) fails Refusal {
 // Returns a cell that was drawn or claimed, which is then as likely to be drawn as any other. A
 // refusal changes nothing.
 pub fn Grid.put_back<n>(edit self, cell: [Int; n]) fails Refusal {
+  claim @size() == (old self).size()
+  claim succeeds == ((old self).status(cell) == :dealt)
+  claim if succeeds {
+    @status(cell) == :available and @remaining() == (old self).remaining() + 1
+  } else {
+    identical(self, old self)
+  }
+
+  claim every other: [Int; n] { other == cell or @status(other) == (old self).status(other) }
+
   index = @layout.index_of(cell) else fail :outside
   if not @shuffle.is_dealt(index) { fail :not_dealt }
   @shuffle.put_back(index)
@@ -68,6 +119,19 @@ pub fn Grid.put_back<n>(edit self, cell: [Int; n]) fails Refusal {
 pub fn Grid.add<n>(edit self, blocks: [Block<n>], holes: [Block<n>] = []) -> ignorable Count
     fails TooLarge {
   require n > 0
+  claim if succeeds {
+    @size() == (old self).size() + result and @remaining() == (old self).remaining() + result
+  } else {
+    identical(self, old self)
+  }
+
+  claim every cell: [Int; n] {
+    if succeeds and (old self).status(cell) == :outside and is_wanted(blocks, holes, cell) {
+      @status(cell) == :available
+    } else {
+      @status(cell) == (old self).status(cell)
+    }
+  }
 
   @layout.add(blocks, holes)
   added = @layout.size - @shuffle.size
@@ -80,3 +144,46 @@ pub fn Grid.save<n>(self) -> List<u8> { saving.save(self) }
 
 // Returns the grid that was saved, which goes on to deal just what the original would have.
 pub fn Grid.restore<n>(saved: [u8]) -> Grid<n> fails Unreadable { saving.restore<Grid<n>>(saved) }
+
+// These three laws match the available cells one to one with the ranks from 0 up to `remaining()`.
+// So that count is exact, and an even pick of a rank is an even pick of a cell.
+
+pub proof fn each_available_cell_has_a_rank<n>(grid: Grid<n>, cell: [Int; n]) {
+  require grid.status(cell) == :available
+  claim any rank: Count { rank < grid.remaining() and grid.has_rank(cell, rank) }
+
+  if grid.layout.index_of(cell) is some(index) {
+    prove grid.has_rank(cell, grid.shuffle.rank_of(index))
+  }
+}
+
+pub proof fn each_rank_has_an_available_cell<n>(grid: Grid<n>, rank: Count) {
+  require rank < grid.remaining()
+  claim any cell: [Int; n] { grid.has_rank(cell, rank) }
+  claim every cell: [Int; n] {
+    if grid.has_rank(cell, rank) and grid.status(cell) returns status { status == :available }
+  }
+
+  prove grid.has_rank(grid.layout.cell_at(grid.shuffle.available_at(rank)), rank)
+}
+
+pub proof fn ranks_are_not_shared<n>(
+  grid: Grid<n>,
+  a: [Int; n],
+  a_rank: Count,
+  b: [Int; n],
+  b_rank: Count,
+) {
+  require grid.has_rank(a, a_rank), grid.has_rank(b, b_rank)
+  claim (a == b) == (a_rank == b_rank)
+}
+
+spec fn Grid.has_rank<n>(self, cell: [Int; n], rank: Int) -> Bool {
+  any index: Count {
+    @layout.is_numbered(cell, index) and @shuffle.rank_of(index) == rank
+  }
+}
+
+spec fn is_wanted<n>(blocks: [Block<n>], holes: [Block<n>], cell: [Int; n]) -> Bool {
+  covers(blocks, cell) and not covers(holes, cell)
+}

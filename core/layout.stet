@@ -45,6 +45,11 @@ pub fn Layout.new<n>() -> Layout<n> {
 pub fn Layout.index_of<n>(self, cell: [Int; n]) -> Count? {
   claim (result is not none) == @has(cell)
   claim if result is some(index) { index < @size and @is_numbered(cell, index) }
+  claim every index: Count {
+    if @is_numbered(cell, index) { result == index }
+  } by {
+    if result is some(found) { @is_one_to_one(cell, index, cell, found) }
+  }
 
   ids = @overlapping(Block.of_cell(cell))
   prove every id, piece in @pieces { ids.has(id) == piece.block.has(cell) }
@@ -202,6 +207,7 @@ pub spec fn Layout.has<n>(self, cell: [Int; n]) -> Bool {
 }
 
 pub spec fn Layout.is_numbered<n>(self, cell: [Int; n], index: Int) -> Bool {
+  opaque
   any piece in @pieces {
     piece.block.has(cell) and index == piece.start + piece.block.offset(cell)
   }

@@ -1,6 +1,7 @@
 part of layout
 
 pub proof fn Layout.is_one_to_one<n>(self, a: [Int; n], a_index: Int, b: [Int; n], b_index: Int) {
+  about @is_numbered(a, a_index), @is_numbered(b, b_index)
   claim if @is_numbered(a, a_index) and @is_numbered(b, b_index) {
     (a == b) == (a_index == b_index)
   }
