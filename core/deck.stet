@@ -134,7 +134,11 @@ pub fn Deck.add(edit self, ranges: [Range], holes: [Range] = []) -> ignorable Co
 }
 
 // Returns the whole state as bytes, including that of the random generator.
-pub fn Deck.save(self) -> List<u8> { saving.save(self) }
+pub fn Deck.save(self) -> List<u8> {
+  tested claim Deck.restore(result).is_same(self)
+
+  saving.save(self)
+}
 
 // Returns the deck that was saved, which goes on to deal just what the original would have.
 pub fn Deck.restore(saved: [u8]) -> Deck fails Unreadable { saving.restore<Deck>(saved) }
@@ -174,4 +178,28 @@ spec fn Deck.has_rank(self, value: Int, rank: Int) -> Bool {
 
 spec fn is_wanted(ranges: [Range], holes: [Range], value: Int) -> Bool {
   covers(ranges, value) and not covers(holes, value)
+}
+
+// A save holds the stand-ins of these two parts, and the generator. Each part is read back as it
+// was.
+pub proof fn a_deck_reads_back(deck: Deck) {
+  claim Numbering.from_stand_in(deck.numbering.stand_in()) is some(numbering)
+    and numbering.is_same(deck.numbering)
+  claim Shuffle.from_stand_in(deck.shuffle.stand_in()) is some(shuffle)
+    and shuffle.is_same(deck.shuffle)
+}
+
+// A draw depends on nothing but the ranks and the generator, so such decks deal alike.
+pub proof fn same_decks_agree(a: Deck, b: Deck, value: Int, rank: Count) {
+  require a.is_same(b)
+  claim a.size() == b.size() and a.remaining() == b.remaining()
+  claim a.status(value) == b.status(value) and a.has_rank(value, rank) == b.has_rank(value, rank)
+
+  a.numbering.same_gives_same_index(b.numbering, value)
+}
+
+spec fn Deck.is_same(self, other: Deck) -> Bool {
+  @numbering.is_same(other.numbering)
+    and @shuffle.is_same(other.shuffle)
+    and identical(@rng, other.rng)
 }

@@ -140,7 +140,11 @@ pub fn Grid.add<n>(edit self, blocks: [Block<n>], holes: [Block<n>] = []) -> ign
 }
 
 // Returns the whole state as bytes, including that of the random generator.
-pub fn Grid.save<n>(self) -> List<u8> { saving.save(self) }
+pub fn Grid.save<n>(self) -> List<u8> {
+  tested claim Grid<n>.restore(result).is_same(self)
+
+  saving.save(self)
+}
 
 // Returns the grid that was saved, which goes on to deal just what the original would have.
 pub fn Grid.restore<n>(saved: [u8]) -> Grid<n> fails Unreadable { saving.restore<Grid<n>>(saved) }
@@ -186,4 +190,27 @@ spec fn Grid.has_rank<n>(self, cell: [Int; n], rank: Int) -> Bool {
 
 spec fn is_wanted<n>(blocks: [Block<n>], holes: [Block<n>], cell: [Int; n]) -> Bool {
   covers(blocks, cell) and not covers(holes, cell)
+}
+
+// A save holds the stand-ins of these two parts, and the generator. Each part is read back as it
+// was.
+pub proof fn a_grid_reads_back<n>(grid: Grid<n>) {
+  require n > 0
+  claim if Layout<n>.from_stand_in(grid.layout.stand_in()) returns restored {
+    restored is some(layout) and layout.is_same(grid.layout)
+  }
+
+  claim Shuffle.from_stand_in(grid.shuffle.stand_in()) is some(shuffle)
+    and shuffle.is_same(grid.shuffle)
+}
+
+// A draw depends on nothing but the ranks and the generator, so such grids deal alike.
+pub proof fn same_grids_agree<n>(a: Grid<n>, b: Grid<n>, cell: [Int; n], rank: Count) {
+  require a.is_same(b)
+  claim a.size() == b.size() and a.remaining() == b.remaining()
+  claim a.status(cell) == b.status(cell) and a.has_rank(cell, rank) == b.has_rank(cell, rank)
+}
+
+spec fn Grid.is_same<n>(self, other: Grid<n>) -> Bool {
+  @layout.is_same(other.layout) and @shuffle.is_same(other.shuffle) and identical(@rng, other.rng)
 }

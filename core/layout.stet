@@ -168,11 +168,28 @@ fn place<n>(blocks: [Block<n>], start: Count) -> (List<Piece<n>>, Count) fails T
 
 // A layout is saved as its pieces, in order of their indexes.
 pub Layout<n> is StandIn {
-  fn stand_in(self) -> List<Block<n>> { @pieces.map(piece => piece.block) }
+  fn stand_in(self) -> List<Block<n>> {
+    claim @is_saved_as(result)
+
+    @pieces.map(piece => piece.block)
+  }
 
   fn from_stand_in(take blocks: List<Block<n>>) -> Layout<n>? {
+    claim every original: Layout<n> {
+      if n > 0 and original.is_saved_as(old blocks) {
+        result is some(restored) and restored.is_same(original)
+      }
+    }
+
+    prove every original: Layout<n> {
+      if original.is_saved_as(blocks) { are_placed(original.pieces, blocks, original.size) }
+    } by {
+      filled_is_placed(original.pieces, blocks, original.size)
+    }
+
     if n == 0 { return none }  // A grid has at least one axis.
     (pieces, size) = place(blocks, 0) catch TooLarge {} { return none }
+    proof filled_is_placed(pieces, blocks, size)
     var finder = Finder<n>.new()
     finder.add(blocks)
 
@@ -220,6 +237,15 @@ pub spec fn Layout.extends<n>(self, earlier: Layout<n>) -> Bool {
       earlier.is_numbered(cell, index) == (index < earlier.size and @is_numbered(cell, index))
     }
   }
+}
+
+// Every cell has the same index in both.
+pub spec fn Layout.is_same<n>(self, other: Layout<n>) -> Bool {
+  @size == other.size and @pieces == other.pieces
+}
+
+spec fn Layout.is_saved_as<n>(self, blocks: [Block<n>]) -> Bool {
+  blocks.size == @pieces.size and every i, piece in @pieces { blocks[i] == piece.block }
 }
 
 // The pieces use each index from `start` up to `end` once, in order.

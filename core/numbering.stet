@@ -128,6 +128,7 @@ type Stretch { is_inside: Bool, last: Int }
 
 fn Numbering.stretch_from(self, first: Int) -> Stretch {
   claim result.last >= first
+  claim result.is_inside or result.last == Int.max_value() or @has(result.last + 1)
   claim every value: Int {
     if first <= value <= result.last { @has(value) == result.is_inside }
   }
@@ -162,6 +163,10 @@ fn Numbering.append(edit self, range: Range) {
 
   claim @extends(old self)
   claim every value: Int { @has(value) == ((old self).has(value) or range.has(value)) }
+  claim @size == old @size + range.size()
+  claim every value: Int {
+    if range.has(value) { @is_numbered(value, old @size + value - range.first) }
+  }
 
   // A run that overlapped the range would share the later of their first values with it.
   prove every run in @runs {
@@ -187,14 +192,39 @@ fn Numbering.append(edit self, range: Range) {
 
 // A numbering is saved as its runs, in order of their indexes.
 pub Numbering is StandIn {
-  fn stand_in(self) -> List<Range> { @runs.map(run => run.values) }
+  fn stand_in(self) -> List<Range> {
+    claim @is_saved_as(result)
+
+    @runs.map(run => run.values)
+  }
 
   fn from_stand_in(take ranges: List<Range>) -> Numbering? {
+    claim every original: Numbering {
+      if original.is_saved_as(old ranges) {
+        result is some(restored) and restored.is_same(original)
+      }
+    }
+
     var numbering = Numbering.new()
-    for range in ranges {
+    for at, range in ranges {
+      invariant every original: Numbering {
+        if original.is_saved_as(ranges) { numbering.has_first_runs_of(original, at) }
+      }
+
+      invariant every value: Int {
+        numbering.has(value) == any i in 0..at { ranges[i].has(value) }
+      }
+
       stretch = numbering.stretch_from(range.first)
+      prove if stretch.is_inside { numbering.has(range.first) }
       if stretch.is_inside or stretch.last < range.last { return none }
       numbering.append(range)
+    }
+
+    prove every original: Numbering {
+      if original.is_saved_as(ranges) { numbering.is_same(original) }
+    } by {
+      having_all_runs_is_same(numbering, original)
     }
 
     numbering
@@ -226,8 +256,58 @@ pub spec fn Numbering.extends(self, earlier: Numbering) -> Bool {
   }
 }
 
+// Every value has the same index in both.
+pub spec fn Numbering.is_same(self, other: Numbering) -> Bool {
+  @size == other.size and every value: Int {
+    every index: Count {
+      @is_numbered(value, index) == other.is_numbered(value, index)
+    }
+  }
+}
+
+spec fn Numbering.is_saved_as(self, ranges: [Range]) -> Bool {
+  ranges.size == @runs.size and every i, run in @runs { ranges[i] == run.values }
+}
+
+spec fn Numbering.has_first_runs_of(self, whole: Numbering, count: Int) -> Bool {
+  @size == (if 0 <= count < whole.runs.size { whole.runs[count].start } else { whole.size })
+    and every i, run in whole.runs {
+      every value: Int {
+        if i < count and run.values.has(value) {
+          @is_numbered(value, run.start + value - run.values.first)
+        }
+      }
+    }
+}
+
 spec fn Run.end(self) -> Int { @start + @values.last - @values.first + 1 }
 
 spec fn are_apart(a: Run, b: Run) -> Bool {
   a.values.last < b.values.first or b.values.last < a.values.first
+}
+
+proof fn having_all_runs_is_same(a: Numbering, whole: Numbering) {
+  require a.has_first_runs_of(whole, whole.runs.size)
+  claim a.is_same(whole)
+
+  prove every value: Int {
+    every index: Count {
+      a.is_numbered(value, index) == whole.is_numbered(value, index)
+    }
+  } by {
+    prove if whole.is_numbered(value, index) { a.is_numbered(value, index) }
+    if index < whole.size {
+      owner = whole.value_at(index)
+      prove a.is_numbered(owner, index)
+      prove if a.is_numbered(value, index) { value == owner }
+    }
+  }
+}
+
+pub proof fn Numbering.same_gives_same_index(self, other: Numbering, value: Int) {
+  require @is_same(other)
+  claim @index_of(value) == other.index_of(value)
+
+  if @index_of(value) is some(index) { prove other.is_numbered(value, index) }
+  if other.index_of(value) is some(index) { prove @is_numbered(value, index) }
 }

@@ -59,6 +59,12 @@ const first_grid =
     + "9086c171831c74fcbefcfa016162000405a301b5c7a202c090f8bb00000000a202c090f8bb00000202a202c090f8"
     + "bb0101000286e02137"
 
+test "a save is still written as the first version wrote it" {
+  deck = codec.from_hex(first_deck) else panic("it's hex")
+  grid = codec.from_hex(first_grid) else panic("it's hex")
+  expect Deck.restore(deck).save() == deck and Grid<2>.restore(grid).save() == grid
+}
+
 test "the first version's saves are still read" {
   var deck = Deck.restore(codec.from_hex(first_deck) else panic("it's hex"))
   for value in [1, 7, 2, 6, 9, 3] { expect deck.draw() == value }

@@ -90,3 +90,17 @@ proof fn total_grows<n>(blocks: [Block<n>], few: Int, many: Int) {
 
   if few < many { total_grows(blocks, few, many - 1) }
 }
+
+spec fn are_placed<n>(pieces: [Piece<n>], blocks: [Block<n>], size: Int) -> Bool {
+  size == total_volume(blocks, blocks.size)
+    and every i, piece in pieces { piece.start == total_volume(blocks, i) }
+}
+
+// The blocks alone decide where each piece starts.
+proof fn filled_is_placed<n>(pieces: [Piece<n>], blocks: [Block<n>], size: Int) {
+  require fill(pieces, 0, size), pieces.size == blocks.size
+  require every i, piece in pieces { piece.block == blocks[i] }
+  claim are_placed(pieces, blocks, size)
+
+  prove every i in 0..pieces.size { pieces[i].start == total_volume(blocks, i) }
+}
