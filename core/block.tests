@@ -1,8 +1,8 @@
-import /tests/small_blocks { Corners, all_cells, is_in_any, to_blocks }
+import /tests/small_blocks { Corners, World }
 
-test "a block's offsets count its cells in order" (corners: Corners) {
-  block = to_blocks([corners])[0]
-  cells = all_cells.filter(cell => is_in_any([corners], cell))
+test "a block's offsets count its cells in order" (world: World<3>, corners: Corners<3>) {
+  block = world.blocks([corners])[0]
+  cells = world.cells().filter(cell => world.is_in_any([corners], cell))
   expect block.size() == cells.size
   for offset, cell in cells {
     expect block.offset_of(cell) == offset and block.cell_at(offset) == cell

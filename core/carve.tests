@@ -1,13 +1,14 @@
-import /tests/small_blocks { Corners, all_cells, is_in_any, to_blocks }
+import /tests/small_blocks { Corners, World }
 
 test "each cell that's wanted is in one piece, and no other is" (
-  wanted: List<Corners>,
-  holes: List<Corners>,
+  world: World<3>,
+  wanted: List<Corners<3>>,
+  holes: List<Corners<3>>,
 ) {
-  pieces = carve(to_blocks(wanted), to_blocks(holes))
+  pieces = carve(world.blocks(wanted), world.blocks(holes))
   var total = 0
-  for cell in all_cells {
-    expected = Int(is_in_any(wanted, cell) and not is_in_any(holes, cell))
+  for cell in world.cells() {
+    expected = Int(world.is_in_any(wanted, cell) and not world.is_in_any(holes, cell))
     expect pieces.count(piece => piece.contains(Block.of_cell(cell))) == expected
     total += expected
   }

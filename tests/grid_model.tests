@@ -1,26 +1,24 @@
 // Compares a grid with a map that lists every cell.
 
 import unused { Grid, Status }
-import ./small_blocks { Coordinate, Corners, all_cells, is_in_any, to_blocks }
+import ./small_blocks { Coordinate, Corners, World }
 
-type Cell = [Int; 3]
-type Model = Map<Cell, Status>
-type Place = [Coordinate; 3]
-data Domain { blocks: List<Corners>, holes: List<Corners> }
+type Model<n> = Map<[Int; n], Status>
+data Domain<n> { blocks: List<Corners<n>>, holes: List<Corners<n>> }
 
 // A named cell has seldom been dealt, so `put_back_first` picks one that has.
-type Step =
+type Step<n> =
   | draw
-  | claim_cell(Place)
-  | put_back(Place)
+  | claim_cell([Coordinate; n])
+  | put_back([Coordinate; n])
   | put_back_first
-  | add(Domain)
+  | add(Domain<n>)
   | save_and_restore
 
-fn add_to(edit model: Model, domain: Domain) -> Int {
+fn add_to<n>(edit model: Model<n>, domain: Domain<n>, world: World<n>) -> Int {
   var added = 0
-  for cell in all_cells {
-    is_described = is_in_any(domain.blocks, cell) and not is_in_any(domain.holes, cell)
+  for cell in world.cells() {
+    is_described = world.is_in_any(domain.blocks, cell) and not world.is_in_any(domain.holes, cell)
     if is_described and model[cell] == :outside {
       model[cell] = :available
       added += 1
@@ -30,7 +28,7 @@ fn add_to(edit model: Model, domain: Domain) -> Int {
   added
 }
 
-fn claim_cell(edit grid: Grid<3>, edit model: Model, cell: Cell) {
+fn claim_cell<n>(edit grid: Grid<n>, edit model: Model<n>, cell: [Int; n]) {
   match model[cell] {
     :available => {
       grid.claim(cell)
@@ -41,7 +39,7 @@ fn claim_cell(edit grid: Grid<3>, edit model: Model, cell: Cell) {
   }
 }
 
-fn put_back(edit grid: Grid<3>, edit model: Model, cell: Cell) {
+fn put_back<n>(edit grid: Grid<n>, edit model: Model<n>, cell: [Int; n]) {
   match model[cell] {
     :dealt => {
       grid.put_back(cell)
@@ -52,7 +50,7 @@ fn put_back(edit grid: Grid<3>, edit model: Model, cell: Cell) {
   }
 }
 
-fn draw(edit grid: Grid<3>, edit model: Model) {
+fn draw<n>(edit grid: Grid<n>, edit model: Model<n>) {
   if grid.draw() is some(cell) {
     expect model.get(cell) == :available
     model[cell] = :dealt
@@ -61,37 +59,37 @@ fn draw(edit grid: Grid<3>, edit model: Model) {
   }
 }
 
-fn take_step(edit grid: Grid<3>, edit model: Model, step: Step) {
+fn take_step<n>(edit grid: Grid<n>, edit model: Model<n>, step: Step<n>, world: World<n>) {
   match step {
     :draw => draw(edit grid, edit model)
-    :claim_cell([x, y, z]) => claim_cell(edit grid, edit model, [x, y, z])
-    :put_back([x, y, z]) => put_back(edit grid, edit model, [x, y, z])
-    :put_back_first => if all_cells.first_where(cell => model[cell] == :dealt) is some(cell) {
+    :claim_cell(place) => claim_cell(edit grid, edit model, world.cell(place))
+    :put_back(place) => put_back(edit grid, edit model, world.cell(place))
+    :put_back_first => if world.cells().first_where(cell => model[cell] == :dealt) is some(cell) {
       put_back(edit grid, edit model, cell)
     }
     :add(domain) => {
-      expect grid.add(to_blocks(domain.blocks), to_blocks(domain.holes))
-        == add_to(edit model, domain)
+      expect grid.add(world.blocks(domain.blocks), world.blocks(domain.holes))
+        == add_to(edit model, domain, world)
     }
     :save_and_restore => {
       var original = copy grid
-      grid = Grid<3>.restore(grid.save())
+      grid = Grid<n>.restore(grid.save())
       var restored = copy grid
-      for _ in 0..=all_cells.size { expect restored.draw() == original.draw() }
+      for _ in 0..=model.size { expect restored.draw() == original.draw() }
     }
   }
 }
 
-test "a grid agrees with the model after every step" (
-  seed: Int,
-  domain: Domain,
-  steps: List<Step>,
-) {
-  var grid = Grid(seed, to_blocks(domain.blocks), to_blocks(domain.holes))
-  var model = Map.of(all_cells, cell => (cell, Status.outside))
-  _ = add_to(edit model, domain)
+// Everything that's generated for one run.
+data Run<n> { seed: Int, world: World<n>, domain: Domain<n>, steps: List<Step<n>> }
+
+fn compare<n>(run: Run<n>) {
+  Run { seed, world, domain, steps } = run
+  var grid = Grid(seed, world.blocks(domain.blocks), world.blocks(domain.holes))
+  var model = Map.of(world.cells(), cell => (cell, Status.outside))
+  _ = add_to(edit model, domain, world)
   for step in steps {
-    take_step(edit grid, edit model, step)
+    take_step(edit grid, edit model, step, world)
     expect grid.remaining() == model.count((_, status) => status == :available)
     expect grid.size() == model.count((_, status) => status != :outside)
     for cell, status in model { expect grid.status(cell) == status }
@@ -99,4 +97,22 @@ test "a grid agrees with the model after every step" (
 
   while grid.remaining() > 0 { draw(edit grid, edit model) }
   expect model.all((_, status) => status != :available)
+}
+
+test "a grid agrees with the model after every step, in one dimension" (run: Run<1>) {
+  compare(run)
+}
+
+test "a grid agrees with the model after every step, in two dimensions" (run: Run<2>) {
+  compare(run)
+}
+
+test "a grid agrees with the model after every step, in three dimensions" (run: Run<3>) {
+  set_time_limit(120s)
+  compare(run)
+}
+
+test "a grid agrees with the model after every step, in four dimensions" (run: Run<4>) {
+  set_time_limit(120s)
+  compare(run)
 }

@@ -5,20 +5,63 @@ import /core/range { Range }
 
 pub type Coordinate = Int where -2 <= it <= 2
 
-// Two opposite corners of a block.
-pub data Corners { a: [Coordinate; 3], b: [Coordinate; 3] }
+// Two opposite corners of a block, counted from the world's center.
+pub data Corners<n> { a: [Coordinate; n], b: [Coordinate; n] }
 
-pub fn to_blocks(all: [Corners]) -> List<Block<3>> {
-  all.map(Corners { a, b } => Block([side(a[0], b[0]), side(a[1], b[1]), side(a[2], b[2])]))
+// Where the world lies on one axis.
+pub table Spot | center: Int {
+  around_zero  | 0
+  lowest       | Int.min_value() + 2
+  highest      | Int.max_value() - 2
+  far          | 1 << 32
 }
 
-fn side(a: Int, b: Int) -> Range { Range(min(a, b), max(a, b)) }
+// The cells that are within two steps of its center on every axis.
+pub data World<n> { spots: [Spot; n] }
 
-pub fn is_in_any(all: [Corners], cell: [Int; 3]) -> Bool {
-  all.any(Corners { a, b } => {
-    [0, 1, 2].all(axis => a[axis] <= cell[axis] <= b[axis] or b[axis] <= cell[axis] <= a[axis])
+pub fn World.cell<n>(self, place: [Coordinate; n]) -> [Int; n] {
+  var cell = [0; n]
+  for axis, spot in @spots { cell[axis] = spot.center + place[axis] }
+  cell
+}
+
+// Lists the cells in order, with the last axis changing fastest.
+pub fn World.cells<n>(self) -> List<[Int; n]> {
+  var cells: List<[Int; n]> = [[0; n]]
+  for axis, spot in @spots {
+    var longer = List<[Int; n]>()
+    for cell in cells {
+      for step in -2..=2 {
+        var next = copy cell
+        next[axis] = spot.center + step
+        longer.push(next)
+      }
+    }
+
+    cells = longer
+  }
+
+  cells
+}
+
+pub fn World.blocks<n>(self, all: [Corners<n>]) -> List<Block<n>> {
+  all.map(corners => {
+    a = @cell(corners.a)
+    b = @cell(corners.b)
+    var sides = [Range(0, 0); n]
+    for axis in 0..n {
+      sides[axis] = Range(min(a[axis], b[axis]), max(a[axis], b[axis]))
+    }
+
+    Block(sides)
   })
 }
 
-pub const all_cells: List<[Int; 3]> =
-  List.filled_by(125, i => [i / 25 - 2, i / 5 % 5 - 2, i % 5 - 2])
+pub fn World.is_in_any<n>(self, all: [Corners<n>], cell: [Int; n]) -> Bool {
+  all.any(Corners { a, b } => {
+    every axis, spot in @spots {
+      at = cell[axis] - spot.center
+      a[axis] <= at <= b[axis] or b[axis] <= at <= a[axis]
+    }
+  })
+}
