@@ -5,6 +5,9 @@
 
 pub module
 
+// Every index, sum and conversion in core/ has to be proved safe.
+must only panic explicitly
+
 import ./core/block
 import ./core/deck
 import ./core/grid

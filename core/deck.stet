@@ -1,7 +1,5 @@
 // A deck of integers: a numbering gives each value an index, and a shuffle deals the indexes.
 
-must only panic explicitly
-
 import bytes { Bytes }
 import random { Rng }
 import ./numbering { Numbering, covers }

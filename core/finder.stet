@@ -29,7 +29,7 @@ pub fn Finder.new<n>() -> Finder<n> {
 
 // Adds some blocks. A block's id is the number of those that were added before it.
 pub fn Finder.add<n>(edit self, blocks: [Block<n>]) {
-  require n > 0
+  require n > 0, @size + blocks.size <= 1 << 56
   claim @size == old @size + blocks.size
   claim every entry: Entry<n> {
     @has(entry) == ((old self).has(entry) or is_listed(entry, blocks, old @size))

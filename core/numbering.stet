@@ -1,8 +1,6 @@
 // Gives each value in a union of ranges an index, counting from 0 with no gaps. A value keeps its
 // index when more are added, so a shuffle of the indexes stays valid.
 
-must only panic explicitly
-
 import sorted { SortedMap }
 import ./range { Range }
 import ./shuffle { Count }

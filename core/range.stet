@@ -1,7 +1,5 @@
 // Ranges of integers that include both of their ends, so that one can reach the largest Int.
 
-must only panic explicitly
-
 import ./shuffle { Count }
 
 pub data Range { first: Int, last: Int } where first <= last

@@ -1,8 +1,6 @@
 // Saved state is Stet's binary format, followed by a CRC-32 of it. Without the checksum, a flipped
 // bit could pass for another valid state, and a value could be dealt twice.
 
-must only panic explicitly
-
 import bytes { Anywhere, Bytes }
 import crc
 

@@ -7,8 +7,6 @@
 //
 // The dealt part comes first so that the row can grow without moving anything.
 
-must only panic explicitly
-
 // A number of values, or the index of one. The range of all Ints has too many values for an Int.
 pub type Count = i128 where it >= 0
 

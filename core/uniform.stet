@@ -1,5 +1,3 @@
-must only panic explicitly
-
 import random { Rng }
 import ./shuffle { Count }
 
