@@ -55,3 +55,16 @@ test "every available cell is equally likely, whatever piece it's in" {
 
   expect tally.size == 14 and is_even(tally.values())
 }
+
+test "what a grid stores grows with its draws, and not with its size" {
+  var grid = Grid(1, [square(1, 1 << each(10, 30, 62))], holes: [square(5, 9)])
+  unused_size = grid.save().size
+  expect unused_size < 400
+
+  var cells = List<[Int; 2]>()
+  for _ in 0..100 { cells.push(grid.draw() else panic("the grid ran out")) }
+  expect grid.save().size < unused_size + 40 * cells.size
+
+  for cell in cells { grid.put_back(cell) }
+  expect grid.save().size < unused_size + 10  // The generator's state may take other sizes.
+}
