@@ -66,6 +66,8 @@ internal fn Block.cell_at<n>(self, offset: Count) -> [Int; n] {
   var cell = [0; n], rest = offset
   for axis, side in reverse @sides {
     invariant rest == quotient(@sides, offset, axis)
+
+    // Each axis that's done holds its digit of the offset.
     invariant every later in axis..n { cell[later] == digit(@sides, offset, later) }
 
     cell[axis] = Int(rest % side.size() + side.first)

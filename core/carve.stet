@@ -37,13 +37,6 @@ fn carve_region<n>(
 
   if wanted.is_empty() or all_holes.any(hole => hole.contains(region)) { return }
   holes = all_holes.filter(hole => hole.overlaps(region))
-  prove every cell: [Int; n] {
-    if region.has(cell) { covers(wanted, cell) == covers(all_wanted, cell) }
-  }
-
-  prove every cell: [Int; n] {
-    if region.has(cell) { covers(holes, cell) == covers(all_holes, cell) }
-  }
 
   // With no edge inside the region, each block that overlaps it has all of it.
   (axis, at) = middle_edge(region, wanted + holes) else return pieces.push(region)

@@ -37,13 +37,9 @@ pub fn Finder.add<n>(edit self, blocks: [Block<n>]) {
 
   if blocks.is_empty() { return }
   var entries = List.filled_by(blocks.size, i => Entry { block: blocks[i], id: @size + i })
-  prove every entry: Entry<n> { entries.has(entry) == is_listed(entry, blocks, @size) } by {
-    prove if is_listed(entry, blocks, @size) { entries[entry.id - @size] == entry }
-  }
 
   @size += blocks.size
   while @trees.last() is some(tree) and tree.size <= 2 * entries.size {
-    invariant entries.size > 0
     invariant every entry: Entry<n> {
       (any_holds(@trees, entry) or entries.has(entry))
         == ((old self).has(entry) or is_listed(entry, blocks, old @size))
@@ -130,9 +126,6 @@ fn build<n>(edit entries: [Entry<n>]) -> Tree<n> {
   var bounds = entries[0].block
   for at, entry in entries {
     invariant every i in 0..at { bounds.contains(entries[i].block) }
-    invariant every outer: Block<n> {
-      if every other in entries { outer.contains(other.block) } { outer.contains(bounds) }
-    }
 
     bounds = bounds.joined(entry.block)
   }
@@ -144,7 +137,6 @@ fn build<n>(edit entries: [Entry<n>]) -> Tree<n> {
   // Split on the axis where the halves overlap least, so that a search seldom has to enter both.
   var best_axis: Size = 0, least_overlap = entries.size
   for axis in 0..n {
-    invariant best_axis < n
     invariant is_permutation(entries, old entries)
 
     overlap = halve(edit entries, axis)
@@ -154,9 +146,6 @@ fn build<n>(edit entries: [Entry<n>]) -> Tree<n> {
   _ = halve(edit entries, best_axis)
   middle = entries.size / 2
   prove every entry: Entry<n> { entries.has(entry) == (old entries).has(entry) }
-  prove every entry: Entry<n> {
-    entries.has(entry) == (entries[..middle].has(entry) or entries[middle..].has(entry))
-  }
 
   halves: List<Tree<n>> = [build(edit entries[..middle]), build(edit entries[middle..])]
   Tree { bounds, size: entries.size, node: :branch(halves) }
@@ -176,8 +165,6 @@ fn halve<n>(edit entries: [Entry<n>], axis: Size) -> Size {
   // Those below the border go first, and then those on it.
   var placed: Size = 0
   for at in 0..entries.size {
-    invariant placed <= at and is_permutation(entries, old entries)
-
     if entries[at].block.sides[axis].first < border {
       entries.swap(placed, at)
       placed += 1
@@ -185,8 +172,6 @@ fn halve<n>(edit entries: [Entry<n>], axis: Size) -> Size {
   }
 
   for at in placed..entries.size {
-    invariant placed <= at and is_permutation(entries, old entries)
-
     if entries[at].block.sides[axis].first == border {
       entries.swap(placed, at)
       placed += 1

@@ -47,12 +47,9 @@ pub fn Layout.index_of<n>(self, cell: [Int; n]) -> Count? {
   claim if result is some(index) { index < @size and @is_numbered(cell, index) }
   claim every index: Count {
     if @is_numbered(cell, index) { result == index }
-  } by {
-    if result is some(found) { @is_one_to_one(cell, index, cell, found) }
   }
 
   ids = @overlapping(Block.of_cell(cell))
-  prove every id, piece in @pieces { ids.has(id) == piece.block.has(cell) }
   piece = @pieces[try ids.first()]
   piece.start + piece.block.offset_of(cell)
 }
@@ -76,12 +73,8 @@ pub fn Layout.add<n>(edit self, blocks: [Block<n>], holes: [Block<n>]) fails Too
   }
 
   in_the_way = @blocks_overlapping(blocks)
-  prove every cell: [Int; n] {
-    covers(holes + in_the_way, cell) == (covers(holes, cell) or covers(in_the_way, cell))
-  }
 
   fresh = carve(blocks, holes + in_the_way)
-  prove every cell: [Int; n] { covers(fresh, cell) == (times_in(fresh, cell) > 0) }
   proof counted_once_is_apart(fresh)
   @append(fresh)
 }
@@ -155,7 +148,6 @@ fn place<n>(blocks: [Block<n>], start: Count) -> (List<Piece<n>>, Count) fails T
   var pieces = List<Piece<n>>(), end = start
   for at, block in blocks {
     invariant pieces.size == at and end == start + total_volume(blocks, at)
-    invariant fill(pieces, start, end) and every i, piece in pieces { piece.block == blocks[i] }
 
     proof total_grows(blocks, at + 1, blocks.size)
     pieces.push(Piece { block, start: end })
@@ -183,8 +175,6 @@ pub Layout<n> is StandIn {
 
     prove every original: Layout<n> {
       if original.is_saved_as(blocks) { are_placed(original.pieces, blocks, original.size) }
-    } by {
-      filled_is_placed(original.pieces, blocks, original.size)
     }
 
     if n == 0 { return none }  // A grid has at least one axis.
@@ -205,12 +195,7 @@ fn has_overlap<n>(blocks: [Block<n>], finder: Finder<n>) -> Bool {
 
   prove every id, block in blocks { finder.has(Entry { block, id }) }
   for id, block in blocks {
-    invariant every j in 0..id {
-      every i in 0..j { not blocks[i].overlaps(blocks[j]) }
-    }
-
     others = finder.overlapping(block)
-    prove every i in 0..id { others.has(i) == blocks[i].overlaps(block) }
     if others.any(other => other < id) { return true }
   }
 

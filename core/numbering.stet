@@ -297,7 +297,6 @@ proof fn having_all_runs_is_same(a: Numbering, whole: Numbering) {
     if index < whole.size {
       owner = whole.value_at(index)
       prove a.is_numbered(owner, index)
-      prove if a.is_numbered(value, index) { value == owner }
     }
   }
 }

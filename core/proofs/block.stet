@@ -72,10 +72,7 @@ proof fn offset_gives_digits(sides: [Range], a: [Int], b: [Int], axes: Int) {
   require offset_in(sides, a, axes) == offset_in(sides, b, axes)
   claim every axis in 0..axes { a[axis] == b[axis] }
 
-  if axes > 0 {
-    prove offset_in(sides, a, axes - 1) == offset_in(sides, b, axes - 1)
-    offset_gives_digits(sides, a, b, axes - 1)
-  }
+  if axes > 0 { offset_gives_digits(sides, a, b, axes - 1) }
 }
 
 proof fn quotient_fits(sides: [Range], offset: Int, axis: Int) {

@@ -15,22 +15,10 @@ pub proof fn Layout.is_one_to_one<n>(self, a: [Int; n], a_index: Int, b: [Int; n
     other.block.overlap_is_a_shared_cell(piece.block)
   }
 
-  prove if a == b {
-    every piece in @pieces {
-      piece.block.has(a) == piece.block.has(b) and piece.block.offset(a) == piece.block.offset(b)
-    }
-  }
-
   prove every piece in @pieces {
     if piece.block.has(a) { 0 <= piece.block.offset(a) < piece.block.volume() }
   } by {
     piece.block.offset_is_in_range(a)
-  }
-
-  prove every piece in @pieces {
-    if piece.block.has(b) { 0 <= piece.block.offset(b) < piece.block.volume() }
-  } by {
-    piece.block.offset_is_in_range(b)
   }
 
   prove every piece in @pieces {
@@ -54,8 +42,6 @@ proof fn appending_extends<n>(earlier: Layout<n>, later: Layout<n>) {
     every piece in later.pieces {
       if piece.block.has(cell) { 0 <= piece.block.offset(cell) < piece.block.volume() }
     }
-  } by {
-    piece.block.offset_is_in_range(cell)
   }
 }
 
@@ -67,18 +53,7 @@ proof fn counted_once_is_apart<n>(blocks: [Block<n>]) {
     every i in 0..j { not blocks[i].overlaps(blocks[j]) }
   } by {
     blocks[i].overlap_is_a_shared_cell(blocks[j])
-    prove every cell: [Int; n] { not (blocks[i].has(cell) and blocks[j].has(cell)) } by {
-      counted_twice(blocks, i, j, cell)
-    }
   }
-}
-
-proof fn counted_twice<n>(blocks: [Block<n>], i: Int, j: Int, cell: [Int; n]) {
-  require 0 <= i < j < blocks.size
-  claim if blocks[i].has(cell) and blocks[j].has(cell) { times_in(blocks, cell) >= 2 }
-
-  prove times_in(blocks, cell) == times_in(blocks[..j], cell) + times_in(blocks[j..], cell)
-  prove blocks[..j][i] == blocks[i] and blocks[j..][0] == blocks[j]
 }
 
 proof fn total_grows<n>(blocks: [Block<n>], few: Int, many: Int) {
