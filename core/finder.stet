@@ -135,15 +135,15 @@ fn build<n>(edit entries: [Entry<n>]) -> Tree<n> {
   }
 
   // Split on the axis where the halves overlap least, so that a search seldom has to enter both.
-  var best_axis: Size = 0, least_overlap = entries.size
-  for axis in 0..n {
-    invariant is_permutation(entries, old entries)
+  var best = plan_cut(entries, 0)
+  for axis in 1..n {
+    invariant best.axis < n
 
-    overlap = halve(edit entries, axis)
-    if overlap < least_overlap { (best_axis, least_overlap) = (axis, overlap) }
+    cut = plan_cut(entries, axis)
+    if cut.overlap < best.overlap { best = cut }
   }
 
-  _ = halve(edit entries, best_axis)
+  halve(edit entries, best)
   middle = entries.size / 2
   prove every entry: Entry<n> { entries.has(entry) == (old entries).has(entry) }
 
@@ -151,16 +151,27 @@ fn build<n>(edit entries: [Entry<n>]) -> Tree<n> {
   Tree { bounds, size: entries.size, node: :branch(halves) }
 }
 
-// Moves the entries that begin lowest on the axis to the first half, and returns how many of those
-// reach into the second.
-fn halve<n>(edit entries: [Entry<n>], axis: Size) -> Size {
+// A way to halve some entries: the first half has those that begin lowest on the axis, and
+// `overlap` of them reach `border`, where the second half begins.
+data Cut { axis: Size, border: Int, overlap: Int }
+
+fn plan_cut<n>(entries: [Entry<n>], axis: Size) -> Cut {
   require axis < n, entries.size > 0
-  claim is_permutation(entries, old entries)
+  claim result.axis == axis
 
   middle = entries.size / 2
   var firsts = entries.map(entry => entry.block.sides[axis].first)
   sorted.select_nth(edit firsts, middle, (a, b) => a < b)
   border = firsts[middle]
+  clear = entries.count(entry => entry.block.sides[axis].last < border)
+  Cut { axis, border, overlap: middle - clear }
+}
+
+fn halve<n>(edit entries: [Entry<n>], cut: Cut) {
+  require cut.axis < n
+  claim is_permutation(entries, old entries)
+
+  Cut { axis, border, .. } = cut
 
   // Those below the border go first, and then those on it.
   var placed: Size = 0
@@ -177,8 +188,6 @@ fn halve<n>(edit entries: [Entry<n>], axis: Size) -> Size {
       placed += 1
     }
   }
-
-  entries[..middle].count(entry => entry.block.sides[axis].last >= border)
 }
 
 // Whether the finder has just these blocks, with their positions as their ids.
