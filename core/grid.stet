@@ -182,7 +182,7 @@ pub proof fn ranks_are_not_shared<n>(
   claim (a == b) == (a_rank == b_rank)
 }
 
-spec fn Grid.has_rank<n>(self, cell: [Int; n], rank: Int) -> Bool {
+pub spec fn Grid.has_rank<n>(self, cell: [Int; n], rank: Int) -> Bool {
   any index: Count {
     @layout.is_numbered(cell, index) and @shuffle.rank_of(index) == rank
   }
@@ -211,6 +211,6 @@ pub proof fn same_grids_agree<n>(a: Grid<n>, b: Grid<n>, cell: [Int; n], rank: C
   claim a.status(cell) == b.status(cell) and a.has_rank(cell, rank) == b.has_rank(cell, rank)
 }
 
-spec fn Grid.is_same<n>(self, other: Grid<n>) -> Bool {
+pub spec fn Grid.is_same<n>(self, other: Grid<n>) -> Bool {
   @layout.is_same(other.layout) and @shuffle.is_same(other.shuffle) and identical(@rng, other.rng)
 }
