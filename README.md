@@ -63,19 +63,27 @@ test/scale.stet printed these times on one machine:
 | Putting back 100,000 cells of that grid | 0.3 s |
 
 ## What's proved
-For a `Deck`:
-- A new deck has just the values that are in its ranges and in none of its holes, and all are available.
-- A draw or a claim only deals an available value, and a dealt value stays dealt until it's put back. Neither they nor `put_back` change any other value, or panic while there's memory.
-- A draw gives none just when nothing is available. A claim succeeds just when its value is available, and `put_back` just when its value is dealt.
-- `add` makes just its new values available, and changes no other.
+These hold for a `Deck`, and for a `Grid` of one, two or three dimensions. The prover takes each number of dimensions separately, so for another, put a claim on your own function that calls the grid.
+- A new one has just the values that are in its ranges and in none of its holes, and all are available. Its generator is the one that its seed gives.
+- A draw or a claim only deals an available value, and a dealt value stays dealt until it's put back. Neither they nor `put_back` change any other value, or `size()`.
+- A draw gives none just when nothing is available. A claim succeeds just when its value is available, and `put_back` just when its value is dealt. A call that fails changes nothing.
+- `add` makes just its new values available, and changes no other. `size()` and `remaining()` both grow by the number that it returns.
 - The remaining count is exact: the available values match the numbers below it one to one.
 - A draw picks one of those numbers and deals its match. So every available value is equally likely if that pick is even, which is only tested.
+- The ranges or blocks and the shuffle that go into a save are accepted when they're read back, and give every value the status and the number that it had. Turning them and the generator into bytes and back is only tested.
+- No index, sum or conversion in the package's own code can fail, in `add` and `restore` too, whatever bytes are restored. That leaves out counters that would have to outgrow memory. A deck's `status`, `draw`, `claim` and `put_back` can't panic at all.
 
-A `Grid` uses the same shuffle, which is proved not to deal an index twice unless it was put back. Matching cells with indexes is only tested.
+The proofs are about calls that return, and take the claims of Stet's libraries as given. They don't rule out running out of memory, a deck reaching its sorted map's limit of 2^48 separate ranges, or a grid's recursion running out of stack.
 
 ## What's only tested
-- Grids, against a model that lists every cell, and at their size limit.
-- That picks are even, by chi-squared tests on ranges of all sizes, on whole orders and on grids.
-- That a restored deck or grid carries on as the original does. Every restore checks the checksum, and that the state is sound.
+- That picks are even, by chi-squared tests on whole orders, and on small and huge ranges and grids.
+- That each of a seed's low 64 bits changes what's dealt.
+- That a restored deck or grid is the one that was saved, and carries on as it does, and that the first version's saves are still read and written alike.
+- That a grid fails with `TooLarge` only when it's past its limit.
+- Grids of four and six dimensions. Those of one to four are compared with a model that lists every cell, around zero and at both ends of Int.
 - Which reason a refusal gives.
-- That what's stored depends on what's dealt, and not on the size of the domain.
+- That what's saved depends on what's dealt, and not on the size of the domain. Memory itself was only measured by hand.
+
+## What's checked at run time
+- Every restore checks the checksum, and that the state is sound.
+- Making or adding to a grid with no dimensions is refused by a `require`.
