@@ -50,6 +50,9 @@ pub fn Layout.index_of<n>(self, cell: [Int; n]) -> Count? {
   }
 
   ids = @overlapping(Block.of_cell(cell))
+
+  // A piece overlaps a block of one cell just when it has that cell.
+  prove every id, piece in @pieces { ids.has(id) == piece.block.has(cell) }
   piece = @pieces[try ids.first()]
   piece.start + piece.block.offset_of(cell)
 }

@@ -42,6 +42,9 @@ proof fn appending_extends<n>(earlier: Layout<n>, later: Layout<n>) {
     every piece in later.pieces {
       if piece.block.has(cell) { 0 <= piece.block.offset(cell) < piece.block.volume() }
     }
+  } by {
+    // Without this lemma, the search takes about a minute.
+    piece.block.offset_is_in_range(cell)
   }
 }
 
