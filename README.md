@@ -50,7 +50,7 @@ A call that fails changes nothing. A deck can hold every Int. A grid can hold 2^
 A copy or a restored save deals just what the original would. So keep one in use, and save it before you act on a value that must never come up again. The generator uses 64 bits of the seed and can be predicted from its output, so don't deal secrets with it.
 
 ## Costs
-Each value has an index, and a sparse Fisher-Yates shuffle deals the indexes. It stores only those that are out of place: about 100 bytes of memory for each dealt value, which are reused once it's put back. The domain is kept as pieces that don't overlap. A hole in a range adds at most one piece, and a lone hole in a grid about two for each axis. Holes that cross multiply, so 500 missing rows and 500 missing columns leave at least 501 × 501 pieces. `add` visits each piece that it overlaps.
+Each value has an index, and a sparse Fisher-Yates shuffle deals the indexes. It stores only those that are out of place: about 100 bytes of memory for each dealt value, which are reused once it's put back. The domain is kept as pieces that don't overlap. A hole in a range adds at most one piece. A hole in a grid adds up to two for each axis, if it's alone or each has a stretch of one axis to itself. Holes that cross multiply, so 500 missing rows and 500 missing columns leave at least 501 × 501 pieces. `add` visits each piece that it overlaps.
 
 test/scale.stet printed these times on one machine:
 
@@ -82,6 +82,7 @@ The proofs are about calls that return, and take the claims of Stet's libraries 
 - That a grid fails with `TooLarge` only when it's past its limit.
 - Grids of four and six dimensions. Those of one to four are compared with a model that lists every cell, around zero and at both ends of Int.
 - Which reason a refusal gives.
+- How many pieces a grid keeps, for blocks or holes in layers or inside each other, and for a block that grows.
 - That what's saved depends on what's dealt, and not on the size of the domain. Memory itself was only measured by hand.
 
 ## What's checked at run time

@@ -1,7 +1,7 @@
 // Cuts holes out of blocks without listing their cells or their rows.
 
-import sorted
 import ./block { Block, covers }
+import ./cut { choose_cut, margin_cut }
 import ./range { Range }
 
 // Returns blocks that don't overlap, and that together have just the cells that are in any of
@@ -19,85 +19,54 @@ pub fn carve<n>(wanted: [Block<n>], holes: [Block<n>]) -> List<Block<n>> {
 
 // Splits the region until each part is all in or all out.
 fn carve_region<n>(
-  region: Block<n>,
+  whole: Block<n>,
   all_wanted: [Block<n>],
   all_holes: [Block<n>],
   edit pieces: List<Block<n>>,
 ) {
   claim every cell: [Int; n] {
     times_in(pieces, cell) - times_in(old pieces, cell)
-      == Int(region.has(cell) and covers(all_wanted, cell) and not covers(all_holes, cell))
+      == Int(whole.has(cell) and covers(all_wanted, cell) and not covers(all_holes, cell))
   }
 
-  wanted: List<Block<n>> = if all_wanted.any(block => block.contains(region)) {
-    [region]  // The other blocks' edges no longer matter here.
-  } else {
-    all_wanted.filter(block => block.overlaps(region))
-  }
-
-  if wanted.is_empty() or all_holes.any(hole => hole.contains(region)) { return }
-  holes = all_holes.filter(hole => hole.overlaps(region))
-
-  // With no edge inside the region, each block that overlaps it has all of it.
-  (axis, at) = middle_edge(region, wanted + holes) else return pieces.push(region)
-  (lower, upper) = region.split(axis, at)
-
-  // allow(may-not-terminate): a split halves the edges on one axis, so the depth is at most about n
-  // times the logarithm of the number of edges.
-  carve_region(lower, wanted, holes, edit pieces)
-  carve_region(upper, wanted, holes, edit pieces)
-}
-
-// Finds the axis on which the blocks have the most edges inside the region, and the median of
-// those.
-fn middle_edge<n>(region: Block<n>, blocks: [Block<n>]) -> (Size, Int)? {
-  proved require every block in blocks { block.overlaps(region) }
-  claim if result is some((axis, at)) {
-    axis < n and region.sides[axis].first < at <= region.sides[axis].last
-  } else {
-    every block in blocks { block.contains(region) }
-  }
-
-  var best_axis: Size = 0, best_edges = List<Int>()
-  for axis, span in region.sides {
-    invariant every edge in best_edges {
-      best_axis < n and region.sides[best_axis].first < edge <= region.sides[best_axis].last
+  var region = copy whole
+  var wanted = all_wanted.filter(block => block.overlaps(region))
+  if wanted.is_empty() { return }
+  var holes = all_holes.filter(hole => hole.overlaps(region))
+  loop {
+    invariant every block in wanted { block.overlaps(region) }
+    invariant every hole in holes { hole.overlaps(region) }
+    invariant every cell: [Int; n] {
+      times_in(pieces, cell)
+          - times_in(old pieces, cell)
+          + Int(region.has(cell) and covers(wanted, cell) and not covers(holes, cell))
+        == Int(whole.has(cell) and covers(all_wanted, cell) and not covers(all_holes, cell))
     }
 
-    invariant if best_edges.is_empty() {
-      every block in blocks {
-        every done in 0..axis { spans(block, region, done) }
-      }
+    if wanted.is_empty() or holes.any(hole => hole.contains(region)) { return }
+    found = if wanted.any(block => block.contains(region)) {
+      wanted = [region]  // The other blocks' edges no longer matter here.
+      choose_cut(region, holes)
+    } else {
+      margin_cut(region, wanted) else choose_cut(region, (copy wanted) + (copy holes))
     }
 
-    var edges = List<Int>()
-    for at, block in blocks {
-      invariant every edge in edges { span.first < edge <= span.last }
-      invariant if edges.is_empty() {
-        every i in 0..at { spans(blocks[i], region, axis) }
-      }
+    // With no edge inside the region, each block that overlaps it has all of it.
+    cut = found else return pieces.push(region)
+    (lower, upper) = region.split(cut.axis, cut.at)
+    (lighter, heavier) = if cut.below <= cut.above { (lower, upper) } else { (upper, lower) }
 
-      side = block.sides[axis]
-      if side.first > span.first { edges.push(side.first) }
-      if side.last < span.last { edges.push(side.last + 1) }
-    }
-
-    if edges.size > best_edges.size { (best_axis, best_edges) = (axis, edges) }
+    // A clean cut may take off just one block, so the heavier side is left to the loop.
+    // allow(may-not-terminate): the lighter side has at most half of the blocks, or three quarters
+    // of an axis's edges, so the depth is at most about n times the logarithm of their number.
+    carve_region(lighter, wanted, holes, edit pieces)
+    region = heavier
+    wanted.retain(block => block.overlaps(region))
+    holes.retain(hole => hole.overlaps(region))
   }
-
-  if best_edges.is_empty() { return none }
-  middle = best_edges.size / 2
-  sorted.select_nth(edit best_edges, middle, (a, b) => a < b)
-  (best_axis, best_edges[middle])
 }
 
 // The number of these blocks that have the cell.
 pub spec fn times_in<n>(blocks: [Block<n>], cell: [Int; n]) -> Int {
   blocks.count(block => block.has(cell))
-}
-
-spec fn spans<n>(block: Block<n>, region: Block<n>, axis: Int) -> Bool {
-  0 <= axis < n
-    and block.sides[axis].first <= region.sides[axis].first
-    and region.sides[axis].last <= block.sides[axis].last
 }

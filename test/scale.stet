@@ -103,6 +103,28 @@ fn crossing_strips() {
   exercise(edit grid)
 }
 
+fn many_dimensions() {
+  whole = Block([Range(0, 1_000); 12])
+  nested = List.filled_by(500, i => Block([Range(i, 1_000 - i); 12]))
+  var grid = Grid<12>(6, [])
+  timed("joining 500 nested blocks in 12 dimensions", () => grid.add(nested))
+  check(grid.save() == Grid(6, [whole]).save(), "they're kept as one block")
+
+  // Each hole lies along one face of those before it, so a clean cut only ever takes off a few.
+  var holes = List<Block<12>>(), wrapped = Block.of_cell([0; 12])
+  for i in 0..2_400 {
+    last = 2 * (i / 12 + 1)
+    var hole = copy wrapped
+    hole.sides[i % 12] = Range(last, last)
+    holes.push(hole)
+    wrapped.sides[i % 12] = Range(0, last)
+  }
+
+  timed("cutting out 2,400 holes that wrap each other", () => grid = Grid(6, [whole], holes))
+  check(grid.save().size < 1_000 * holes.size, "each takes a few pieces")
+  exercise(edit grid)
+}
+
 fn exercise<n>(edit grid: Grid<n>) {
   var cells = List<[Int; n]>()
   timed(
@@ -120,4 +142,5 @@ fn main() {
   many_cells()
   overlapping_blocks()
   crossing_strips()
+  many_dimensions()
 }
