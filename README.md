@@ -66,7 +66,7 @@ test/scale.stet printed these times on one machine:
 These hold for a `Deck`, and for a `Grid` of one, two or three dimensions. The prover takes each number of dimensions separately, so for another, put a claim on your own function that calls the grid.
 - A new one has just the values that are in its ranges and in none of its holes, and all are available. Its generator is the one that its seed gives.
 - A draw or a claim only deals an available value, and a dealt value stays dealt until it's put back. Neither they nor `put_back` change any other value, or `size()`.
-- A draw gives none just when nothing is available. A claim succeeds just when its value is available, and `put_back` just when its value is dealt. A call that fails changes nothing.
+- A draw gives none just when nothing is available. A claim succeeds just when its value is available, and `put_back` just when its value is dealt. A refusal gives the right reason, and a call that fails changes nothing.
 - `add` makes just its new values available, and changes no other. `size()` and `remaining()` both grow by the number that it returns.
 - The remaining count is exact: the available values match the numbers below it one to one.
 - A draw picks one of those numbers and deals its match. So every available value is equally likely if that pick is even, which is only tested.
@@ -81,7 +81,6 @@ The proofs are about calls that return, and take the claims of Stet's libraries 
 - That a restored deck or grid is the one that was saved, and carries on as it does, and that the first version's saves are still read and written alike.
 - That a grid fails with `TooLarge` only when it's past its limit.
 - Grids of four and six dimensions. Those of one to four are compared with a model that lists every cell, around zero and at both ends of Int.
-- Which reason a refusal gives.
 - How many pieces a grid keeps, for blocks or holes in layers or inside each other, and for a block that grows.
 - That what's saved depends on what's dealt, and not on the size of the domain. Memory itself was only measured by hand.
 

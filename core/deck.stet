@@ -77,7 +77,12 @@ pub fn Deck.draw(edit self) -> Int? {
 pub fn Deck.claim(edit self, value: Int) fails Refusal {
   claim never panics
   claim @size() == (old self).size()
-  claim succeeds == ((old self).status(value) == :available)
+  claim match (old self).status(value) {
+    :available => succeeds
+    :dealt => fails :already_dealt
+    :outside => fails :outside
+  }
+
   claim if succeeds {
     @status(value) == :dealt and @remaining() == (old self).remaining() - 1
   } else {
@@ -96,7 +101,12 @@ pub fn Deck.claim(edit self, value: Int) fails Refusal {
 pub fn Deck.put_back(edit self, value: Int) fails Refusal {
   claim never panics
   claim @size() == (old self).size()
-  claim succeeds == ((old self).status(value) == :dealt)
+  claim match (old self).status(value) {
+    :available => fails :not_dealt
+    :dealt => succeeds
+    :outside => fails :outside
+  }
+
   claim if succeeds {
     @status(value) == :available and @remaining() == (old self).remaining() + 1
   } else {

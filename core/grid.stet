@@ -81,7 +81,12 @@ pub fn Grid.draw<n>(edit self) -> [Int; n]? {
 // Deals a cell by name, so that no draw gives it. A refusal changes nothing.
 pub fn Grid.claim<n>(edit self, cell: [Int; n]) fails Refusal {
   claim @size() == (old self).size()
-  claim succeeds == ((old self).status(cell) == :available)
+  claim match (old self).status(cell) {
+    :available => succeeds
+    :dealt => fails :already_dealt
+    :outside => fails :outside
+  }
+
   claim if succeeds {
     @status(cell) == :dealt and @remaining() == (old self).remaining() - 1
   } else {
@@ -99,7 +104,12 @@ pub fn Grid.claim<n>(edit self, cell: [Int; n]) fails Refusal {
 // refusal changes nothing.
 pub fn Grid.put_back<n>(edit self, cell: [Int; n]) fails Refusal {
   claim @size() == (old self).size()
-  claim succeeds == ((old self).status(cell) == :dealt)
+  claim match (old self).status(cell) {
+    :available => fails :not_dealt
+    :dealt => succeeds
+    :outside => fails :outside
+  }
+
   claim if succeeds {
     @status(cell) == :available and @remaining() == (old self).remaining() + 1
   } else {
