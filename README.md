@@ -64,7 +64,7 @@ test/scale.stet printed these times on one machine:
 
 ## What's proved
 These hold for a `Deck`, and for a `Grid` of one, two or three dimensions. The prover takes each number of dimensions separately, so for another, put a claim on your own function that calls the grid.
-- A new one has just the values that are in its ranges and in none of its holes, and all are available. Its generator is the one that its seed gives.
+- A new one has just the values that are in its ranges and in none of its holes, and all are available. Its generator is the one that its seed gives, and `claim`, `put_back` and `add` leave that alone.
 - A draw or a claim only deals an available value, and a dealt value stays dealt until it's put back. Neither they nor `put_back` change any other value, or `size()`.
 - A draw gives none just when nothing is available. A claim succeeds just when its value is available, and `put_back` just when its value is dealt. A refusal gives the right reason, and a call that fails changes nothing.
 - `add` makes just its new values available, and changes no other. `size()` and `remaining()` both grow by the number that it returns.

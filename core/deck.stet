@@ -76,7 +76,7 @@ pub fn Deck.draw(edit self) -> Int? {
 // Deals a value by name, so that no draw gives it. A refusal changes nothing.
 pub fn Deck.claim(edit self, value: Int) fails Refusal {
   claim never panics
-  claim @size() == (old self).size()
+  claim @size() == (old self).size() and identical(@rng, old @rng)
   claim match (old self).status(value) {
     :available => succeeds
     :dealt => fails :already_dealt
@@ -100,7 +100,7 @@ pub fn Deck.claim(edit self, value: Int) fails Refusal {
 // refusal changes nothing.
 pub fn Deck.put_back(edit self, value: Int) fails Refusal {
   claim never panics
-  claim @size() == (old self).size()
+  claim @size() == (old self).size() and identical(@rng, old @rng)
   claim match (old self).status(value) {
     :available => fails :not_dealt
     :dealt => succeeds
@@ -134,6 +134,7 @@ pub fn Deck.add(edit self, ranges: [Range], holes: [Range] = []) -> ignorable Co
 
   claim @size() == (old self).size() + result
   claim @remaining() == (old self).remaining() + result
+  claim identical(@rng, old @rng)
 
   @numbering.add(ranges, holes)
   added = @numbering.size - @shuffle.size

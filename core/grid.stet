@@ -80,7 +80,7 @@ pub fn Grid.draw<n>(edit self) -> [Int; n]? {
 
 // Deals a cell by name, so that no draw gives it. A refusal changes nothing.
 pub fn Grid.claim<n>(edit self, cell: [Int; n]) fails Refusal {
-  claim @size() == (old self).size()
+  claim @size() == (old self).size() and identical(@rng, old @rng)
   claim match (old self).status(cell) {
     :available => succeeds
     :dealt => fails :already_dealt
@@ -103,7 +103,7 @@ pub fn Grid.claim<n>(edit self, cell: [Int; n]) fails Refusal {
 // Returns a cell that was drawn or claimed, which is then as likely to be drawn as any other. A
 // refusal changes nothing.
 pub fn Grid.put_back<n>(edit self, cell: [Int; n]) fails Refusal {
-  claim @size() == (old self).size()
+  claim @size() == (old self).size() and identical(@rng, old @rng)
   claim match (old self).status(cell) {
     :available => fails :not_dealt
     :dealt => succeeds
@@ -129,6 +129,7 @@ pub fn Grid.put_back<n>(edit self, cell: [Int; n]) fails Refusal {
 pub fn Grid.add<n>(edit self, blocks: [Block<n>], holes: [Block<n>] = []) -> ignorable Count
     fails TooLarge {
   require n > 0
+  claim identical(@rng, old @rng)
   claim if succeeds {
     @size() == (old self).size() + result and @remaining() == (old self).remaining() + result
   } else {
