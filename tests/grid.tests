@@ -43,6 +43,19 @@ test "the limit on a grid's size counts only what's left after its holes" {
   expect grid.draw() is some(cell) and grid.status(cell) == :dealt
 }
 
+test "the limit on a grid's size counts a cell once, however often it's described" {
+  all = Range(Int.min_value(), Int.max_value())
+  blocks = [Block([all, Range(1, Int.max_value() - 1)]), Block([all, Range(2, Int.max_value())])]
+  var grid = Grid(1, blocks)
+  expect grid.size() == i128(Int.max_value()) << 64
+  expect grid.add(blocks) == 0
+
+  // This has all of the grid's cells, and just as many more as there's room for.
+  half = Block([all, Range(0, Int.max_value())])
+  expect grid.add([half], holes: [Block.of_cell([0, 0])]) == (i128(1) << 64) - 1
+  expect grid.size() == i128.max_value()
+}
+
 test "every available cell is equally likely, whatever piece it's in" {
   var grid = Grid(1, [square(0, 3)], holes: [square(1, 2)]), tally = Map<[Int; 2], Int>()
   grid.claim([0, 0])
