@@ -1,9 +1,12 @@
 # Notes
 
 ## Open questions about the spec
+- **May a grid's memory grow faster than its number of holes?** Here it does when holes cross. Leaving out 100 planes on each of three axes makes a million pieces, which take about 400 MB, and one on each of 20 axes does the same in over 2 GB. Keeping the excluded values of each axis separately would make those cases small, but it needs a new saved form, and wouldn't help other holes that cross.
 - **Does an added range fill a hole that it covers?** Here it does. A hole is not part of the domain, so its values count as new. To keep them out, name the hole again in that call.
 - **Can a hole be cut after dealing has begun?** Not here. The spec puts holes in the domain's description, and has no such change among the later ones. A single value can be claimed instead.
 - **Does "the whole state" include the random generator?** Here it does, so a restored deck deals just what the saved one would have.
+- **Should a copy of a deck be allowed?** Here it is, and both then deal the same values. A `unique` type would refuse copies, though a save could still be restored twice.
+- **Should a seed of over 64 bits be refused?** Here its high bits are ignored, so seeds that differ only in those deal alike.
 
 ## Rules that must always hold
 1. I am never dealt a value twice, unless I returned it.
