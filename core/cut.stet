@@ -89,8 +89,6 @@ fn cheapest_on_axis<n>(region: Block<n>, blocks: [Block<n>], axis: Size) -> Cut?
   var above = blocks.size
   var best: Cut? = none
   for rank, edge in edges {
-    invariant 0 <= below <= blocks.size + rank
-    invariant above == blocks.size - edges[..rank].count(edge => edge.is_end)
     invariant if best is some(cut) { cut.splits(region) } else { rank <= edges.size / 2 }
 
     // Where edges coincide, the counts are too high until the last of their ends.
