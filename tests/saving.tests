@@ -74,3 +74,36 @@ test "the first version's saves are still read" {
   for cell in [[1, 1], [0, 2], [0, 0], [1, 0]] { expect grid.draw() == cell }
   expect grid.remaining() == 0 and grid.status([1, 2]) == :dealt
 }
+
+// A grid of 1 to 3 by 1 to 3, without its middle row and column.
+const corners_grid =
+  "83a20d42503eb6641f004230ca4336bdf21fc941bf17b39d1f811fd527bb2f1c49fcfc1f60f2f4da2ef2fa49831c74"
+    + "fcbefcfa016162000204a401b5c7a202c090f8bb01010101a202c090f8bb01010303a202c090f8bb03030101a202"
+    + "c090f8bb0303030390258d7b"
+
+test "a first version's grid with crossing holes deals what it would have" {
+  var grid = Grid<2>.restore(codec.from_hex(corners_grid) else panic("it's hex"))
+  if each(false, true) { grid = Grid<2>.restore(grid.save()) }
+  expect grid.size() == 4 and grid.remaining() == 3 and grid.status([3, 1]) == :dealt
+  for cell in [[1, 3], [3, 3], [1, 1]] { expect grid.draw() == cell }
+  expect grid.draw() is none
+}
+
+data Experiment is Bytes { title: Text, settings: Grid<2>, spare: Grid<3> }
+
+const first_experiment =
+  "830e136c2d4f3a83a20d42503eb6641f004230ca4336bdf21fc941bf17b39d1f811fd527bb2f1c49fcfc1f60f2f4da"
+    + "2ef2fa49831c74fcbefcfa026262000862010d0ea501b5c7a202c090f8bb01010102a202c090f8bb01010505a202"
+    + "c090f8bb03050102a202c090f8bb03050505a202c090f8bb0202020345796561737483a20d42503eb6641fc15c02"
+    + "89ec2d0a911f67ec8e65a18debbe1f5e5532fbeea293f81f0bc942ee9086c171831c74fcbefcfa00600060"
+
+test "the first version's grids are still read inside a caller's own type" {
+  saved = codec.from_hex(first_experiment) else panic("it's hex")
+  var experiment = bytes.try_decode<Experiment>(saved) else panic("it should be read")
+  expect experiment.title == "yeast" and experiment.spare.size() == 0
+  expect experiment.settings.size() == 14 and experiment.settings.status([2, 3]) == :dealt
+
+  var order = ""
+  while experiment.settings.draw() is some([row, column]) { order.add("{row}{column} ") }
+  expect order == "41 22 12 32 31 51 11 55 45 42 15 35 "
+}
