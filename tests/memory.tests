@@ -26,3 +26,18 @@ test "a grid that grows on every axis costs no more than a block for each axis a
   for last in 0..15 { grid.add([cube<4>(0, last)]) }
   expect grid.save().size <= 15 * 4 * Grid(1, [cube<4>(0, 14)]).save().size
 }
+
+test "leaving out six values of each of five axes takes less than a kilobyte" {
+  whole = cube<5>(1, 100)
+  var holes = List<Block<5>>()
+  for axis in 0..5 {
+    for at in 10..=60 by 10 {
+      var hole = copy whole
+      hole.sides[axis] = Range(at, at)
+      holes.push(hole)
+    }
+  }
+
+  grid = Grid(1, [whole], holes)
+  expect grid.size() == 94.pow(5) and grid.save().size < 1_000
+}
