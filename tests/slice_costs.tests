@@ -1,0 +1,106 @@
+// Draws blocks with slices, and bounds what they store by what the same calls store without them.
+// A save lists all that a grid keeps, so its size stands in for the grid's memory.
+
+import random { Rng }
+import unused { Block, Grid, Range }
+
+type SlicesPerAxis = Int where 1 <= it <= 12
+type OtherHoles = Int where 0 <= it <= 3
+
+data Shape { seed: Int, slices_per_axis: SlicesPerAxis, other_holes: OtherHoles }
+
+const reach = 1_000
+
+// What a slice may take, in each place where it's stored.
+const slice_bytes = 25
+
+fn cube<n>() -> Block<n> { Block([Range(-reach, reach); n]) }
+
+// `holes` has the slices and the others, in any order.
+data Holes<n> { slices: List<Block<n>>, others: List<Block<n>>, holes: List<Block<n>> }
+
+fn Shape.holes<n>(self) -> Holes<n> {
+  var rng = random.new(@seed), slices = List<Block<n>>(), others = List<Block<n>>()
+  for axis in 0..n {
+    for _ in 0..@slices_per_axis { slices.push(random_slice<n>(edit rng, axis)) }
+  }
+
+  for _ in 0..@other_holes { others.push(random_block<n>(edit rng)) }
+
+  var holes = slices + others + slices[..rng.below(slices.size)]
+  rng.shuffle(edit holes)
+  Holes { slices, others, holes }
+}
+
+// It's a slice of any block that's up to twice as wide as the cube.
+fn random_slice<n>(edit rng: Rng, axis: Int) -> Block<n> {
+  widths = [Range(-2 * reach, 2 * reach), Range(Int.min_value(), Int.max_value())]
+  var slice = Block([widths[rng.below(2)]; n])
+  first = rng.between(-reach, reach)
+  slice.sides[axis] = Range(first, first + rng.below(2) * rng.below(50))
+  slice
+}
+
+fn random_block<n>(edit rng: Rng) -> Block<n> {
+  var block = cube<n>()
+  for edit side in block.sides {
+    first = rng.between(-reach, reach)
+    side = Range(first, first + rng.below(reach))
+  }
+
+  block
+}
+
+fn expect_slices_add_up<n>(shape: Shape) {
+  Holes { slices, others, holes } = shape.holes<n>()
+  var grid = Grid(shape.seed, [cube<n>()], holes)
+  budget = 2 * Grid(shape.seed, [cube<n>()], others).save().size + slice_bytes * slices.size
+  expect grid.save().size <= budget
+
+  var cells = List<[Int; n]>()
+  for _ in 0..10 { cells.push(grid.draw() else panic("the grid ran out")) }
+  grid = Grid<n>.restore(grid.save())
+  for cell in cells { grid.put_back(cell) }
+  grid.claim(cells[0])
+  expect grid.save().size <= budget + 50
+}
+
+fn expect_growth_adds_up<n>(shape: Shape) {
+  Holes { slices, others, holes } = shape.holes<n>()
+  var block = cube<n>()
+  var grid = Grid(1, [block], holes), unsliced = Grid(1, [block], others)
+  for axis in 0..n {
+    block.sides[axis] = Range(-reach - 100, reach + 100)
+    grid.add([block], holes)
+    unsliced.add([block], others)
+    expect grid.save().size <= 3 * unsliced.save().size + 3 * slice_bytes * slices.size
+  }
+}
+
+fn expect_filling_adds_up<n>(shape: Shape) {
+  Holes { slices, others, holes } = shape.holes<n>()
+  var grid = Grid(1, [cube<n>()], holes), unsliced = Grid(1, [cube<n>()], others)
+  grid.add([cube<n>()], others)
+  expect grid.size() == unsliced.size()
+
+  // The slices of each axis are filled apart, and each of those parts goes around the other holes.
+  expect grid.save().size <= 2 * (n + 1) * unsliced.save().size + 3 * slice_bytes * slices.size
+}
+
+test "a block's slices cost by their number, and not by their product" (shape: Shape) {
+  expect_slices_add_up<1>(shape)
+  expect_slices_add_up<2>(shape)
+  expect_slices_add_up<4>(shape)
+}
+
+test "so they do when the block grows, and they're named again" (shape: Shape) {
+  expect_growth_adds_up<1>(shape)
+  expect_growth_adds_up<2>(shape)
+  expect_growth_adds_up<4>(shape)
+}
+
+test "so they do when a block fills them" (shape: Shape) {
+  expect_filling_adds_up<1>(shape)
+  expect_filling_adds_up<2>(shape)
+  expect_filling_adds_up<4>(shape)
+}
