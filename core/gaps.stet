@@ -1,0 +1,215 @@
+// The values that are left out of one axis. The others are said to be kept.
+
+import ./numbering { covers }
+import ./range { Range }
+import ./shuffle { Count }
+
+// `total` counts the values of this gap and of those below it.
+type Gap { values: Range, total: Count }
+
+pub type Gaps { gaps: List<Gap> }
+  claim every i, gap in @gaps { gap.total == total_before(@gaps, i) + gap.values.size() }
+  // They're in order, and there's a kept value between any two.
+  claim every j in 0..@gaps.size {
+    every i in 0..j {
+      @gaps[i].values.last + 1 < @gaps[j].values.first
+        and @gaps[i].seam() < @gaps[j].seam()
+        and @gaps[i].total < @gaps[j].total
+    }
+  }
+  claim every gap in @gaps { gap.seam() >= Int.min_value() }
+
+// Leaves out the values of these ranges, which may overlap and be in any order.
+pub fn Gaps.new(ranges: [Range]) -> Gaps {
+  claim every value: Int { result.has(value) == covers(ranges, value) }
+
+  ascending = ranges.sorted_by(range => range.first)
+  var joined = Gaps { gaps: [] }
+  for at, range in ascending {
+    invariant every value: Int {
+      joined.has(value) == any i in 0..at { ascending[i].has(value) }
+    }
+
+    invariant every gap in joined.gaps { at > 0 and gap.values.first <= ascending[at - 1].first }
+
+    joined.push(range)
+  }
+
+  joined
+}
+
+// Adds a range that begins no lower than any gap.
+fn Gaps.push(edit self, range: Range) {
+  proved require every gap in @gaps { gap.values.first <= range.first }
+  claim every value: Int { @has(value) == ((old self).has(value) or range.has(value)) }
+  claim every gap in @gaps { gap.values.first <= range.first }
+
+  var values = copy range
+  if @gaps.last() is some(top) and range.first <= i128(top.values.last) + 1 {
+    values = Range { first: top.values.first, last: max(top.values.last, range.last) }
+    _ = @gaps.pop()
+  }
+
+  @gaps.push(Gap { values, total: total_before(@gaps, @gaps.size) + values.size() })
+}
+
+pub fn Gaps.is_empty(self) -> Bool {
+  claim if result {
+    every value: Int { not @has(value) }
+  }
+
+  @gaps.is_empty()
+}
+
+pub fn Gaps.has(self, value: Int) -> Bool {
+  claim result == any gap in @gaps { gap.values.has(value) }
+  claim never panics
+
+  @gap_at(value) is not none
+}
+
+fn Gaps.gap_at(self, value: Int) -> Range? {
+  claim if result is some(values) {
+    values.has(value) and any gap in @gaps { gap.values == values }
+  }
+
+  claim if result is none {
+    every gap in @gaps { not gap.values.has(value) }
+  }
+
+  gap = try @gaps.get(@count_below(value))
+  if gap.values.has(value) { gap.values } else { none }
+}
+
+// Counts the gaps that end below the value.
+fn Gaps.count_below(self, value: Int) -> Size {
+  claim result <= @gaps.size
+  claim every i, gap in @gaps { (i < result) == (gap.values.last < value) }
+
+  @gaps.partition_point(gap => gap.values.last < value)
+}
+
+fn total_before(gaps: [Gap], at: Int) -> Count {
+  if 0 < at <= gaps.size { gaps[at - 1].total } else { 0 }
+}
+
+// Returns the range from its first kept value to its last, or none if it has no kept value.
+pub fn Gaps.trim(self, range: Range) -> Range? {
+  claim if result is some(kept) {
+    range.first <= kept.first
+      and kept.last <= range.last
+      and not @has(kept.first)
+      and not @has(kept.last)
+  }
+
+  claim every value: Int {
+    if range.has(value) and not @has(value) { result is some(kept) and kept.has(value) }
+  }
+
+  Range { first, last } = range
+  low = @gap_at(first)
+  if low is some(gap) and gap.last >= last { return none }
+  Range {
+    first: if low is some(gap) { gap.last + 1 } else { first },
+    last: if @gap_at(last) is some(gap) { gap.first - 1 } else { last },
+  }
+}
+
+// Returns the whole of each gap that reaches into the range.
+pub fn Gaps.reaching(self, range: Range) -> List<Range> {
+  claim every value: Int {
+    if range.has(value) { covers(result, value) == @has(value) }
+  }
+
+  claim every value: Int {
+    if covers(result, value) { @has(value) }
+  }
+
+  var found = List<Range>()
+  start = @count_below(range.first)
+  for at in start..@gaps.size {
+    invariant every value: Int {
+      covers(found, value) == any i in start..at { @gaps[i].values.has(value) }
+    }
+
+    if @gaps[at].values.first > range.last { break }
+    found.push(@gaps[at].values)
+  }
+
+  found
+}
+
+// Returns the kept values of the range.
+pub fn Gaps.kept(self, range: Range) -> List<Range> {
+  claim every value: Int {
+    covers(result, value) == (range.has(value) and not @has(value))
+  }
+
+  var runs = List<Range>(), first = range.first
+  start = @count_below(range.first)
+  for at in start..@gaps.size {
+    invariant range.has(first) and every i, gap in @gaps { (i < at) == (gap.values.last < first) }
+    invariant every value: Int {
+      covers(runs, value) == (range.first <= value < first and not @has(value))
+    }
+
+    gap = @gaps[at].values
+    if gap.first > range.last { break }
+    if first < gap.first { runs.push(Range { first, last: gap.first - 1 }) }
+    if gap.last >= range.last { return runs }
+    first = gap.last + 1
+  }
+
+  runs.push(Range { first, last: range.last })
+  runs
+}
+
+// Returns a value of the range that both keep, if there is one.
+pub fn Gaps.shared_value(self, other: Gaps, range: Range) -> Int? {
+  claim if result is some(value) {
+    range.has(value) and not @has(value) and not other.has(value)
+  }
+
+  claim if result is none {
+    every value: Int {
+      if range.has(value) { @has(value) or other.has(value) }
+    }
+  }
+
+  var next = range.first
+  loop {
+    invariant range.has(next)
+    invariant every value: Int {
+      if range.first <= value < next { @has(value) or other.has(value) }
+    }
+
+    decreases range.last - next
+
+    gap = @gap_at(next) else other.gap_at(next) else return next
+    if gap.last >= range.last { return none }
+    next = gap.last + 1
+  }
+}
+
+// Returns what a kept value becomes if the gaps are closed up, by moving down what's above them.
+pub fn Gaps.squeeze(self, value: Int) -> Int {
+  claim never panics
+
+  Int(value - total_before(@gaps, @count_below(value)))
+}
+
+// Undoes `squeeze`.
+pub fn Gaps.stretch(self, squeezed: Int) -> Int {
+  proved require any kept: Int { not @has(kept) and squeezed <= @squeeze(kept) }
+  claim not @has(result) and @squeeze(result) == squeezed
+
+  below = @gaps.partition_point(gap => gap.values.last - gap.total < squeezed)
+  Int(squeezed + total_before(@gaps, below))
+}
+
+// What the value just past the gap is squeezed to.
+spec fn Gap.seam(self) -> Int { @values.last - @total + 1 }
+
+pub proof fn Gaps.squeeze_keeps_order(self, a: Int, b: Int) {
+  claim if not @has(a) and not @has(b) { (a < b) == (@squeeze(a) < @squeeze(b)) }
+}

@@ -1,0 +1,49 @@
+import /tests/small_blocks { Corners, World }
+
+fn ranges(world: World<1>, all: [Corners<1>]) -> List<Range> {
+  world.blocks(all).map(block => block.sides[0])
+}
+
+// Lists the values of the range that are in none of the holes.
+fn listed(world: World<1>, range: Corners<1>, holes: [Corners<1>]) -> List<Int> {
+  cells = world.cells().filter(cell => world.is_in_any([range], cell))
+  cells.filter(cell => not world.is_in_any(holes, cell)).map(cell => cell[0])
+}
+
+test "gaps keep the values that are in no hole" (
+  world: World<1>,
+  holes: List<Corners<1>>,
+  corners: Corners<1>,
+) {
+  gaps = Gaps(ranges(world, holes))
+  range = ranges(world, [corners])[0]
+  kept = listed(world, corners, holes)
+  expect gaps.trim(range)?.first == kept.first() and gaps.trim(range)?.last == kept.last()
+  for [value] in world.cells() {
+    expect gaps.has(value) == world.is_in_any(holes, [value])
+    expect gaps.kept(range).any(run => run.has(value)) == kept.has(value)
+    expect not range.has(value) or Gaps(gaps.reaching(range)).has(value) == gaps.has(value)
+  }
+
+  for at, value in kept {
+    expect gaps.squeeze(value) == gaps.squeeze(kept[0]) + at
+    expect gaps.stretch(gaps.squeeze(value)) == value
+  }
+}
+
+test "two sets of gaps share a value just when both keep one" (
+  world: World<1>,
+  a: Corners<1>,
+  b: List<Corners<1>>,
+  corners: Corners<1>,
+) {
+  range = ranges(world, [corners])[0]
+  expect Gaps(ranges(world, [a])).shared_value(Gaps(ranges(world, b)), range)
+    == listed(world, corners, b + [a]).first()
+}
+
+test "gaps can leave out all of the Ints but the ends" {
+  gaps = Gaps([Range(Int.min_value() + 1, -1), Range(0, Int.max_value() - 1)])
+  expect gaps.squeeze(Int.max_value()) == Int.min_value() + 1
+  expect gaps.stretch(Int.min_value() + 1) == Int.max_value()
+}
