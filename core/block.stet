@@ -108,6 +108,24 @@ internal fn Block.joined<n>(self, other: Block<n>) -> Block<n> {
   joined
 }
 
+// Returns the cells that are in both, or none if there are none.
+internal fn Block.common<n>(self, other: Block<n>) -> Block<n>? {
+  claim every cell: [Int; n] {
+    (result is some(both) and both.has(cell)) == (@has(cell) and other.has(cell))
+  }
+
+  if not @overlaps(other) { return none }
+  var both = copy self
+  for axis, side in @sides {
+    both.sides[axis] = Range {
+      first: max(side.first, other.sides[axis].first),
+      last: min(side.last, other.sides[axis].last),
+    }
+  }
+
+  both
+}
+
 // Returns the cells whose coordinate on the axis is below `at`, and then the rest.
 internal fn Block.split<n>(self, axis: Size, at: Int) -> (Block<n>, Block<n>) {
   require axis < n, @sides[axis].first < at <= @sides[axis].last

@@ -194,22 +194,30 @@ pub fn Gaps.shared_value(self, other: Gaps, range: Range) -> Int? {
 // Returns what a kept value becomes if the gaps are closed up, by moving down what's above them.
 pub fn Gaps.squeeze(self, value: Int) -> Int {
   claim never panics
+  claim result == @squeezed(value)
 
   Int(value - total_before(@gaps, @count_below(value)))
 }
 
 // Undoes `squeeze`.
 pub fn Gaps.stretch(self, squeezed: Int) -> Int {
-  proved require any kept: Int { not @has(kept) and squeezed <= @squeeze(kept) }
-  claim not @has(result) and @squeeze(result) == squeezed
+  proved require any kept: Int { not @has(kept) and squeezed <= @squeezed(kept) }
+  claim not @has(result) and @squeezed(result) == squeezed
 
   below = @gaps.partition_point(gap => gap.values.last - gap.total < squeezed)
   Int(squeezed + total_before(@gaps, below))
+}
+
+pub spec fn Gaps.squeezed(self, value: Int) -> Int {
+  opaque
+  below = @gaps.find_where(gap => gap.values.last >= value) else @gaps.size
+  if below == 0 { value } else { value - @gaps[below - 1].total }
 }
 
 // What the value just past the gap is squeezed to.
 spec fn Gap.seam(self) -> Int { @values.last - @total + 1 }
 
 pub proof fn Gaps.squeeze_keeps_order(self, a: Int, b: Int) {
-  claim if not @has(a) and not @has(b) { (a < b) == (@squeeze(a) < @squeeze(b)) }
+  about @squeezed(a), @squeezed(b)
+  claim if not @has(a) and not @has(b) { (a < b) == (@squeezed(a) < @squeezed(b)) }
 }
