@@ -108,6 +108,38 @@ internal fn Block.joined<n>(self, other: Block<n>) -> Block<n> {
   joined
 }
 
+// Returns the smallest block that contains them all, or none if there are none.
+pub fn bounds_of<n>(blocks: [Block<n>]) -> Block<n>? {
+  claim every block in blocks { result is some(bounds) and bounds.contains(block) }
+
+  var bounds = copy try blocks.first()
+  for at, block in blocks {
+    invariant every i in 0..at { bounds.contains(blocks[i]) }
+
+    bounds = bounds.joined(block)
+  }
+
+  bounds
+}
+
+// If the other block covers this one on all axes but one, returns that one. Any axis would do for a
+// block that covers it all.
+internal fn Block.sliced_axis<n>(self, other: Block<n>) -> Size? {
+  claim if result is some(sliced) {
+    sliced < n and every axis, side in @sides { axis == sliced or other.sides[axis].contains(side) }
+  }
+
+  if n == 0 { return none }
+  var sliced: Size? = none
+  for axis, side in @sides {
+    if other.sides[axis].contains(side) { continue }
+    if sliced is not none { return none }
+    sliced = axis
+  }
+
+  sliced else 0
+}
+
 // Returns the cells that are in both, or none if there are none.
 internal fn Block.common<n>(self, other: Block<n>) -> Block<n>? {
   claim every cell: [Int; n] {

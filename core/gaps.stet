@@ -139,6 +139,29 @@ pub fn Gaps.reaching(self, range: Range) -> List<Range> {
   found
 }
 
+// Returns just the gaps that reach into any of the ranges.
+pub fn Gaps.touching(self, ranges: [Range]) -> Gaps {
+  claim every value: Int {
+    if covers(ranges, value) { result.has(value) == @has(value) }
+  }
+
+  joined = Gaps(ranges).gaps
+  var found = List<Range>()
+  for at, range in joined {
+    invariant every value: Int {
+      if covers(found, value) { @has(value) }
+    }
+
+    invariant every value: Int {
+      if @has(value) and any i in 0..at { joined[i].values.has(value) } { covers(found, value) }
+    }
+
+    found.append(@reaching(range.values))
+  }
+
+  Gaps(found)
+}
+
 // Returns the kept values of the range.
 pub fn Gaps.kept(self, range: Range) -> List<Range> {
   claim every value: Int {

@@ -2,8 +2,9 @@
 // plain blocks would take their product. Its cells are numbered as those of the block that it
 // becomes when the gaps are closed up.
 
-import ./block { Block }
+import ./block { Block, covers }
 import ./gaps { Gaps }
+import ./numbering
 import ./range { Range }
 import ./shuffle { Count }
 
@@ -18,12 +19,39 @@ pub fn Sieve.open<n>() -> Sieve<n> {
   Sieve { axes: Frozen.of([Frozen.of(Gaps([])); n]) }
 }
 
+// Drops the gaps that none of the blocks reach.
+pub fn Sieve.touching<n>(self, blocks: [Block<n>]) -> Sieve<n> {
+  claim every cell: [Int; n] {
+    if covers(blocks, cell) { result.passes(cell) == @passes(cell) }
+  }
+
+  var axes = copy @axes.value
+  for axis, gaps in @axes {
+    if gaps.is_empty() { continue }
+    axes[axis] = Frozen.of(gaps.touching(blocks.map(block => block.sides[axis])))
+  }
+
+  Sieve { axes: Frozen.of(axes) }
+}
+
+// Shrinks the block until no side ends in a gap. Returns none if none of its cells pass.
+fn Sieve.trim<n>(self, block: Block<n>) -> Block<n>? {
+  claim if result is some(trimmed) { block.contains(trimmed) and @keeps_ends(trimmed) }
+  claim every cell: [Int; n] {
+    if block.has(cell) and @passes(cell) { result is some(trimmed) and trimmed.has(cell) }
+  }
+
+  claim if @keeps_ends(block) { result == block }
+
+  var trimmed = copy block
+  for axis, side in block.sides { trimmed.sides[axis] = try @axes[axis].trim(side) }
+  trimmed
+}
+
 // The cells of the block that have no coordinate in a gap.
 pub type Lattice<n> { pub readonly block: Block<n>, pub readonly sieve: Sieve<n> }
   // No side ends in a gap, so a lattice is never empty.
-  claim every axis, side in @block.sides {
-    not @sieve.axes[axis].has(side.first) and not @sieve.axes[axis].has(side.last)
-  }
+  claim @sieve.keeps_ends(@block)
 
 // Returns the cells of the block that pass the sieve, or none if there are none.
 pub fn Lattice.of<n>(block: Block<n>, take sieve: Sieve<n>) -> Lattice<n>? {
@@ -37,9 +65,50 @@ pub fn Lattice.of<n>(block: Block<n>, take sieve: Sieve<n>) -> Lattice<n>? {
     if lattice.block == block and lattice.sieve == old sieve { result == lattice }
   }
 
-  var trimmed = copy block
-  for axis, side in block.sides { trimmed.sides[axis] = try sieve.axes[axis].trim(side) }
-  Lattice { block: trimmed, sieve }
+  Lattice { block: try sieve.trim(block), sieve }
+}
+
+pub fn Lattice.within<n>(self, block: Block<n>) -> Lattice<n>? {
+  claim if result is some(part) { block.contains(part.block) }
+  claim every cell: [Int; n] {
+    (result is some(part) and part.has(cell)) == (@has(cell) and block.has(cell))
+  }
+
+  Lattice.of(try @block.common(block), @sieve)
+}
+
+// Shrinks each block to the bounds of what it has of the lattice, and drops those that have nothing.
+pub fn Lattice.clip<n>(self, blocks: [Block<n>]) -> List<Block<n>> {
+  claim every cell: [Int; n] {
+    if @sieve.passes(cell) { covers(result, cell) == (@has(cell) and covers(blocks, cell)) }
+  }
+
+  var clipped = List<Block<n>>()
+  for at, block in blocks {
+    invariant every cell: [Int; n] {
+      if @sieve.passes(cell) {
+        covers(clipped, cell) == (@has(cell) and any i in 0..at { blocks[i].has(cell) })
+      }
+    }
+
+    both = @block.common(block) else continue
+    clipped.push(@sieve.trim(both) else continue)
+  }
+
+  clipped
+}
+
+// Leaves out the cells whose coordinate on the axis is in any of the ranges.
+pub fn Lattice.without<n>(self, axis: Size, ranges: [Range]) -> Lattice<n>? {
+  require axis < n
+  claim every cell: [Int; n] {
+    (result is some(rest) and rest.has(cell))
+      == (@has(cell) and not numbering.covers(ranges, cell[axis]))
+  }
+
+  var axes = copy @sieve.axes.value
+  axes[axis] = Frozen.of(Gaps(axes[axis].reaching(@block.sides[axis]) + (copy ranges)))
+  Lattice.of(@block, Sieve { axes: Frozen.of(axes) })
 }
 
 // Returns the number of cells, or none if that's too many for a Count.
@@ -127,6 +196,12 @@ fn Sieve.squeeze<n>(self, cell: [Int; n]) -> [Int; n] {
 
 pub spec fn Sieve.passes<n>(self, cell: [Int; n]) -> Bool {
   every axis, gaps in @axes { not gaps.has(cell[axis]) }
+}
+
+spec fn Sieve.keeps_ends<n>(self, block: Block<n>) -> Bool {
+  every axis, side in block.sides {
+    not @axes[axis].has(side.first) and not @axes[axis].has(side.last)
+  }
 }
 
 pub spec fn Lattice.is_apart_from<n>(self, other: Lattice<n>) -> Bool {

@@ -22,4 +22,8 @@ pub fn Range.new(first: Int, last: Int) -> Range fails Backward {
 
 pub fn Range.has(self, value: Int) -> Bool { @first <= value <= @last }
 
+internal fn Range.contains(self, other: Range) -> Bool {
+  @first <= other.first and other.last <= @last
+}
+
 pub fn Range.size(self) -> Count { i128(@last) - @first + 1 }

@@ -65,3 +65,13 @@ pub fn World.is_in_any<n>(self, all: [Corners<n>], cell: [Int; n]) -> Bool {
     }
   })
 }
+
+// A hole that limits one axis alone.
+pub data Strip { axis: u8, a: Coordinate, b: Coordinate }
+
+pub fn Strip.corners<n>(self) -> Corners<n> {
+  var corners = Corners { a: [-2; n], b: [2; n] }
+  corners.a[@axis % n] = @a
+  corners.b[@axis % n] = @b
+  corners
+}
