@@ -142,7 +142,7 @@ fn cheaper(best: Cut?, cut: Cut) -> Cut {
 fn Cut.cost(self) -> i128 { i128(@below) * @below + i128(@above) * @above }
 
 // Whether the cut slices none of the blocks.
-fn Cut.is_clean(self, block_count: Size) -> Bool { @below + @above == block_count }
+pub fn Cut.is_clean(self, block_count: Size) -> Bool { @below + @above == block_count }
 
 fn Cut.is_even(self) -> Bool { (@below - @above).abs() <= 1 }
 

@@ -214,6 +214,28 @@ pub fn Gaps.shared_value(self, other: Gaps, range: Range) -> Int? {
   }
 }
 
+// Whether these gaps have every value of the range that the others have.
+pub fn Gaps.hides(self, other: Gaps, range: Range) -> Bool {
+  claim every value: Int {
+    if result and range.has(value) and other.has(value) { @has(value) }
+  }
+
+  if self == other { return true }
+  start = other.count_below(range.first)
+  for at in start..other.gaps.size {
+    invariant every value: Int {
+      if range.has(value) and any i in start..at { other.gaps[i].values.has(value) } { @has(value) }
+    }
+
+    hidden = other.gaps[at].values
+    if hidden.first > range.last { break }
+    gap = @gap_at(max(hidden.first, range.first)) else return false
+    if gap.last < min(hidden.last, range.last) { return false }
+  }
+
+  true
+}
+
 // Returns what a kept value becomes if the gaps are closed up, by moving down what's above them.
 pub fn Gaps.squeeze(self, value: Int) -> Int {
   claim never panics

@@ -42,6 +42,17 @@ test "two sets of gaps share a value just when both keep one" (
     == listed(world, corners, b + [a]).first()
 }
 
+test "gaps hide others just when they keep nothing that those leave out" (
+  world: World<1>,
+  a: List<Corners<1>>,
+  b: List<Corners<1>>,
+  corners: Corners<1>,
+) {
+  range = ranges(world, [corners])[0]
+  expect Gaps(ranges(world, a)).hides(Gaps(ranges(world, b)), range)
+    == (listed(world, corners, a) == listed(world, corners, a + b))
+}
+
 test "gaps can leave out all of the Ints but the ends" {
   gaps = Gaps([Range(Int.min_value() + 1, -1), Range(0, Int.max_value() - 1)])
   expect gaps.squeeze(Int.max_value()) == Int.min_value() + 1

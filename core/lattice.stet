@@ -111,6 +111,108 @@ pub fn Lattice.without<n>(self, axis: Size, ranges: [Range]) -> Lattice<n>? {
   Lattice.of(@block, Sieve { axes: Frozen.of(axes) })
 }
 
+// Returns the cells whose coordinate on the axis is below `at`, and then the rest.
+pub fn Lattice.split<n>(self, axis: Size, at: Int) -> List<Lattice<n>> {
+  require axis < n, @block.sides[axis].first < at <= @block.sides[axis].last
+  claim every cell: [Int; n] { times_in(result, cell) == Int(@has(cell)) }
+
+  (lower, upper) = @block.split(axis, at)
+  var parts = List<Lattice<n>>()
+  if Lattice.of(lower, @sieve) is some(part) { parts.push(part) }
+  if Lattice.of(upper, @sieve) is some(part) { parts.push(part) }
+  parts
+}
+
+// Divides this into what it shares with the other, and at most one more part for each axis.
+pub fn Lattice.split_by<n>(self, other: Lattice<n>) -> List<Lattice<n>> {
+  claim every cell: [Int; n] { times_in(result, cell) == Int(@has(cell)) }
+
+  var parts = List<Lattice<n>>(), rest = copy self
+  for axis in 0..n {
+    invariant every cell: [Int; n] {
+      times_in(parts, cell) + Int(rest.has(cell)) == Int(@has(cell))
+    }
+
+    if other.covers_axis(rest, axis) { continue }
+    side = rest.block.sides[axis]
+    inside = other.values(axis, side)
+    if rest.without(axis, inside) is some(outside) { parts.push(outside) }
+    rest = rest.without(axis, Gaps(inside).kept(side)) else return parts
+  }
+
+  parts.push(rest)
+  parts
+}
+
+// Returns the coordinates that the cells have on the axis, of those in the range.
+pub fn Lattice.values<n>(self, axis: Size, range: Range) -> List<Range> {
+  require axis < n
+  claim every value: Int {
+    numbering.covers(result, value) == (range.has(value) and @has_value(axis, value))
+  }
+
+  side = @block.sides[axis]
+  first = max(side.first, range.first)
+  last = min(side.last, range.last)
+  if first <= last { @sieve.axes[axis].kept(Range { first, last }) } else { [] }
+}
+
+// If the other covers this on all axes but one, returns that one. Any axis would do for one that
+// covers it all.
+pub fn Lattice.sliced_axis<n>(self, other: Lattice<n>) -> Size? {
+  claim if result is some(axis) {
+    axis < n and every cell: [Int; n] {
+      if @has(cell) and other.has_value(axis, cell[axis]) { other.has(cell) }
+    }
+  }
+
+  if n == 0 { return none }
+  var sliced: Size? = none
+  for axis in 0..n {
+    invariant sliced is none or sliced is some(found) and found < axis
+    invariant every cell: [Int; n] {
+      every done in 0..axis {
+        if @has(cell) and sliced != done { other.has_value(done, cell[done]) }
+      }
+    }
+
+    if other.covers_axis(self, axis) { continue }
+    if sliced is not none { return none }
+    sliced = axis
+  }
+
+  sliced else 0
+}
+
+// Whether this has every coordinate that the other has on the axis.
+fn Lattice.covers_axis<n>(self, other: Lattice<n>, axis: Size) -> Bool {
+  require axis < n
+  claim every cell: [Int; n] {
+    if result and other.has(cell) { @has_value(axis, cell[axis]) }
+  }
+
+  side = other.block.sides[axis]
+  @block.sides[axis].contains(side) and other.sieve.axes[axis].hides(@sieve.axes[axis], side)
+}
+
+// Whether none of this one's cells is in a gap of the other.
+pub fn Lattice.hides_gaps_of<n>(self, other: Lattice<n>) -> Bool {
+  claim every cell: [Int; n] {
+    if result and @has(cell) and other.block.has(cell) { other.has(cell) }
+  }
+
+  both = @block.common(other.block) else return true
+  every axis, side in both.sides { @sieve.axes[axis].hides(other.sieve.axes[axis], side) }
+}
+
+pub fn Lattice.meets<n>(self, block: Block<n>) -> Bool {
+  claim every cell: [Int; n] {
+    if @has(cell) and block.has(cell) { result }
+  }
+
+  @block.common(block) is some(both) and @sieve.trim(both) is not none
+}
+
 // Returns the number of cells, or none if that's too many for a Count.
 pub fn Lattice.size<n>(self) -> Count? {
   claim if result is some(size) { size == @volume() } else { @volume() > i128.max_value() }
@@ -194,6 +296,15 @@ fn Sieve.squeeze<n>(self, cell: [Int; n]) -> [Int; n] {
 
 // Claims about lattices are written in these terms.
 
+// The number of these lattices that have the cell.
+pub spec fn times_in<n>(lattices: [Lattice<n>], cell: [Int; n]) -> Int {
+  lattices.count(lattice => lattice.has(cell))
+}
+
+pub spec fn any_has<n>(lattices: [Lattice<n>], cell: [Int; n]) -> Bool {
+  any lattice in lattices { lattice.has(cell) }
+}
+
 pub spec fn Sieve.passes<n>(self, cell: [Int; n]) -> Bool {
   every axis, gaps in @axes { not gaps.has(cell[axis]) }
 }
@@ -202,6 +313,10 @@ spec fn Sieve.keeps_ends<n>(self, block: Block<n>) -> Bool {
   every axis, side in block.sides {
     not @axes[axis].has(side.first) and not @axes[axis].has(side.last)
   }
+}
+
+pub spec fn Lattice.has_value<n>(self, axis: Int, value: Int) -> Bool {
+  0 <= axis < n and @block.sides[axis].has(value) and not @sieve.axes[axis].has(value)
 }
 
 pub spec fn Lattice.is_apart_from<n>(self, other: Lattice<n>) -> Bool {
