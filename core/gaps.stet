@@ -53,6 +53,34 @@ fn Gaps.push(edit self, range: Range) {
   @gaps.push(Gap { values, total: total_before(@gaps, @gaps.size) + values.size() })
 }
 
+pub fn Gaps.ranges(self) -> List<Range> {
+  claim @is_listed_as(result)
+
+  @gaps.map(gap => gap.values)
+}
+
+// Undoes `ranges`. Returns none unless they're in order, with a kept value between each two.
+pub fn Gaps.from_ranges(ranges: [Range]) -> Gaps? {
+  claim every original: Gaps {
+    if original.is_listed_as(ranges) { result == original }
+  }
+
+  var listed = Gaps { gaps: [] }
+  for at, range in ranges {
+    invariant listed.gaps.size == at
+    invariant every original: Gaps {
+      if original.is_listed_as(ranges) {
+        every i in 0..at { listed.gaps[i] == original.gaps[i] }
+      }
+    }
+
+    if listed.gaps.last() is some(top) and range.first <= i128(top.values.last) + 1 { return none }
+    listed.push(range)
+  }
+
+  listed
+}
+
 pub fn Gaps.is_empty(self) -> Bool {
   claim if result {
     every value: Int { not @has(value) }
@@ -251,6 +279,10 @@ pub fn Gaps.stretch(self, squeezed: Int) -> Int {
 
   below = @gaps.partition_point(gap => gap.values.last - gap.total < squeezed)
   Int(squeezed + total_before(@gaps, below))
+}
+
+pub spec fn Gaps.is_listed_as(self, ranges: [Range]) -> Bool {
+  ranges.size == @gaps.size and every i, gap in @gaps { ranges[i] == gap.values }
 }
 
 pub spec fn Gaps.squeezed(self, value: Int) -> Int {
