@@ -77,10 +77,13 @@ pub fn Lattice.within<n>(self, block: Block<n>) -> Lattice<n>? {
   Lattice.of(try @block.common(block), @sieve)
 }
 
-// Shrinks each block to the bounds of what it has of the lattice, and drops those that have nothing.
+// Shrinks each block to the bounds of what it has of the lattice, and drops those that have
+// nothing.
 pub fn Lattice.clip<n>(self, blocks: [Block<n>]) -> List<Block<n>> {
   claim every cell: [Int; n] {
-    if @sieve.passes(cell) { covers(result, cell) == (@has(cell) and covers(blocks, cell)) }
+    if @sieve.passes(cell) {
+      covers(result, cell) == (@has(cell) and covers(blocks, cell))
+    }
   }
 
   var clipped = List<Block<n>>()

@@ -4,29 +4,31 @@
 part proofs/layout
 
 import ./block { Block, covers }
-import ./carve { carve, times_in }
 import ./finder { Entry, Finder }
+import ./lattice { Lattice, any_has, times_in }
+import ./packing { SavedPiece, is_packed, pack, unpack }
 import ./shuffle { Count }
+import ./sift { sift }
 
-// The cells of a block have consecutive indexes, from `start` on.
-type Piece<n> { block: Block<n>, start: Count }
+// The cells of a lattice have consecutive indexes, from `start` on.
+type Piece<n> { cells: Lattice<n>, start: Count }
 
 pub type Layout<n> {
   pub readonly size: Count,
   // In order of their indexes.
   pieces: List<Piece<n>>,
-  // Its ids are positions in `pieces`.
+  // It has their bounds, which may overlap, and its ids are positions in `pieces`.
   finder: Finder<n>,
 }
   claim fill(@pieces, 0, @size)
   // No two pieces share a cell.
   claim every j in 0..@pieces.size {
-    every i in 0..j { not @pieces[i].block.overlaps(@pieces[j].block) }
+    every i in 0..j { @pieces[i].cells.is_apart_from(@pieces[j].cells) }
   }
   // The finder agrees with the list.
   claim @finder.size == @pieces.size
   claim every entry: Entry<n> {
-    @finder.has(entry) == (entry.id < @pieces.size and @pieces[entry.id].block == entry.block)
+    @finder.has(entry) == (entry.id < @pieces.size and @pieces[entry.id].cells.block == entry.block)
   }
 
 // A domain would have had more cells than a Count can hold.
@@ -51,10 +53,10 @@ pub fn Layout.index_of<n>(self, cell: [Int; n]) -> Count? {
 
   ids = @overlapping(Block.of_cell(cell))
 
-  // A piece overlaps a block of one cell just when it has that cell.
-  prove every id, piece in @pieces { ids.has(id) == piece.block.has(cell) }
-  piece = @pieces[try ids.first()]
-  piece.start + piece.block.offset_of(cell)
+  // A piece's bounds overlap a block of one cell just when they have that cell.
+  prove every id, piece in @pieces { ids.has(id) == piece.cells.block.has(cell) }
+  piece = @pieces[try ids.first_where(id => @pieces[id].cells.has(cell))]
+  piece.start + piece.cells.offset_of(cell)
 }
 
 pub fn Layout.cell_at<n>(self, index: Count) -> [Int; n] {
@@ -62,7 +64,7 @@ pub fn Layout.cell_at<n>(self, index: Count) -> [Int; n] {
   claim @is_numbered(result, index)
 
   piece = @pieces[@pieces.partition_point(piece => piece.start <= index) - 1]
-  piece.block.cell_at(index - piece.start)
+  piece.cells.cell_at(index - piece.start)
 }
 
 // Gives the next indexes to the cells that are in `blocks`, aren't in `holes` and have none yet.
@@ -75,26 +77,24 @@ pub fn Layout.add<n>(edit self, blocks: [Block<n>], holes: [Block<n>]) fails Too
     }
   }
 
-  in_the_way = @blocks_overlapping(blocks)
-
-  fresh = carve(blocks, holes + in_the_way)
+  fresh = sift(blocks, holes, @lattices_overlapping(blocks))
   proof counted_once_is_apart(fresh)
   @append(fresh)
 }
 
-// Returns the positions of the pieces that share a cell with the block.
+// Returns the positions of the pieces whose bounds share a cell with the block.
 fn Layout.overlapping<n>(self, block: Block<n>) -> List<Size> {
   claim every id in result { id < @pieces.size }
-  claim every id, piece in @pieces { result.has(id) == piece.block.overlaps(block) }
+  claim every id, piece in @pieces { result.has(id) == piece.cells.block.overlaps(block) }
 
-  prove every id, piece in @pieces { @finder.has(Entry { block: piece.block, id }) }
+  prove every id, piece in @pieces { @finder.has(Entry { block: piece.cells.block, id }) }
   @finder.overlapping(block)
 }
 
-// Returns the block of each piece that shares a cell with any of these.
-fn Layout.blocks_overlapping<n>(self, blocks: [Block<n>]) -> List<Block<n>> {
+// Returns the cells of each piece whose bounds overlap any of the blocks, oldest first.
+fn Layout.lattices_overlapping<n>(self, blocks: [Block<n>]) -> List<Lattice<n>> {
   claim every cell: [Int; n] {
-    if covers(blocks, cell) { covers(result, cell) == @has(cell) }
+    if covers(blocks, cell) { any_has(result, cell) == @has(cell) }
   }
 
   var ids = Set<Size>()
@@ -102,60 +102,56 @@ fn Layout.blocks_overlapping<n>(self, blocks: [Block<n>]) -> List<Block<n>> {
     invariant every id in ids { id < @pieces.size }
     invariant every id, piece in @pieces {
       every i in 0..at {
-        if piece.block.overlaps(blocks[i]) { ids.has(id) }
+        if piece.cells.block.overlaps(blocks[i]) { ids.has(id) }
       }
     }
 
     ids.extend(@overlapping(block))
   }
 
-  found = ids.map(id => @pieces[id].block)
+  found = ids.keys().sorted().map(id => @pieces[id].cells)
   prove every id, piece in @pieces {
-    if ids.has(id) { found.has(piece.block) }
+    if ids.has(id) { found.has(piece.cells) }
   }
 
   found
 }
 
-fn Layout.append<n>(edit self, blocks: [Block<n>]) fails TooLarge {
+fn Layout.append<n>(edit self, lattices: [Lattice<n>]) fails TooLarge {
   require n > 0
-  proved require are_apart(blocks)
-  proved require every cell: [Int; n] { not (@has(cell) and covers(blocks, cell)) }
+  proved require are_apart(lattices)
+  proved require every cell: [Int; n] { not (@has(cell) and any_has(lattices, cell)) }
   claim if fails { identical(self, old self) } else { @extends(old self) }
   claim if succeeds {
-    every cell: [Int; n] { @has(cell) == ((old self).has(cell) or covers(blocks, cell)) }
+    every cell: [Int; n] {
+      @has(cell) == ((old self).has(cell) or any_has(lattices, cell))
+    }
   }
 
-  prove every piece in @pieces {
-    every block in blocks { not piece.block.overlaps(block) }
-  } by {
-    piece.block.overlap_is_a_shared_cell(block)
-  }
-
-  (pieces, size) = place(blocks, @size)
+  (pieces, size) = place(lattices, @size)
   @pieces.append(pieces)
-  @finder.add(blocks)
+  @finder.add(lattices.map(lattice => lattice.block))
   @size = size
   proof appending_extends(old self, self)
 }
 
-// Gives the blocks' cells the indexes from `start` on. Also returns the index that's next.
-fn place<n>(blocks: [Block<n>], start: Count) -> (List<Piece<n>>, Count) fails TooLarge {
-  claim fails == (start + total_volume(blocks, blocks.size) > i128.max_value())
+// Gives the lattices' cells the indexes from `start` on. Also returns the index that's next.
+fn place<n>(lattices: [Lattice<n>], start: Count) -> (List<Piece<n>>, Count) fails TooLarge {
+  claim fails == (start + total_volume(lattices, lattices.size) > i128.max_value())
   claim if succeeds {
-    result.0.size == blocks.size
+    result.0.size == lattices.size
       and fill(result.0, start, result.1)
-      and every i, piece in result.0 { piece.block == blocks[i] }
+      and every i, piece in result.0 { piece.cells == lattices[i] }
   }
 
   var pieces = List<Piece<n>>(), end = start
-  for at, block in blocks {
-    invariant pieces.size == at and end == start + total_volume(blocks, at)
+  for at, cells in lattices {
+    invariant pieces.size == at and end == start + total_volume(lattices, at)
 
-    proof total_grows(blocks, at + 1, blocks.size)
-    pieces.push(Piece { block, start: end })
-    cells = block.size() else fail TooLarge {}
-    end = end.checked_add(cells) else fail TooLarge {}
+    proof total_grows(lattices, at + 1, lattices.size)
+    pieces.push(Piece { cells, start: end })
+    size = cells.size() else fail TooLarge {}
+    end = end.checked_add(size) else fail TooLarge {}
   }
 
   (pieces, end)
@@ -163,43 +159,56 @@ fn place<n>(blocks: [Block<n>], start: Count) -> (List<Piece<n>>, Count) fails T
 
 // A layout is saved as its pieces, in order of their indexes.
 pub Layout<n> is StandIn {
-  fn stand_in(self) -> List<Block<n>> {
-    claim @is_saved_as(result)
+  fn stand_in(self) -> List<SavedPiece<n>> {
+    claim is_packed(@lattices(), result)
 
-    @pieces.map(piece => piece.block)
+    pack(@pieces.map(piece => piece.cells))
   }
 
-  fn from_stand_in(take blocks: List<Block<n>>) -> Layout<n>? {
+  fn from_stand_in(take saved: List<SavedPiece<n>>) -> Layout<n>? {
     claim every original: Layout<n> {
-      if n > 0 and original.is_saved_as(old blocks) {
+      if n > 0 and is_packed(original.lattices(), old saved) {
         result is some(restored) and restored.is_same(original)
       }
     }
 
-    prove every original: Layout<n> {
-      if original.is_saved_as(blocks) { are_placed(original.pieces, blocks, original.size) }
-    }
-
-    if n == 0 { return none }  // A grid has at least one axis.
-    (pieces, size) = place(blocks, 0) catch TooLarge {} { return none }
-    proof filled_is_placed(pieces, blocks, size)
-    var finder = Finder<n>.new()
-    finder.add(blocks)
-
-    // A block that overlaps another would have its cells dealt twice.
-    if has_overlap(blocks, finder) { return none }
-    Layout { size, pieces, finder }
+    Layout.of(try unpack(saved))
   }
 }
 
-fn has_overlap<n>(blocks: [Block<n>], finder: Finder<n>) -> Bool {
-  proved require finder.lists(blocks)
-  claim result == not are_apart(blocks)
+// Returns the layout that has these pieces, or none if they break one of its rules.
+fn Layout.of<n>(lattices: [Lattice<n>]) -> Layout<n>? {
+  claim every original: Layout<n> {
+    if n > 0 and original.lattices() == lattices {
+      result is some(restored) and restored.is_same(original)
+    }
+  }
 
-  prove every id, block in blocks { finder.has(Entry { block, id }) }
-  for id, block in blocks {
-    others = finder.overlapping(block)
-    if others.any(other => other < id) { return true }
+  prove every original: Layout<n> {
+    if original.lattices() == lattices { are_placed(original.pieces, lattices, original.size) }
+  }
+
+  if n == 0 { return none }  // A grid has at least one axis.
+  (pieces, size) = place(lattices, 0) catch TooLarge {} { return none }
+  proof filled_is_placed(pieces, lattices, size)
+  var finder = Finder<n>.new()
+  finder.add(lattices.map(lattice => lattice.block))
+
+  // A piece that overlaps another would have its cells dealt twice.
+  if has_overlap(lattices, finder) { return none }
+  Layout { size, pieces, finder }
+}
+
+fn has_overlap<n>(lattices: [Lattice<n>], finder: Finder<n>) -> Bool {
+  proved require finder.lists(lattices.map(lattice => lattice.block))
+  claim result == not are_apart(lattices)
+
+  prove every id, lattice in lattices { finder.has(Entry { block: lattice.block, id }) }
+  for id, lattice in lattices {
+    others = finder.overlapping(lattice.block)
+    if others.any(other => other < id and lattices[other].shared_cell(lattice) is not none) {
+      return true
+    }
   }
 
   false
@@ -208,13 +217,13 @@ fn has_overlap<n>(blocks: [Block<n>], finder: Finder<n>) -> Bool {
 // The claims above are written in these terms.
 
 pub spec fn Layout.has<n>(self, cell: [Int; n]) -> Bool {
-  any piece in @pieces { piece.block.has(cell) }
+  any piece in @pieces { piece.cells.has(cell) }
 }
 
 pub spec fn Layout.is_numbered<n>(self, cell: [Int; n], index: Int) -> Bool {
   opaque
   any piece in @pieces {
-    piece.block.has(cell) and index == piece.start + piece.block.offset(cell)
+    piece.cells.has(cell) and index == piece.start + piece.cells.offset(cell)
   }
 }
 
@@ -232,9 +241,7 @@ pub spec fn Layout.is_same<n>(self, other: Layout<n>) -> Bool {
   @size == other.size and @pieces == other.pieces
 }
 
-spec fn Layout.is_saved_as<n>(self, blocks: [Block<n>]) -> Bool {
-  blocks.size == @pieces.size and every i, piece in @pieces { blocks[i] == piece.block }
-}
+spec fn Layout.lattices<n>(self) -> [Lattice<n>] { @pieces.map(piece => piece.cells) }
 
 // The pieces use each index from `start` up to `end` once, in order.
 spec fn fill<n>(pieces: [Piece<n>], start: Int, end: Int) -> Bool {
@@ -248,18 +255,18 @@ spec fn fill<n>(pieces: [Piece<n>], start: Int, end: Int) -> Bool {
     }
 }
 
-spec fn Piece.end<n>(self) -> Int { @start + @block.volume() }
+spec fn Piece.end<n>(self) -> Int { @start + @cells.volume() }
 
-spec fn are_apart<n>(blocks: [Block<n>]) -> Bool {
-  every j in 0..blocks.size {
-    every i in 0..j { not blocks[i].overlaps(blocks[j]) }
+spec fn are_apart<n>(lattices: [Lattice<n>]) -> Bool {
+  every j in 0..lattices.size {
+    every i in 0..j { lattices[i].is_apart_from(lattices[j]) }
   }
 }
 
-// The number of cells in the first few blocks.
-spec fn total_volume<n>(blocks: [Block<n>], count: Int) -> Int {
-  if 0 < count <= blocks.size {
-    total_volume(blocks, count - 1) + blocks[count - 1].volume()
+// The number of cells in the first few lattices.
+spec fn total_volume<n>(lattices: [Lattice<n>], count: Int) -> Int {
+  if 0 < count <= lattices.size {
+    total_volume(lattices, count - 1) + lattices[count - 1].volume()
   } else {
     0
   }

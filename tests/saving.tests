@@ -59,10 +59,9 @@ const first_grid =
     + "9086c171831c74fcbefcfa016162000405a301b5c7a202c090f8bb00000000a202c090f8bb00000202a202c090f8"
     + "bb0101000286e02137"
 
-test "a save is still written as the first version wrote it" {
+test "a deck is still written as the first version wrote it" {
   deck = codec.from_hex(first_deck) else panic("it's hex")
-  grid = codec.from_hex(first_grid) else panic("it's hex")
-  expect Deck.restore(deck).save() == deck and Grid<2>.restore(grid).save() == grid
+  expect Deck.restore(deck).save() == deck
 }
 
 test "the first version's saves are still read" {
@@ -106,4 +105,22 @@ test "the first version's grids are still read inside a caller's own type" {
   var order = ""
   while experiment.settings.draw() is some([row, column]) { order.add("{row}{column} ") }
   expect order == "41 22 12 32 31 51 11 55 45 42 15 35 "
+}
+
+// This was saved by the first version that kept gaps. Its later pieces refer to earlier ones' gaps.
+const grid_with_gaps =
+  "83a20d42503eb6641f004230ca4336bdf21fc941bf17b39d1f811fd527bb2f1c49fcfc1f60f2f4da2ef2fa49831c74"
+    + "fcbefcfa026262000662010709a3029e22b5c762c123c1a102c090f8bb0202c123c1a102c090f8bb0202a202c090"
+    + "f8bb0103010362c123c160c13a1100a202c090f8bb0404010362c13a1101c123c160a202c090f8bb020201033144"
+    + "8fb0"
+
+test "a grid with gaps is still read and written as it first was" {
+  saved = codec.from_hex(grid_with_gaps) else panic("it's hex")
+  var grid = Grid<2>.restore(saved)
+  expect grid.save() == saved and grid.size() == 9 and grid.status([2, 2]) == :dealt
+  for cell in [[3, 3], [2, 3], [3, 1], [4, 1], [4, 3], [1, 3], [1, 1]] {
+    expect grid.draw() == cell
+  }
+
+  expect grid.draw() is none
 }

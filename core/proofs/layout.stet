@@ -8,27 +8,24 @@ pub proof fn Layout.is_one_to_one<n>(self, a: [Int; n], a_index: Int, b: [Int; n
 
   prove every i, piece in @pieces {
     every j, other in @pieces {
-      if piece.block.has(a) and other.block.has(a) { i == j }
+      if piece.cells.has(a) and other.cells.has(a) { i == j }
     }
-  } by {
-    piece.block.overlap_is_a_shared_cell(other.block)
-    other.block.overlap_is_a_shared_cell(piece.block)
   }
 
   prove every piece in @pieces {
-    if piece.block.has(a) { 0 <= piece.block.offset(a) < piece.block.volume() }
+    if piece.cells.has(a) { 0 <= piece.cells.offset(a) < piece.cells.volume() }
   } by {
-    piece.block.offset_is_in_range(a)
+    piece.cells.offset_is_in_range(a)
   }
 
   prove every piece in @pieces {
-    if piece.block.has(a)
-        and piece.block.has(b)
-        and piece.block.offset(a) == piece.block.offset(b) {
+    if piece.cells.has(a)
+        and piece.cells.has(b)
+        and piece.cells.offset(a) == piece.cells.offset(b) {
       a == b
     }
   } by {
-    piece.block.offsets_differ(a, b)
+    piece.cells.offsets_differ(a, b)
   }
 }
 
@@ -40,45 +37,39 @@ proof fn appending_extends<n>(earlier: Layout<n>, later: Layout<n>) {
   prove every i in earlier.pieces.size..later.pieces.size { later.pieces[i].start >= earlier.size }
   prove every cell: [Int; n] {
     every piece in later.pieces {
-      if piece.block.has(cell) { 0 <= piece.block.offset(cell) < piece.block.volume() }
+      if piece.cells.has(cell) { 0 <= piece.cells.offset(cell) < piece.cells.volume() }
     }
   } by {
     // Without this lemma, the search takes about a minute.
-    piece.block.offset_is_in_range(cell)
+    piece.cells.offset_is_in_range(cell)
   }
 }
 
-proof fn counted_once_is_apart<n>(blocks: [Block<n>]) {
-  require every cell: [Int; n] { times_in(blocks, cell) <= 1 }
-  claim are_apart(blocks)
-
-  prove every j in 0..blocks.size {
-    every i in 0..j { not blocks[i].overlaps(blocks[j]) }
-  } by {
-    blocks[i].overlap_is_a_shared_cell(blocks[j])
-  }
+proof fn counted_once_is_apart<n>(lattices: [Lattice<n>]) {
+  require every cell: [Int; n] { times_in(lattices, cell) <= 1 }
+  claim are_apart(lattices)
 }
 
-proof fn total_grows<n>(blocks: [Block<n>], few: Int, many: Int) {
-  claim if 0 <= few <= many <= blocks.size {
-    total_volume(blocks, few) <= total_volume(blocks, many)
+proof fn total_grows<n>(lattices: [Lattice<n>], few: Int, many: Int) {
+  claim if 0 <= few <= many <= lattices.size {
+    total_volume(lattices, few) <= total_volume(lattices, many)
   }
 
   decreases many - few
 
-  if few < many { total_grows(blocks, few, many - 1) }
+  if few < many { total_grows(lattices, few, many - 1) }
 }
 
-spec fn are_placed<n>(pieces: [Piece<n>], blocks: [Block<n>], size: Int) -> Bool {
-  size == total_volume(blocks, blocks.size)
-    and every i, piece in pieces { piece.start == total_volume(blocks, i) }
+spec fn are_placed<n>(pieces: [Piece<n>], lattices: [Lattice<n>], size: Int) -> Bool {
+  size == total_volume(lattices, lattices.size)
+    and every i, piece in pieces { piece.start == total_volume(lattices, i) }
 }
 
-// The blocks alone decide where each piece starts.
-proof fn filled_is_placed<n>(pieces: [Piece<n>], blocks: [Block<n>], size: Int) {
-  require fill(pieces, 0, size), pieces.size == blocks.size
-  require every i, piece in pieces { piece.block == blocks[i] }
-  claim are_placed(pieces, blocks, size)
+// The lattices alone decide where each piece starts.
+proof fn filled_is_placed<n>(pieces: [Piece<n>], lattices: [Lattice<n>], size: Int) {
+  require fill(pieces, 0, size), pieces.size == lattices.size
+  require every i, piece in pieces { piece.cells == lattices[i] }
+  claim are_placed(pieces, lattices, size)
 
-  prove every i in 0..pieces.size { pieces[i].start == total_volume(blocks, i) }
+  prove every i in 0..pieces.size { pieces[i].start == total_volume(lattices, i) }
 }
