@@ -109,6 +109,7 @@ pub fn Lattice.without<n>(self, axis: Size, ranges: [Range]) -> Lattice<n>? {
       == (@has(cell) and not numbering.covers(ranges, cell[axis]))
   }
 
+  if ranges.is_empty() { return self }
   var axes = copy @sieve.axes.value
   axes[axis] = Frozen.of(Gaps(axes[axis].reaching(@block.sides[axis]) + (copy ranges)))
   Lattice.of(@block, Sieve { axes: Frozen.of(axes) })
@@ -126,8 +127,9 @@ pub fn Lattice.split<n>(self, axis: Size, at: Int) -> List<Lattice<n>> {
   parts
 }
 
-// Divides this into what it shares with the other, and at most one more part for each axis.
-pub fn Lattice.split_by<n>(self, other: Lattice<n>) -> List<Lattice<n>> {
+// Takes off, an axis at a time, the cells that have a coordinate which none of the others have.
+// Returns those parts, and then the rest.
+pub fn Lattice.split_by<n>(self, others: [Lattice<n>]) -> List<Lattice<n>> {
   claim every cell: [Int; n] { times_in(result, cell) == Int(@has(cell)) }
 
   var parts = List<Lattice<n>>(), rest = copy self
@@ -136,11 +138,12 @@ pub fn Lattice.split_by<n>(self, other: Lattice<n>) -> List<Lattice<n>> {
       times_in(parts, cell) + Int(rest.has(cell)) == Int(@has(cell))
     }
 
-    if other.covers_axis(rest, axis) { continue }
+    if others.any(other => other.covers_axis(rest, axis)) { continue }
     side = rest.block.sides[axis]
-    inside = other.values(axis, side)
-    if rest.without(axis, inside) is some(outside) { parts.push(outside) }
-    rest = rest.without(axis, Gaps(inside).kept(side)) else return parts
+    used = others.flat_map(other => other.values(axis, side))
+    outside = rest.without(axis, used) else continue
+    parts.push(outside)
+    rest = rest.without(axis, Gaps(used).kept(side)) else return parts
   }
 
   parts.push(rest)

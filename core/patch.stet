@@ -2,6 +2,7 @@
 // sieves takes time by their gaps, so that's done once for a patch, and not for each of its blocks.
 
 import ./block { Block, bounds_of, covers }
+import ./gaps { Gaps }
 import ./lattice { Lattice, Sieve, any_has }
 
 // Stands for the cells of the blocks that pass the outline's sieve.
@@ -44,6 +45,17 @@ pub fn Patch.is_plain_in<n>(self, region: Lattice<n>) -> Bool {
   }
 
   region.hides_gaps_of(@outline)
+}
+
+// Returns the outline without the coordinates that lie between the blocks.
+pub fn Patch.shadow<n>(self) -> Lattice<n> {
+  var shadow = copy @outline
+  for axis, side in @outline.block.sides {
+    between = Gaps(@blocks.map(block => block.sides[axis])).kept(side)
+    if shadow.without(axis, between) is some(narrower) { shadow = narrower }
+  }
+
+  shadow
 }
 
 pub spec fn Patch.has<n>(self, cell: [Int; n]) -> Bool {

@@ -64,57 +64,70 @@ fn Job.without_slices<n>(take self) -> Job<n>? {
     (result is some(job) and job.has(cell)) == (old self).has(cell)
   }
 
-  // Taking out some slices can make slices of what was added around them.
+  // Taking out one slice can make a slice of the piece that was added before it, or after it.
   var job = self
   loop {
-    slices = job.slices()
-    if slices.all(ranges => ranges.is_empty()) { return job }
-    var region = copy job.region
-    for axis, ranges in slices {
-      if not ranges.is_empty() { region = try region.without(axis, ranges) }
-    }
-
+    var region = try without_holes(job.region, job.holes)
+    pieces = likely_slices(region, job.taken)
+    region = try without_pieces(region, pieces)
+    region = try without_pieces(region, pieces.reversed())
+    if region == job.region { return job }
     job = try job.within(region)
   }
 }
 
-// Lists what the slices of each axis leave out.
-fn Job.slices<n>(self) -> [List<Range>; n] {
-  claim every axis, ranges in result {
-    every cell: [Int; n] {
-      if numbering.covers(ranges, cell[axis]) { not @has(cell) }
-    }
-  }
-
+// Leaves out those of the holes that are slices.
+fn without_holes<n>(region: Lattice<n>, holes: [Block<n>]) -> Lattice<n>? {
   var slices = [List<Range>(); n]
-  for hole in @holes {
-    axis = @region.block.sliced_axis(hole) else continue
+  for hole in holes {
+    axis = region.block.sliced_axis(hole) else continue
     slices[axis].push(hole.sides[axis])
   }
 
-  // What an earlier piece limits depends on the region's gaps, so the holes go first.
-  if slices.any(ranges => not ranges.is_empty()) { return slices }
-  for patch in @taken {
+  var rest = copy region
+  for axis, ranges in slices { rest = try rest.without(axis, ranges) }
+  rest
+}
+
+// Returns the earlier pieces whose bounds are those of a slice.
+fn likely_slices<n>(region: Lattice<n>, taken: [Patch<n>]) -> List<Lattice<n>> {
+  var pieces = List<Lattice<n>>()
+  bounds = bounds_of(taken.map(patch => patch.outline.block)) else return pieces
+  for patch in taken {
+    // Gaps that make no difference are dropped, so that they aren't compared for each block.
+    sieve = if patch.is_plain_in(region) { Sieve<n>.open() } else { patch.outline.sieve }
     for block in patch.blocks {
-      (axis, ranges) = slice_of(@region, patch, block) else continue
-      slices[axis].append(ranges)
+      axis = region.block.sliced_axis(block) else continue
+
+      // A block that grows at both ends would otherwise wrap each piece in the next, and finding a
+      // cell tries every piece whose bounds have it.
+      side = region.block.sides[axis]
+      is_wrapped = side.first < bounds.sides[axis].first and bounds.sides[axis].last < side.last
+      if is_wrapped and region.block.contains(block) { continue }
+      pieces.push(Lattice.of(block, sieve) else continue)
     }
   }
 
-  slices
+  pieces
 }
 
-// If an earlier piece should be taken as a slice, returns its axis and what it takes of that.
-fn slice_of<n>(region: Lattice<n>, patch: Patch<n>, block: Block<n>) -> (Size, List<Range>)? {
-  if region.block.sliced_axis(block) is none { return none }
-  piece = try patch.outline.within(block)
-  if piece.shared_cell(region) is none { return none }
+// Leaves out each piece that's a slice of what the ones before it have left.
+fn without_pieces<n>(region: Lattice<n>, pieces: [Lattice<n>]) -> Lattice<n>? {
+  // Changing an axis copies its gaps, so a run of slices on one axis is left out at once.
+  var rest = copy region, run_axis: Size = 0, run = List<Range>()
+  for piece in pieces {
+    if piece.shared_cell(rest) is none { continue }
+    var sliced = rest.sliced_axis(piece)
+    if sliced != run_axis and not run.is_empty() {
+      rest = try rest.without(run_axis, replace(edit run, []))
+      sliced = rest.sliced_axis(piece)
+    }
 
-  // A block that grows at both ends would otherwise wrap each piece in the next, and finding a cell
-  // tries every piece whose bounds have it.
-  if region.block.contains(block) and region.hides_gaps_of(piece) { return none }
-  axis = try region.sliced_axis(piece)
-  (axis, piece.values(axis, region.block.sides[axis]))
+    run_axis = sliced else continue
+    run.append(piece.values(run_axis, rest.block.sides[run_axis]))
+  }
+
+  rest.without(run_axis, run)
 }
 
 fn Job.turn_patches_into_holes<n>(edit self) {
@@ -133,17 +146,21 @@ fn Job.turn_patches_into_holes<n>(edit self) {
 fn Job.divide<n>(self) -> List<Lattice<n>> {
   claim every cell: [Int; n] { times_in(result, cell) == Int(@region.has(cell)) }
 
-  outlines = @taken.map(patch => patch.outline.block)
-  cut = choose_cut(@region.block, outlines) else return @region.split_by(@taken[0].outline)
+  cut = choose_cut(@region.block, @taken.map(patch => patch.outline.block))
+  if cut is some(clean) and clean.is_clean(@taken.size) {
+    return @region.split(clean.axis, clean.at)
+  }
+
+  // The coordinates that no patch has are like a margin, and go next.
+  shadows = @taken.map(patch => patch.shadow())
+  parts = @region.split_by(shadows)
+  if parts.size > 1 { return parts }
 
   // Cutting through patches that cross the region would multiply them. The oldest goes first, since
   // the others were made to fit around it.
-  if not cut.is_clean(outlines.size)
-      and outlines.find_where(block => @region.block.sliced_axis(block) is not none) is some(at) {
-    return @region.split_by(@taken[at].outline)
-  }
-
-  @region.split(cut.axis, cut.at)
+  crossing = @taken.first_where(patch => @region.block.sliced_axis(patch.outline.block) is not none)
+  if crossing is some(oldest) { return @region.split_by([oldest.outline]) }
+  if cut is some(any_cut) { @region.split(any_cut.axis, any_cut.at) } else { parts }
 }
 
 fn Job.finish<n>(self, edit found: List<Lattice<n>>) {
@@ -152,7 +169,7 @@ fn Job.finish<n>(self, edit found: List<Lattice<n>>) {
     times_in(found, cell) == times_in(old found, cell) + Int(@has(cell))
   }
 
-  blocks = carve.carve(@region.clip(@wanted), @holes)
+  blocks = @region.clip(carve.carve(@wanted, @holes))
   sieve = @region.sieve.touching(blocks)
   for at, block in blocks {
     invariant every cell: [Int; n] {

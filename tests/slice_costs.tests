@@ -104,3 +104,22 @@ test "so they do when a block fills them" (shape: Shape) {
   expect_filling_adds_up<2>(shape)
   expect_filling_adds_up<4>(shape)
 }
+
+fn expect_naming_fewer_adds_up<n>(shape: Shape) {
+  var named = copy shape.holes<n>().slices, rng = random.new(shape.seed)
+  rng.shuffle(edit named)
+  step_budget = Grid(1, [cube<n>()], named).save().size
+  var grid = Grid(1, [cube<n>()], named)
+  while named.pop() is not none {
+    before = grid.save().size
+    grid.add([cube<n>()], named)
+    expect grid.save().size <= before + 2 * step_budget
+  }
+
+  expect grid.size() == Grid(1, [cube<n>()]).size()
+}
+
+test "an add that names one slice fewer costs no more than a new grid would" (shape: Shape) {
+  expect_naming_fewer_adds_up<2>(shape)
+  expect_naming_fewer_adds_up<4>(shape)
+}
