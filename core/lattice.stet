@@ -28,7 +28,8 @@ pub fn Sieve.touching<n>(self, blocks: [Block<n>]) -> Sieve<n> {
   var axes = copy @axes.value
   for axis, gaps in @axes {
     if gaps.is_empty() { continue }
-    axes[axis] = Frozen.of(gaps.touching(blocks.map(block => block.sides[axis])))
+    touching = gaps.touching(blocks.map(block => block.sides[axis]))
+    if touching != gaps.value { axes[axis] = Frozen.of(touching) }  // Or else they stay shared.
   }
 
   Sieve { axes: Frozen.of(axes) }
@@ -66,6 +67,13 @@ pub fn Lattice.of<n>(block: Block<n>, take sieve: Sieve<n>) -> Lattice<n>? {
   }
 
   Lattice { block: try sieve.trim(block), sieve }
+}
+
+pub fn Lattice.with_copy_of_sieve<n>(self, take sieve: Sieve<n>) -> Lattice<n> {
+  proved require sieve == @sieve
+  claim result == self
+
+  Lattice { block: @block, sieve }
 }
 
 pub fn Lattice.within<n>(self, block: Block<n>) -> Lattice<n>? {

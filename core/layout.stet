@@ -7,6 +7,7 @@ import ./block { Block, covers }
 import ./finder { Entry, Finder }
 import ./lattice { Lattice, any_has, times_in }
 import ./packing { SavedPiece, is_packed, pack, unpack }
+import ./shelf { Shelf }
 import ./shuffle { Count }
 import ./sift { sift }
 
@@ -19,6 +20,7 @@ pub type Layout<n> {
   pieces: List<Piece<n>>,
   // It has their bounds, which may overlap, and its ids are positions in `pieces`.
   finder: Finder<n>,
+  shelf: Shelf,
 }
   claim fill(@pieces, 0, @size)
   // No two pieces share a cell.
@@ -41,7 +43,7 @@ TooLarge is Shown {
 pub fn Layout.new<n>() -> Layout<n> {
   claim result.size == 0 and every cell: [Int; n] { not result.has(cell) }
 
-  Layout { size: 0, pieces: [], finder: Finder<n>.new() }
+  Layout { size: 0, pieces: [], finder: Finder<n>.new(), shelf: Shelf() }
 }
 
 pub fn Layout.index_of<n>(self, cell: [Int; n]) -> Count? {
@@ -128,7 +130,8 @@ fn Layout.append<n>(edit self, lattices: [Lattice<n>]) fails TooLarge {
     }
   }
 
-  (pieces, size) = place(lattices, @size)
+  _ = place(lattices, @size)  // If this fails, the shelf has to stay as it was.
+  (pieces, size) = place(@shelf.share(lattices), @size)
   @pieces.append(pieces)
   @finder.add(lattices.map(lattice => lattice.block))
   @size = size
@@ -189,14 +192,15 @@ fn Layout.of<n>(lattices: [Lattice<n>]) -> Layout<n>? {
   }
 
   if n == 0 { return none }  // A grid has at least one axis.
-  (pieces, size) = place(lattices, 0) catch TooLarge {} { return none }
+  var shelf = Shelf()
+  (pieces, size) = place(shelf.share(lattices), 0) catch TooLarge {} { return none }
   proof filled_is_placed(pieces, lattices, size)
   var finder = Finder<n>.new()
   finder.add(lattices.map(lattice => lattice.block))
 
   // A piece that overlaps another would have its cells dealt twice.
   if has_overlap(lattices, finder) { return none }
-  Layout { size, pieces, finder }
+  Layout { size, pieces, finder, shelf }
 }
 
 fn has_overlap<n>(lattices: [Lattice<n>], finder: Finder<n>) -> Bool {
