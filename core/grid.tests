@@ -1,4 +1,5 @@
 import random
+import ./packing { SavedPiece }
 import ./range { Range }
 import ./shuffle { SavedShuffle }
 
@@ -22,4 +23,29 @@ test "a state that breaks a rule is refused, even with a good checksum" {
   )
 
   expect Grid<2>.restore(saved) fails :invalid
+}
+
+data ForgedWithGaps is Bytes { layout: List<SavedPiece<1>>, shuffle: SavedShuffle, rng: Rng }
+
+// Saves 0 to 4 without 1 and 3, and then 1 to 3 without these gaps.
+fn forge_interleaved(gaps: [Range], size: Count) -> List<u8> {
+  layout: List<SavedPiece<1>> = [
+    SavedPiece { sides: [Range(0, 4)], gaps: [:listed([Range(1, 1), Range(3, 3)])] },
+    SavedPiece { sides: [Range(1, 3)], gaps: [:listed(gaps)] },
+  ]
+
+  shuffle = SavedShuffle { size, dealt: 0, pairs: [] }
+  saving.save(ForgedWithGaps { layout, shuffle, rng: random.new(1) })
+}
+
+test "pieces may lie in each other's gaps, and may not share a cell" {
+  expect Grid<1>.restore(forge_interleaved([Range(2, 2)], 5)).remaining() == 5
+
+  saved = each(
+    forge_interleaved([], 6),             // A cell is in two pieces.
+    forge_interleaved([Range(2, 2)], 8),  // The size counts the gaps.
+    forge_interleaved([Range(2, 3)], 4),  // A side ends in a gap.
+  )
+
+  expect Grid<1>.restore(saved) fails :invalid
 }

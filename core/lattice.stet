@@ -85,6 +85,14 @@ pub fn Lattice.within<n>(self, block: Block<n>) -> Lattice<n>? {
   Lattice.of(try @block.common(block), @sieve)
 }
 
+// Returns the smallest lattice that encloses both.
+pub fn Lattice.joined<n>(self, other: Lattice<n>) -> Lattice<n> {
+  proved require other.sieve == @sieve
+  claim result.encloses(self) and result.encloses(other)
+
+  Lattice { block: @block.joined(other.block), sieve: @sieve }
+}
+
 // Shrinks each block to the bounds of what it has of the lattice, and drops those that have
 // nothing.
 pub fn Lattice.clip<n>(self, blocks: [Block<n>]) -> List<Block<n>> {
@@ -331,6 +339,10 @@ spec fn Sieve.keeps_ends<n>(self, block: Block<n>) -> Bool {
 
 pub spec fn Lattice.has_value<n>(self, axis: Int, value: Int) -> Bool {
   0 <= axis < n and @block.sides[axis].has(value) and not @sieve.axes[axis].has(value)
+}
+
+pub spec fn Lattice.encloses<n>(self, other: Lattice<n>) -> Bool {
+  @sieve == other.sieve and @block.contains(other.block)
 }
 
 pub spec fn Lattice.is_apart_from<n>(self, other: Lattice<n>) -> Bool {

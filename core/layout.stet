@@ -6,6 +6,7 @@ part proofs/layout
 import ./block { Block, covers }
 import ./finder { Entry, Finder }
 import ./lattice { Lattice, any_has, times_in }
+import ./overlap { are_apart, has_overlap }
 import ./packing { SavedPiece, is_packed, pack, unpack }
 import ./shelf { Shelf }
 import ./shuffle { Count }
@@ -203,21 +204,6 @@ fn Layout.of<n>(lattices: [Lattice<n>]) -> Layout<n>? {
   Layout { size, pieces, finder, shelf }
 }
 
-fn has_overlap<n>(lattices: [Lattice<n>], finder: Finder<n>) -> Bool {
-  proved require finder.lists(lattices.map(lattice => lattice.block))
-  claim result == not are_apart(lattices)
-
-  prove every id, lattice in lattices { finder.has(Entry { block: lattice.block, id }) }
-  for id, lattice in lattices {
-    others = finder.overlapping(lattice.block)
-    if others.any(other => other < id and lattices[other].shared_cell(lattice) is not none) {
-      return true
-    }
-  }
-
-  false
-}
-
 // The claims above are written in these terms.
 
 pub spec fn Layout.has<n>(self, cell: [Int; n]) -> Bool {
@@ -260,12 +246,6 @@ spec fn fill<n>(pieces: [Piece<n>], start: Int, end: Int) -> Bool {
 }
 
 spec fn Piece.end<n>(self) -> Int { @start + @cells.volume() }
-
-spec fn are_apart<n>(lattices: [Lattice<n>]) -> Bool {
-  every j in 0..lattices.size {
-    every i in 0..j { lattices[i].is_apart_from(lattices[j]) }
-  }
-}
 
 // The number of cells in the first few lattices.
 spec fn total_volume<n>(lattices: [Lattice<n>], count: Int) -> Int {
