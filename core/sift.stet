@@ -27,12 +27,17 @@ pub fn sift<n>(wanted: [Block<n>], holes: [Block<n>], taken: [Lattice<n>]) -> Li
   var jobs: List<Job<n>> = [first.within(whole) else return found]
   while jobs.pop() is some(next) {
     var job = next.without_slices() else continue
-    job.turn_patches_into_holes()
-    if job.taken.is_empty() {
-      job.finish(edit found)
-    } else {
-      for part in job.divide() { jobs.push(job.within(part) else continue) }
+    parts = job.split_at_broken_slices() else {
+      job.turn_patches_into_holes()
+      if job.taken.is_empty() {
+        job.finish(edit found)
+        continue
+      }
+
+      job.divide()
     }
+
+    for part in parts { jobs.push(job.within(part) else continue) }
   }
 
   found
@@ -97,18 +102,24 @@ fn likely_slices<n>(region: Lattice<n>, taken: [Patch<n>]) -> List<Lattice<n>> {
     // Gaps that make no difference are dropped, so that they aren't compared for each block.
     sieve = if patch.is_plain_in(region) { Sieve<n>.open() } else { patch.outline.sieve }
     for block in patch.blocks {
-      axis = region.block.sliced_axis(block) else continue
-
-      // A block that grows at both ends would otherwise wrap each piece in the next, and finding a
-      // cell tries every piece whose bounds have it.
-      side = region.block.sides[axis]
-      is_wrapped = side.first < bounds.sides[axis].first and bounds.sides[axis].last < side.last
-      if is_wrapped and region.block.contains(block) { continue }
+      if not may_be_gap(region.block, block, bounds) { continue }
       pieces.push(Lattice.of(block, sieve) else continue)
     }
   }
 
   pieces
+}
+
+// Whether the block is a slice of the region, and may become its gap. `bounds` has all that's
+// taken.
+fn may_be_gap<n>(region: Block<n>, block: Block<n>, bounds: Block<n>) -> Bool {
+  axis = region.sliced_axis(block) else return false
+
+  // A block that grows at both ends would otherwise wrap each piece in the next, and finding a cell
+  // tries every piece whose bounds have it.
+  side = region.sides[axis]
+  is_past_both_ends = side.first < bounds.sides[axis].first and bounds.sides[axis].last < side.last
+  not (is_past_both_ends and region.contains(block))
 }
 
 // Leaves out each piece that's a slice of what the ones before it have left.
@@ -128,6 +139,28 @@ fn without_pieces<n>(region: Lattice<n>, pieces: [Lattice<n>]) -> Lattice<n>? {
   }
 
   rest.without(run_axis, run)
+}
+
+// A patch that goes right through the region would be a slice, but for a few holes of its own.
+// Carving around it would break the new pieces too, and then each that's added across them.
+fn Job.split_at_broken_slices<n>(self) -> List<Lattice<n>>? {
+  claim every cell: [Int; n] {
+    if result is some(parts) { times_in(parts, cell) == Int(@region.has(cell)) }
+  }
+
+  bounds = try bounds_of(@taken.map(patch => patch.outline.block))
+  var shadows = List<Lattice<n>>(), first_axis: Size? = none
+  for patch in @taken {
+    if not may_be_gap(@region.block, patch.outline.block, bounds) { continue }
+    shadow = patch.shadow()
+    axis = @region.sliced_axis(shadow) else continue
+    if first_axis is none { first_axis = axis }
+    if first_axis == axis { shadows.push(shadow) }
+  }
+
+  if shadows.is_empty() { return none }
+  parts = @region.split_by(shadows)
+  if parts.size > 1 { parts } else { none }
 }
 
 fn Job.turn_patches_into_holes<n>(edit self) {

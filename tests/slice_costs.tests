@@ -119,7 +119,31 @@ fn expect_naming_fewer_adds_up<n>(shape: Shape) {
   expect grid.size() == Grid(1, [cube<n>()]).size()
 }
 
-test "an add that names one slice fewer costs no more than a new grid would" (shape: Shape) {
+test "an add that names one slice fewer costs about what a new grid would" (shape: Shape) {
   expect_naming_fewer_adds_up<2>(shape)
   expect_naming_fewer_adds_up<4>(shape)
+}
+
+fn within_cube<n>(take block: Block<n>) -> Block<n> {
+  for edit side in block.sides { side = Range(max(side.first, -reach), min(side.last, reach)) }
+  block
+}
+
+fn expect_filling_each_adds_up<n>(shape: Shape) {
+  Holes { slices, others, holes } = shape.holes<n>()
+  var grid = Grid(1, [cube<n>()], holes), in_any_order = copy slices, rng = random.new(shape.seed)
+  rng.shuffle(edit in_any_order)
+  step_budget = grid.save().size
+  for slice in in_any_order {
+    before = grid.save().size
+    grid.add([within_cube(slice)], others)
+    expect grid.save().size <= before + 2 * step_budget
+  }
+
+  expect grid.size() == Grid(1, [cube<n>()], others).size()
+}
+
+test "an add that fills one slice costs about what a new grid would" (shape: Shape) {
+  expect_filling_each_adds_up<2>(shape)
+  expect_filling_each_adds_up<4>(shape)
 }
