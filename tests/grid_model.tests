@@ -1,10 +1,14 @@
 // Compares a grid with a map that lists every cell.
 
 import unused { Grid, Status }
-import ./small_blocks { Coordinate, Corners, World }
+import ./small_blocks { Coordinate, Corners, Strip, World }
 
 type Model<n> = Map<[Int; n], Status>
-data Domain<n> { blocks: List<Corners<n>>, holes: List<Corners<n>> }
+data Domain<n> { blocks: List<Corners<n>>, slices: [Strip?; n], others: List<Corners<n>> }
+
+fn Domain.holes<n>(self) -> List<Corners<n>> {
+  @slices.filter_map(slice => slice?.corners<n>()) + @others
+}
 
 // A named cell has seldom been dealt, so `put_back_first` picks one that has.
 type Step<n> =
@@ -16,9 +20,10 @@ type Step<n> =
   | save_and_restore
 
 fn add_to<n>(edit model: Model<n>, domain: Domain<n>, world: World<n>) -> Int {
+  holes = domain.holes()
   var added = 0
   for cell in world.cells() {
-    is_described = world.is_in_any(domain.blocks, cell) and not world.is_in_any(domain.holes, cell)
+    is_described = world.is_in_any(domain.blocks, cell) and not world.is_in_any(holes, cell)
     if is_described and model[cell] == :outside {
       model[cell] = :available
       added += 1
@@ -68,7 +73,7 @@ fn take_step<n>(edit grid: Grid<n>, edit model: Model<n>, step: Step<n>, world: 
       put_back(edit grid, edit model, cell)
     }
     :add(domain) => {
-      expect grid.add(world.blocks(domain.blocks), world.blocks(domain.holes))
+      expect grid.add(world.blocks(domain.blocks), world.blocks(domain.holes()))
         == add_to(edit model, domain, world)
     }
     :save_and_restore => {
@@ -85,7 +90,7 @@ data Run<n> { seed: Int, world: World<n>, domain: Domain<n>, steps: List<Step<n>
 
 fn compare<n>(run: Run<n>) {
   Run { seed, world, domain, steps } = run
-  var grid = Grid(seed, world.blocks(domain.blocks), world.blocks(domain.holes))
+  var grid = Grid(seed, world.blocks(domain.blocks), world.blocks(domain.holes()))
   var model = Map.of(world.cells(), cell => (cell, Status.outside))
   _ = add_to(edit model, domain, world)
   for step in steps {
