@@ -1,66 +1,78 @@
-// A patch is some blocks that share a sieve, as the pieces from one `add` often do. Comparing two
-// sieves takes time by their gaps, so that's done once for a patch, and not for each of its blocks.
+// A patch is some lattices that share a sieve, as the pieces from one `add` often do. Comparing two
+// sieves takes time by their gaps, so that's done once for a patch, and not for each of its pieces.
 
-import ./block { Block, bounds_of, covers }
+import ./block { Block }
 import ./gaps { Gaps }
-import ./lattice { Lattice, Sieve, any_has }
+import ./lattice { Lattice, any_has }
 
-// Stands for the cells of the blocks that pass the outline's sieve.
-pub type Patch<n> { pub readonly outline: Lattice<n>, pub readonly blocks: List<Block<n>> }
-  claim every cell: [Int; n] {
-    if covers(@blocks, cell) and @outline.sieve.passes(cell) { @outline.has(cell) }
-  }
+pub type Patch<n> { pub readonly outline: Lattice<n>, pub readonly pieces: List<Lattice<n>> }
+  claim every piece in @pieces { @outline.encloses(piece) }
 
 // Joins each run of lattices that have the same sieve.
 pub fn patches_of<n>(lattices: [Lattice<n>]) -> List<Patch<n>> {
   claim every cell: [Int; n] { any_holds(result, cell) == any_has(lattices, cell) }
 
-  runs = lattices.chunks_by(lattice => lattice.sieve)
-  runs.filter_map(run => Patch.of(run.map(lattice => lattice.block), run[0].sieve))
-}
+  var patches = List<Patch<n>>()
+  for at, lattice in lattices {
+    invariant every cell: [Int; n] {
+      any_holds(patches, cell) == any i in 0..at { lattices[i].has(cell) }
+    }
 
-fn Patch.of<n>(take blocks: List<Block<n>>, sieve: Sieve<n>) -> Patch<n>? {
-  claim every cell: [Int; n] {
-    (result is some(patch) and patch.has(cell)) == (covers(old blocks, cell) and sieve.passes(cell))
+    if edit patches.last() is some(patch) and patch.outline.sieve == lattice.sieve {
+      patch.add(lattice)
+    } else {
+      patches.push(Patch { outline: lattice, pieces: [lattice] })
+    }
   }
 
-  Patch { outline: try Lattice.of(try bounds_of(blocks), sieve), blocks }
+  patches
 }
 
-// Drops the blocks that miss the region, and returns none if what's left is sure to miss it too.
-pub fn Patch.near<n>(self, region: Lattice<n>) -> Patch<n>? {
-  claim if result is some(patch) { patch.outline.block.overlaps(region.block) }
+fn Patch.add<n>(edit self, piece: Lattice<n>) {
+  proved require piece.sieve == @outline.sieve
+  claim every cell: [Int; n] { @has(cell) == ((old self).has(cell) or piece.has(cell)) }
+
+  @outline = @outline.joined(piece)
+  @pieces.push(piece)
+}
+
+// Drops the pieces whose bounds miss the region, and the whole patch if its outline then does.
+pub fn Patch.near<n>(self, region: Lattice<n>) -> List<Patch<n>> {
+  claim every patch in result { patch.outline.block.overlaps(region.block) }
   claim every cell: [Int; n] {
-    if region.has(cell) { (result is some(patch) and patch.has(cell)) == @has(cell) }
+    if region.has(cell) { any_holds(result, cell) == @has(cell) }
   }
 
-  patch = try Patch.of(@blocks.filter(block => region.meets(block)), @outline.sieve)
-  if patch.outline.shared_cell(region) is none { none } else { patch }
+  var near = patches_of(@pieces.filter(piece => region.meets(piece.block)))
+  near.retain(patch => patch.outline.shared_cell(region) is not none)
+  near
 }
+
+pub fn Patch.blocks<n>(self) -> List<Block<n>> { @pieces.map(piece => piece.block) }
 
 // Whether the region has no cell in the patch's gaps, so that there it's as good as its blocks.
 pub fn Patch.is_plain_in<n>(self, region: Lattice<n>) -> Bool {
-  claim every cell: [Int; n] {
-    if result and region.has(cell) { @has(cell) == covers(@blocks, cell) }
+  claim every piece in @pieces {
+    every cell: [Int; n] {
+      if result and region.has(cell) { piece.has(cell) == piece.block.has(cell) }
+    }
   }
 
   region.hides_gaps_of(@outline)
 }
 
-// Returns the outline without the coordinates that lie between the blocks.
+// Returns the outline without the coordinates that lie between the pieces.
 pub fn Patch.shadow<n>(self) -> Lattice<n> {
   var shadow = copy @outline
   for axis, side in @outline.block.sides {
-    between = Gaps(@blocks.map(block => block.sides[axis])).kept(side)
+    between = Gaps(@pieces.map(piece => piece.block.sides[axis])).kept(side)
     if shadow.without(axis, between) is some(narrower) { shadow = narrower }
   }
 
   shadow
 }
 
-pub spec fn Patch.has<n>(self, cell: [Int; n]) -> Bool {
-  covers(@blocks, cell) and @outline.sieve.passes(cell)
-}
+pub spec fn Patch.has<n>(self, cell: [Int; n]) -> Bool { any_has(@pieces, cell) }
 
 pub spec fn any_holds<n>(patches: [Patch<n>], cell: [Int; n]) -> Bool {
   any patch in patches { patch.has(cell) }

@@ -1,5 +1,6 @@
 import /tests/small_blocks { Corners, Strip, World }
 import /tests/small_lattices { Pattern }
+import ./range { Range }
 
 test "each cell that's wanted is in one lattice, and no other is" (
   world: World<3>,
