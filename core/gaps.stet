@@ -19,12 +19,14 @@ pub type Gaps { gaps: List<Gap> }
   }
   claim every gap in @gaps { gap.seam() >= Int.min_value() }
 
+pub fn Gaps.empty() -> Gaps { Gaps { gaps: [] } }
+
 // Leaves out the values of these ranges, which may overlap and be in any order.
 pub fn Gaps.new(ranges: [Range]) -> Gaps {
   claim every value: Int { result.has(value) == covers(ranges, value) }
 
   ascending = ranges.sorted_by(range => range.first)
-  var joined = Gaps { gaps: [] }
+  var joined = Gaps.empty()
   for at, range in ascending {
     invariant every value: Int {
       joined.has(value) == any i in 0..at { ascending[i].has(value) }
@@ -65,7 +67,7 @@ pub fn Gaps.from_ranges(ranges: [Range]) -> Gaps? {
     if original.is_listed_as(ranges) { result == original }
   }
 
-  var listed = Gaps { gaps: [] }
+  var listed = Gaps.empty()
   for at, range in ranges {
     invariant listed.gaps.size == at
     invariant every original: Gaps {

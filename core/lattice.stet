@@ -3,6 +3,7 @@
 // becomes when the gaps are closed up.
 
 import ./block { Block, covers }
+import ./carve
 import ./gaps { Gaps }
 import ./numbering
 import ./range { Range }
@@ -12,11 +13,9 @@ import ./shuffle { Count }
 pub data Sieve<n> { axes: Frozen<[Frozen<Gaps>; n]> }
 
 pub fn Sieve.open<n>() -> Sieve<n> {
-  claim every gaps in result.axes {
-    every value: Int { not gaps.has(value) }
-  }
+  claim result.is_open()
 
-  Sieve { axes: Frozen.of([Frozen.of(Gaps([])); n]) }
+  Sieve { axes: Frozen.of([Frozen.of(Gaps.empty()); n]) }
 }
 
 // Drops the gaps that none of the blocks reach.
@@ -102,11 +101,24 @@ pub fn Lattice.clip<n>(self, blocks: [Block<n>]) -> List<Block<n>> {
     }
   }
 
+  claim every cell: [Int; n] {
+    if @sieve.passes(cell) {
+      carve.times_in(result, cell) == if @has(cell) { carve.times_in(blocks, cell) } else { 0 }
+    }
+  }
+
   var clipped = List<Block<n>>()
   for at, block in blocks {
     invariant every cell: [Int; n] {
       if @sieve.passes(cell) {
         covers(clipped, cell) == (@has(cell) and any i in 0..at { blocks[i].has(cell) })
+      }
+    }
+
+    invariant every cell: [Int; n] {
+      if @sieve.passes(cell) {
+        carve.times_in(clipped, cell)
+          == if @has(cell) { carve.times_in(blocks[..at], cell) } else { 0 }
       }
     }
 
@@ -325,6 +337,10 @@ pub spec fn times_in<n>(lattices: [Lattice<n>], cell: [Int; n]) -> Int {
 
 pub spec fn any_has<n>(lattices: [Lattice<n>], cell: [Int; n]) -> Bool {
   any lattice in lattices { lattice.has(cell) }
+}
+
+pub spec fn Sieve.is_open<n>(self) -> Bool {
+  every gaps in @axes { gaps.is_empty() }
 }
 
 pub spec fn Sieve.passes<n>(self, cell: [Int; n]) -> Bool {

@@ -58,8 +58,12 @@ pub fn Layout.index_of<n>(self, cell: [Int; n]) -> Count? {
 
   // A piece's bounds overlap a block of one cell just when they have that cell.
   prove every id, piece in @pieces { ids.has(id) == piece.cells.block.has(cell) }
-  piece = @pieces[try ids.first_where(id => @pieces[id].cells.has(cell))]
-  piece.start + piece.cells.offset_of(cell)
+  for id in ids {
+    piece = @pieces[id]
+    if piece.cells.has(cell) { return piece.start + piece.cells.offset_of(cell) }
+  }
+
+  none
 }
 
 pub fn Layout.cell_at<n>(self, index: Count) -> [Int; n] {

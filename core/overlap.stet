@@ -16,8 +16,21 @@ pub fn has_overlap<n>(lattices: [Lattice<n>], finder: Finder<n>) -> Bool {
   var verdicts = List.filled_by(outlines.size, run => Verdict { against: run, may_meet: true })
   prove every id, lattice in lattices { finder.has(Entry { block: lattice.block, id }) }
   for id, lattice in lattices {
+    invariant every j in 0..id {
+      every i in 0..j { lattices[i].is_apart_from(lattices[j]) }
+    }
+
+    invariant are_true(verdicts, outlines)
+
     run = runs[id]
-    for other in finder.overlapping(lattice.block) {
+    others = finder.overlapping(lattice.block)
+    prove every i in 0..id { others.has(i) or lattices[i].is_apart_from(lattice) }
+    for at, other in others {
+      invariant are_true(verdicts, outlines)
+      invariant every k in 0..at {
+        others[k] >= id or lattices[others[k]].is_apart_from(lattice)
+      }
+
       if other >= id { continue }
       earlier = runs[other]
       if verdicts[earlier].against != run {
@@ -51,6 +64,13 @@ fn outline_runs<n>(lattices: [Lattice<n>]) -> (List<Lattice<n>>, List<Size>) {
   }
 
   (outlines, runs)
+}
+
+spec fn are_true<n>(verdicts: [Verdict], outlines: [Lattice<n>]) -> Bool {
+  verdicts.size == outlines.size and every run, verdict in verdicts {
+    verdict.against < outlines.size
+      and (verdict.may_meet or outlines[run].is_apart_from(outlines[verdict.against]))
+  }
 }
 
 pub spec fn are_apart<n>(lattices: [Lattice<n>]) -> Bool {

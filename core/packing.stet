@@ -20,6 +20,10 @@ pub fn pack<n>(lattices: [Lattice<n>]) -> List<SavedPiece<n>> {
   var saved = List<SavedPiece<n>>(), previous = Sieve<n>.open()
   var first_uses = Map<(Size, Frozen<Gaps>), Size>()
   for at, lattice in lattices {
+    invariant saved.size == at and every i in 0..at { is_packed_at(lattices, i, saved[i]) }
+    invariant if at == 0 { previous.is_open() } else { previous == lattices[at - 1].sieve }
+    invariant are_uses(first_uses, lattices, at)
+
     if lattice.sieve == previous {
       saved.push(SavedPiece { sides: lattice.block.sides })
       continue
@@ -27,6 +31,11 @@ pub fn pack<n>(lattices: [Lattice<n>]) -> List<SavedPiece<n>> {
 
     var gaps = [SavedGaps.as_in(0); n]
     for axis, own in lattice.sieve.axes {
+      invariant are_uses(first_uses, lattices, at + 1)
+      invariant every done in 0..axis {
+        is_packed_axis(lattice.sieve, done, lattices[..at], gaps[done])
+      }
+
       first_use = first_uses.get_or_insert((axis, own), at)
       gaps[axis] = if first_use < at { :as_in(first_use) } else { :listed(own.ranges()) }
     }
@@ -45,7 +54,15 @@ pub fn unpack<n>(saved: [SavedPiece<n>]) -> List<Lattice<n>>? {
   }
 
   var lattices = List<Lattice<n>>(), sieve = Sieve<n>.open()
-  for piece in saved {
+  for at, piece in saved {
+    invariant lattices.size == at
+    invariant if at == 0 { sieve.is_open() } else { sieve == lattices[at - 1].sieve }
+    invariant every original: List<Lattice<n>> {
+      if is_packed(original, saved) {
+        every i in 0..at { lattices[i] == original[i] }
+      }
+    }
+
     if piece.gaps is some(gaps) { sieve = try unpack_sieve(gaps, lattices) }
     lattice = try Lattice.of(Block { sides: piece.sides }, sieve)
     if lattice.block.sides != piece.sides { return none }
@@ -56,8 +73,18 @@ pub fn unpack<n>(saved: [SavedPiece<n>]) -> List<Lattice<n>>? {
 }
 
 fn unpack_sieve<n>(saved: [SavedGaps; n], earlier: [Lattice<n>]) -> Sieve<n>? {
+  claim every original: Sieve<n> {
+    if are_packed_axes(original, earlier, saved) { result == original }
+  }
+
   var axes = copy Sieve<n>.open().axes.value
   for axis, gaps in saved {
+    invariant every original: Sieve<n> {
+      if are_packed_axes(original, earlier, saved) {
+        every done in 0..axis { axes[done] == original.axes[done] }
+      }
+    }
+
     axes[axis] = match gaps {
       :listed(ranges) => Frozen.of(try Gaps.from_ranges(ranges))
       :as_in(at) => (try earlier.get(at)).sieve.axes[axis]
@@ -68,19 +95,41 @@ fn unpack_sieve<n>(saved: [SavedGaps; n], earlier: [Lattice<n>]) -> Sieve<n>? {
 }
 
 pub spec fn is_packed<n>(lattices: [Lattice<n>], saved: [SavedPiece<n>]) -> Bool {
-  saved.size == lattices.size and every at, lattice in lattices {
-    saved[at].sides == lattice.block.sides and match saved[at].gaps {
-      some(gaps) => every axis, own in lattice.sieve.axes {
-        match gaps[axis] {
-          :listed(ranges) => own.is_listed_as(ranges)
-          :as_in(earlier) => earlier < at and lattices[earlier].sieve.axes[axis] == own
-        }
-      }
-      none => if at == 0 {
-        every own in lattice.sieve.axes { own.is_listed_as([]) }
-      } else {
-        lattice.sieve == lattices[at - 1].sieve
-      }
-    }
+  saved.size == lattices.size and every at, piece in saved { is_packed_at(lattices, at, piece) }
+}
+
+spec fn is_packed_at<n>(lattices: [Lattice<n>], at: Int, piece: SavedPiece<n>) -> Bool {
+  if not (0 <= at < lattices.size) { return false }
+  sieve = lattices[at].sieve
+  piece.sides == lattices[at].block.sides and match piece.gaps {
+    some(gaps) => are_packed_axes(sieve, lattices[..at], gaps)
+    none => if at == 0 { sieve.is_open() } else { sieve == lattices[at - 1].sieve }
+  }
+}
+
+spec fn are_packed_axes<n>(sieve: Sieve<n>, earlier: [Lattice<n>], saved: [SavedGaps; n]) -> Bool {
+  every axis, gaps in saved { is_packed_axis(sieve, axis, earlier, gaps) }
+}
+
+spec fn is_packed_axis<n>(
+  sieve: Sieve<n>,
+  axis: Int,
+  earlier: [Lattice<n>],
+  saved: SavedGaps,
+) -> Bool {
+  0 <= axis < n and match saved {
+    :listed(ranges) => sieve.axes[axis].is_listed_as(ranges)
+    :as_in(at) => at < earlier.size and earlier[at].sieve.axes[axis] == sieve.axes[axis]
+  }
+}
+
+// Each entry names one of the first few lattices that has those gaps on that axis.
+spec fn are_uses<n>(
+  found: Map<(Size, Frozen<Gaps>), Size>,
+  lattices: [Lattice<n>],
+  count: Int,
+) -> Bool {
+  every key, at in found {
+    at < count and at < lattices.size and key.0 < n and lattices[at].sieve.axes[key.0] == key.1
   }
 }

@@ -25,6 +25,7 @@ pub fn sift<n>(wanted: [Block<n>], holes: [Block<n>], taken: [Lattice<n>]) -> Li
   whole = Lattice.of(bounds, Sieve<n>.open()) else return found
   var jobs = Job { region: whole, wanted, holes, taken: patches_of(taken) }.share_out([whole])
   while jobs.pop() is some(job) {
+    invariant every waiting in jobs { waiting.is_trimmed() }
     invariant every cell: [Int; n] {
       times_in(found, cell) + times_due(jobs, cell)
         == Int(covers(wanted, cell) and not covers(holes, cell) and not any_has(taken, cell))
@@ -47,6 +48,8 @@ type Job<n> {
 // Finishes the job, or returns smaller ones that stand for the same cells.
 fn Job.advance<n>(take self, edit found: List<Lattice<n>>) -> List<Job<n>> {
   require n > 0
+  proved require @is_trimmed()
+  claim every job in result { job.is_trimmed() }
   claim every cell: [Int; n] {
     times_in(found, cell) + times_due(result, cell)
       == times_in(old found, cell) + Int((old self).has(cell))
@@ -68,6 +71,7 @@ fn Job.advance<n>(take self, edit found: List<Lattice<n>>) -> List<Job<n>> {
 }
 
 fn Job.share_out<n>(self, parts: [Lattice<n>]) -> List<Job<n>> {
+  claim every job in result { job.is_trimmed() }
   claim every cell: [Int; n] {
     times_due(result, cell) == if @wants(cell) { times_in(parts, cell) } else { 0 }
   }
@@ -86,6 +90,7 @@ fn Job.share_out<n>(self, parts: [Lattice<n>]) -> List<Job<n>> {
 
 // Moves the job to a part of its region, and drops all that has no bearing there.
 fn Job.within<n>(self, part: Lattice<n>) -> Job<n>? {
+  claim if result is some(job) { job.is_trimmed() }
   claim every cell: [Int; n] {
     (result is some(job) and job.has(cell)) == (part.has(cell) and @wants(cell))
   }
@@ -99,12 +104,15 @@ fn Job.within<n>(self, part: Lattice<n>) -> Job<n>? {
 // Turns the region's slices into its gaps. Returns none if nothing is left.
 fn Job.without_slices<n>(take self) -> Job<n>? {
   require n > 0
+  proved require @is_trimmed()
+  claim if result is some(job) { job.is_trimmed() }
   claim every cell: [Int; n] {
     (result is some(job) and job.has(cell)) == (old self).has(cell)
   }
 
   var job = self
   loop {
+    invariant job.is_trimmed()
     invariant every cell: [Int; n] { job.has(cell) == (old self).has(cell) }
 
     region = try without_slices(job.region, job.holes, job.taken)
@@ -114,9 +122,18 @@ fn Job.without_slices<n>(take self) -> Job<n>? {
 }
 
 fn Job.turn_patches_into_holes<n>(edit self) {
+  proved require @is_trimmed()
+  claim @is_trimmed()
   claim every cell: [Int; n] { @has(cell) == (old self).has(cell) }
 
-  for patch in replace(edit @taken, []) {
+  patches = replace(edit @taken, [])
+  for at, patch in patches {
+    invariant @is_trimmed()
+    invariant every cell: [Int; n] {
+      (@has(cell) and not any i in at..patches.size { patches[i].has(cell) })
+        == (old self).has(cell)
+    }
+
     if patch.is_plain_in(@region) {
       @holes.append(@region.clip(patch.blocks()))
     } else {
@@ -127,6 +144,7 @@ fn Job.turn_patches_into_holes<n>(edit self) {
 
 // Divides the region, so that each part has fewer patches or smaller ones.
 fn Job.divide<n>(self) -> List<Lattice<n>> {
+  proved require @is_trimmed()
   claim every cell: [Int; n] { times_in(result, cell) == Int(@region.has(cell)) }
 
   cut = choose_cut(@region.block, @taken.map(patch => patch.outline.block))
@@ -159,7 +177,7 @@ fn Job.finish<n>(self, edit found: List<Lattice<n>>) {
   for at, block in blocks {
     invariant every cell: [Int; n] {
       times_in(found, cell) - times_in(old found, cell)
-        == if sieve.passes(cell) { carve.times_in(blocks[..at], cell) } else { 0 }
+        == if @region.sieve.passes(cell) { carve.times_in(blocks[..at], cell) } else { 0 }
     }
 
     found.push(Lattice.of(block, sieve) else continue)
@@ -168,6 +186,10 @@ fn Job.finish<n>(self, edit found: List<Lattice<n>>) {
 
 // The number of these jobs that stand for the cell.
 spec fn times_due<n>(jobs: [Job<n>], cell: [Int; n]) -> Int { jobs.count(job => job.has(cell)) }
+
+spec fn Job.is_trimmed<n>(self) -> Bool {
+  every patch in @taken { patch.outline.block.overlaps(@region.block) }
+}
 
 spec fn Job.has<n>(self, cell: [Int; n]) -> Bool { @region.has(cell) and @wants(cell) }
 

@@ -14,25 +14,6 @@ pub proof fn Block.offsets_differ<n>(self, a: [Int; n], b: [Int; n]) {
   if @has(a) and @has(b) and @offset(a) == @offset(b) { offset_gives_digits(@sides, a, b, n) }
 }
 
-pub proof fn Block.overlap_is_a_shared_cell<n>(self, other: Block<n>) {
-  claim @overlaps(other) == any cell: [Int; n] { @has(cell) and other.has(cell) }
-
-  corner = later_corner(self, other, n)
-  prove if @overlaps(other) { @has(corner) and other.has(corner) }
-}
-
-// On each of the first few axes, this has the later of the two blocks' first coordinates.
-spec fn later_corner<n>(a: Block<n>, b: Block<n>, axes: Int) -> [Int; n] {
-  claim every axis in 0..min(axes, n) {
-    axes > n or result[axis] == max(a.sides[axis].first, b.sides[axis].first)
-  }
-
-  if not (0 < axes <= n) { return [0; n] }
-  var corner = later_corner(a, b, axes - 1)
-  corner[axes - 1] = max(a.sides[axes - 1].first, b.sides[axes - 1].first)
-  corner
-}
-
 spec fn is_inside(sides: [Range], cell: [Int]) -> Bool {
   cell.size == sides.size and every axis, side in sides { side.first <= cell[axis] <= side.last }
 }
