@@ -1,7 +1,7 @@
 // Runs the package at full size, checks its counts, and prints how long each part took.
 
 import random { Rng }
-import unused { Block, Deck, Grid, Range }
+import unused { Block, Count, Deck, Grid, Range }
 
 const trillion = 1_000_000_000_000
 const million = 1_000_000
@@ -103,6 +103,83 @@ fn crossing_strips() {
   exercise(edit grid)
 }
 
+fn cube<n>(first: Int, last: Int) -> Block<n> { Block([Range(first, last); n]) }
+
+// Returns a slice at each multiple of `step` up to `last`, on each axis.
+fn slices<n>(step: Int, last: Int) -> List<Block<n>> {
+  var holes = List<Block<n>>()
+  for axis in 0..n {
+    for at in step..=last by step {
+      var hole = cube<n>(Int.min_value(), Int.max_value())
+      hole.sides[axis] = Range(at, at)
+      holes.push(hole)
+    }
+  }
+
+  holes
+}
+
+// Times making a grid, a thousand draws, a save and a restore, and then the filling of its slices.
+fn sliced<n>(title: Str, whole: Block<n>, holes: [Block<n>], size: Count) {
+  var grid = Grid<n>(7, [])
+  timed(title, () => {
+    grid.add([whole], holes)
+    for _ in 0..1_000 { _ = grid.draw() }
+    grid = Grid<n>.restore(grid.save())
+  })
+
+  check(grid.size() == size and grid.remaining() == size - 1_000, "the count is exact")
+  check(grid.save().size < 10_000 + 1_000 * 25 + 20 * holes.size, "slices don't multiply")
+  Console.print("  {grid.save().size} bytes saved")
+
+  timed("  filling them, saving and restoring", () => {
+    grid.add([whole])
+    grid = Grid<n>.restore(grid.save())
+  })
+
+  check(grid.size() == Grid(7, [whole]).size(), "every slice is filled once")
+  check(grid.save().size < 50_000 + 40 * holes.size, "filled slices don't multiply")
+}
+
+fn many_slices() {
+  sliced("8 axes with 6 slices each", cube<8>(1, 100), slices<8>(10, 60), 94.pow(8))
+  sliced(
+    "20 axes with a slice each",
+    cube<20>(1, 10),
+    slices<20>(5, 5),
+    i128(9.pow(10)) * 9.pow(10),
+  )
+  plane = cube<2>(1, million)
+  sliced("2 axes with 2,000 slices each", plane, slices<2>(100, 200_000), 998_000.pow(2))
+  sliced("2 axes with 100,000 slices each", plane, slices<2>(10, million), 900_000.pow(2))
+  sliced("3 axes with 100 slices each", cube<3>(1, million), slices<3>(100, 10_000), 999_900.pow(3))
+
+  holes = slices<2>(100, 200_000)
+  var grid = Grid(8, [plane], holes)
+  timed("growing a grid 1,000 times, with its 4,000 slices named again", () => {
+    for last in million + 1..=million + 1_000 {
+      check(
+        grid.add([Block([Range(1, last), Range(1, million)])], holes) == 998_000,
+        "a row is new",
+      )
+    }
+  })
+
+  check(grid.save().size < 100_000, "slices that are named again are only kept once")
+}
+
+fn slices_among_many_holes() {
+  var rng = random.new(9), holes = slices<2>(100, 200_000), grid = Grid<2>(9, [])
+  for _ in 0..changes {
+    holes.push(Block.of_cell([1 + rng.below(million), 1 + rng.below(million)]))
+  }
+
+  timed("cutting out 100,000 cells and 4,000 slices", () => grid.add([cube<2>(1, million)], holes))
+  timed("filling them all", () => grid.add([cube<2>(1, million)]))
+  check(grid.size() == trillion and grid.save().size < 150 * changes, "they don't multiply")
+  exercise(edit grid)
+}
+
 fn many_dimensions() {
   whole = Block([Range(0, 1_000); 12])
   nested = List.filled_by(500, i => Block([Range(i, 1_000 - i); 12]))
@@ -142,5 +219,7 @@ fn main() {
   many_cells()
   overlapping_blocks()
   crossing_strips()
+  many_slices()
+  slices_among_many_holes()
   many_dimensions()
 }
