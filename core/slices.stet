@@ -104,19 +104,40 @@ fn without_pieces<n>(region: Lattice<n>, pieces: [Lattice<n>]) -> Lattice<n>? {
   rest.without(run_axis, run)
 }
 
-// Returns the shadows of the patches that would be slices of one axis, but for holes of their own.
+// Returns the parts of the region that the oldest broken slices take, as long as those are of one
+// axis. A broken slice is some pieces that share a stretch of an axis, and together go right
+// through the region, as a filled slice does that had to go around something.
 pub fn broken_slices<n>(region: Lattice<n>, taken: [Patch<n>]) -> List<Lattice<n>> {
-  var shadows = List<Lattice<n>>(), first_axis: Size? = none
-  bounds = bounds_of(taken.map(patch => patch.outline.block)) else return shadows
-  for patch in taken {
-    if not may_be_gap(region.block, patch.outline.block, bounds) { continue }
-    shadow = patch.shadow()
-    axis = region.sliced_axis(shadow) else continue
-    if first_axis is none { first_axis = axis }
-    if first_axis == axis { shadows.push(shadow) }
+  var found = List<Lattice<n>>(), first_axis: Size? = none
+  for layer in layers(region.block, taken) {
+    if region.block.contains(layer) { continue }
+    axis = region.block.sliced_axis(layer) else continue
+    if first_axis is some(first) and first != axis {
+      // Later slices may cross this one, unless they're all in one patch, as tiles are.
+      if taken.size > 1 { break } else { continue }
+    }
+
+    first_axis = axis
+    found.push(region.within(layer) else continue)
   }
 
-  shadows
+  found
+}
+
+// Returns the bounds of each group of pieces that take the same stretch of an axis, oldest first.
+fn layers<n>(region: Block<n>, taken: [Patch<n>]) -> List<Block<n>> {
+  var found = Map<(Size, Range), Block<n>>()
+  for patch in taken {
+    for piece in patch.pieces {
+      for axis, side in piece.block.sides {
+        if side.contains(region.sides[axis]) { continue }
+        edit layer = found.get_or_insert((axis, side), piece.block)
+        layer = layer.joined(piece.block)
+      }
+    }
+  }
+
+  found.values()
 }
 
 // The rest hasn't gained the cell, and has only lost it if it's unwanted.

@@ -86,6 +86,17 @@ test "slices that are filled one at a time, around other holes, stay small" {
   expect grid.size() == 100.pow(6) - 2 - 4.pow(6) and grid.save().size < 10_000
 }
 
+test "slices that are filled one at a time, across an earlier block, stay small" {
+  whole = cube<6>(1, 100)
+  var grid = Grid(1, [whole], slices(whole, 10, 60))
+  grid.add([cube<6>(15, 45)])
+  for step in 10..=60 by 10 {
+    for axis in 0..6 { grid.add([slice(whole, axis, step)]) }
+  }
+
+  expect grid.size() == 100.pow(6) and grid.save().size < 40_000
+}
+
 test "a small grid with slices deals just its cells, and each is as likely to come first" {
   square = cube<2>(1, 5)
   holes = [slice(square, 0, 2), Block.of_cell([1, 1]), slice(square, 1, 3), slice(square, 0, 4)]
