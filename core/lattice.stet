@@ -28,7 +28,9 @@ pub fn Sieve.touching<n>(self, blocks: [Block<n>]) -> Sieve<n> {
   for axis, gaps in @axes {
     if gaps.is_empty() { continue }
     touching = gaps.touching(blocks.map(block => block.sides[axis]))
-    if touching != gaps.value { axes[axis] = Frozen.of(touching) }  // Or else they stay shared.
+
+    // Gaps that haven't changed stay shared.
+    if touching != gaps.value { axes[axis] = Frozen.of(touching) }
   }
 
   Sieve { axes: Frozen.of(axes) }
@@ -68,6 +70,7 @@ pub fn Lattice.of<n>(block: Block<n>, take sieve: Sieve<n>) -> Lattice<n>? {
   Lattice { block: try sieve.trim(block), sieve }
 }
 
+// Swaps the sieve for an equal one, whose gaps are held elsewhere too.
 pub fn Lattice.with_copy_of_sieve<n>(self, take sieve: Sieve<n>) -> Lattice<n> {
   proved require sieve == @sieve
   claim result == self

@@ -36,7 +36,8 @@ fn Patch.add<n>(edit self, piece: Lattice<n>) {
   @pieces.push(piece)
 }
 
-// Drops the pieces whose bounds miss the region, and the whole patch if its outline then does.
+// Drops the pieces whose bounds miss the region. Returns what's left as one patch, or as none if
+// its outline misses the region too.
 pub fn Patch.near<n>(self, region: Lattice<n>) -> List<Patch<n>> {
   claim every patch in result { patch.outline.block.overlaps(region.block) }
   claim every cell: [Int; n] {
