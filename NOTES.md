@@ -1,12 +1,7 @@
 # Notes
 
 ## Open questions about the spec
-- **May a grid's memory grow faster than its number of holes?** Here it does when holes cross. Leaving out 100 planes on each of three axes makes a million pieces, which take about 400 MB, and one on each of 20 axes does the same in over 2 GB. Keeping the excluded values of each axis separately would make those cases small, but it needs a new saved form, and wouldn't help other holes that cross.
-- **Does an added range fill a hole that it covers?** Here it does. A hole is not part of the domain, so its values count as new. To keep them out, name the hole again in that call.
-- **Can a hole be cut after dealing has begun?** Not here. The spec puts holes in the domain's description, and has no such change among the later ones. A single value can be claimed instead.
-- **Does "the whole state" include the random generator?** Here it does, so a restored deck deals just what the saved one would have.
-- **Should a copy of a deck be allowed?** Here it is, and both then deal the same values. A `unique` type would refuse copies, though a save could still be restored twice.
-- **Should a seed of over 64 bits be refused?** Here its high bits are ignored, so seeds that differ only in those deal alike.
+- **Must a long series of adds that cross each other stay cheap too?** Here it doesn't always. Each add keeps the gaps that it has to go around, so filling 2,000 rows and 2,000 columns one at a time, in mixed order, takes memory by their product. So do adds that cover the same cells, each with different slices on many axes. README.md has the figures.
 
 ## Rules that must always hold
 1. I am never dealt a value twice, unless I returned it.
@@ -14,11 +9,17 @@
 3. Every available value is equally likely to come next.
 4. The remaining count is exact.
 5. Adding a range gives me only its new values, and doesn't bring back any that were dealt.
-6. A restored deck is the one that I saved.
+6. A restored deck or grid is the one that I saved, whichever version saved it.
 7. Memory depends on what I've dealt and described, and not on how many values the domain has.
+8. Leaving out values of each axis costs me memory by how many I leave out, and not by their product.
 
 ## Other rules that a user would notice
 - A range can't be empty, since swapped ends would silently let a hole's values be dealt. An empty domain is an empty list of ranges.
+- An added range fills an earlier hole that it covers, unless that call names the hole again.
 - A hole may reach outside the domain. A hole that's passed to `add` only limits that call, and never removes a value.
+- A save includes the generator.
+- A deck or grid may be copied, and the copy deals what the original would.
+- Only a seed's low 64 bits count, and a larger seed isn't refused.
 - Drawn and claimed values are alike: both count as dealt, and either can be put back.
 - A grid's number of dimensions is part of its type, and is at least one. An added block may lie anywhere, even outside the first ones.
+- A grid that an earlier version saved deals what it would have dealt there, until its next `add`. It keeps the pieces that it had, so it doesn't get smaller.

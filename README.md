@@ -49,18 +49,56 @@ A call that fails changes nothing. A deck can hold every Int. A grid can hold 2^
 
 A copy or a restored save deals just what the original would. So keep one in use, and save it before you act on a value that must never come up again. The generator uses 64 bits of the seed and can be predicted from its output, so don't deal secrets with it.
 
+Every earlier version's saves still restore, but an earlier version can't read a grid that this one saved. If your program has recorded a grid in its saved/ folder, `stet check` asks you to confirm the new form once:
+
+```sh
+stet accept src/main.stet saved:same from_deps/local_unused/core/layout.Layout:same \
+  from_deps/local_unused/core/block.Block=from_deps/local_unused/core/packing.SavedPiece
+```
+
 ## Costs
-Each value has an index, and a sparse Fisher-Yates shuffle deals the indexes. It stores only those that are out of place: about 100 bytes of memory for each dealt value, which are reused once it's put back. The domain is kept as pieces that don't overlap. A hole in a range adds at most one piece. A hole in a grid adds up to two for each axis, if it's alone or each has a stretch of one axis to itself. Holes that cross multiply, so 500 missing rows and 500 missing columns leave at least 501 × 501 pieces. `add` visits each piece that it overlaps.
+Each value has an index, and a sparse Fisher-Yates shuffle deals the indexes. It stores only those that are out of place: about 100 bytes of memory for each dealt value, which are reused once it's put back. The domain is kept as pieces that share no value. A hole in a range adds at most one piece. `add` visits each piece that it overlaps.
 
 test/scale.stet printed these times on one machine:
 
 | Work | Time |
 |-|-|
-| A million draws from a trillion values | 0.2 s |
+| A million draws from a trillion values | 0.3 s |
 | Saving and restoring those | 0.3 s |
-| Cutting 100,000 holes in a range | 0.01 s |
-| Cutting 100,000 cells out of a million by a million grid | 0.2 s |
-| Putting back 100,000 cells of that grid | 0.3 s |
+| Cutting 100,000 holes in a range | 0.02 s |
+| Cutting 100,000 cells out of a million by a million grid | 0.4 s |
+| Putting back 100,000 cells of that grid | 0.4 s |
+
+### Grids that are cheap
+A *slice* is a hole that limits one axis alone: on every other axis it covers all that the blocks of that call reach. It may be of any thickness, and reach further than the blocks, so `Range(Int.min_value(), Int.max_value())` always does for its other sides.
+- **Slices cost by their number,** on however many axes. They may overlap, repeat and be mixed with other holes.
+- **So does adding a block** that names them again, or fills some or all of them. Slices that are named again are only stored once.
+- **Another hole** adds up to two pieces for each axis, if it's alone or each has a stretch of one axis to itself. Slices don't multiply those pieces. Filling the slices may repeat them once for each axis.
+
+These were measured on the same machine. The time and the peak memory are for making the grid, and then saving and restoring it. The first five have a thousand draws too, which are about 12 KB of the save.
+
+| Grid | Time | Memory | Save |
+|-|-|-|-|
+| 8 axes of 100, with 6 slices each | 1 ms | 1 MB | 12 KB |
+| 20 axes of 10, with a slice each | 2 ms | 1 MB | 14 KB |
+| 3 axes of a million, with 100 slices each | 1 ms | 1 MB | 15 KB |
+| 2 axes of a million, with 2,000 slices each | 2 ms | 1 MB | 39 KB |
+| The same, with 100,000 slices each | 80 ms | 29 MB | 1.6 MB |
+| The one with 2,000, grown 1,000 times with its slices named again | 0.4 s | 3 MB | 49 KB |
+| The one of 8 axes, with its 48 slices filled one at a time | 3 ms | 3 MB | 4 KB |
+| The same, around 3 large holes | 0.8 s | 9 MB | 220 KB |
+
+### Grids that aren't
+- **Other holes that cross multiply,** and so do blocks that cross. A row that stops one cell short of the edge isn't a slice, and nor is one that misses any block of its call.
+- **So do adds that cover the same cells with different slices** on many axes, and strips that are added across each other in turn.
+
+| Grid | Time | Memory | Save |
+|-|-|-|-|
+| 2 axes, without 500 rows and 500 columns that each stop one cell short | 0.6 s | 140 MB | 5 MB |
+| 3 axes, without 100 such planes on each | 4 s | 640 MB | 26 MB |
+| 8 axes, with 30 large blocks added at random | 1.6 s | 100 MB | 2 MB |
+| 20 axes, added 4 times with another slice on each axis (each time takes 20 times more) | 0.1 s to make | 21 MB | 1.2 MB |
+| 2 axes, with 2,000 rows and 2,000 columns filled one at a time, in mixed order | 6 s | 230 MB | 15 MB |
 
 ## What's proved
 These hold for a `Deck`, and for a `Grid` of one, two or three dimensions. The prover takes each number of dimensions separately, so for another, put a claim on your own function that calls the grid.
@@ -70,18 +108,19 @@ These hold for a `Deck`, and for a `Grid` of one, two or three dimensions. The p
 - `add` makes just its new values available, and changes no other. `size()` and `remaining()` both grow by the number that it returns.
 - The remaining count is exact: the available values match the numbers below it one to one.
 - A draw picks one of those numbers and deals its match. So every available value is equally likely if that pick is even, which is only tested.
-- The ranges or blocks and the shuffle that go into a save are accepted when they're read back, and give every value the status and the number that it had. Turning them and the generator into bytes and back is only tested.
+- The ranges, or the blocks and their gaps, and the shuffle that go into a save are accepted when they're read back, and give every value the status and the number that it had. Turning them and the generator into bytes and back is only tested.
 - No index, sum or conversion in the package's own code can fail, in `add` and `restore` too, whatever bytes are restored. That leaves out counters that would have to outgrow memory. A deck's `status`, `draw`, `claim` and `put_back` can't panic at all.
 
 The proofs are about calls that return, and take the claims of Stet's libraries as given. They don't rule out running out of memory, a deck reaching its sorted map's limit of 2^48 separate ranges, or a grid's recursion running out of stack.
 
 ## What's only tested
-- That picks are even, by chi-squared tests on whole orders, and on small and huge ranges and grids.
+- That picks are even, by chi-squared tests on whole orders, and on small and huge ranges and grids, and a small one with slices.
 - That each of a seed's low 64 bits changes what's dealt.
-- That a restored deck or grid is the one that was saved, and carries on as it does, and that the first version's saves are still read and written alike.
+- That a restored deck or grid is the one that was saved, and carries on as it does, and that the first version's saves are still read and deal alike, inside a caller's own type too.
 - That a grid fails with `TooLarge` only when it's past its limit.
-- Grids of four and six dimensions. Those of one to four are compared with a model that lists every cell, around zero and at both ends of Int.
+- Grids of more than three dimensions. Those of one to four are compared with a model that lists every cell, around zero and at both ends of Int.
 - How many pieces a grid keeps, for blocks or holes in layers or inside each other, and for a block that grows.
+- That slices don't multiply, by the size of the save as a grid is made, used, grown and filled.
 - That what's saved depends on what's dealt, and not on the size of the domain. Memory itself was only measured by hand.
 
 ## What's checked at run time
