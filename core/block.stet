@@ -113,12 +113,7 @@ pub fn bounds_of<n>(blocks: [Block<n>]) -> Block<n>? {
   claim every block in blocks { result is some(bounds) and bounds.contains(block) }
 
   var bounds = copy try blocks.first()
-  for at, block in blocks {
-    invariant every i in 0..at { bounds.contains(blocks[i]) }
-
-    bounds = bounds.joined(block)
-  }
-
+  for block in blocks { bounds = bounds.joined(block) }
   bounds
 }
 

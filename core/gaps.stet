@@ -32,8 +32,6 @@ pub fn Gaps.new(ranges: [Range]) -> Gaps {
       joined.has(value) == any i in 0..at { ascending[i].has(value) }
     }
 
-    invariant every gap in joined.gaps { at > 0 and gap.values.first <= ascending[at - 1].first }
-
     joined.push(range)
   }
 
@@ -253,10 +251,6 @@ pub fn Gaps.hides(self, other: Gaps, range: Range) -> Bool {
   if self == other { return true }
   start = other.count_below(range.first)
   for at in start..other.gaps.size {
-    invariant every value: Int {
-      if range.has(value) and any i in start..at { other.gaps[i].values.has(value) } { @has(value) }
-    }
-
     hidden = other.gaps[at].values
     if hidden.first > range.last { break }
     gap = @gap_at(max(hidden.first, range.first)) else return false

@@ -114,12 +114,6 @@ pub fn Lattice.clip<n>(self, blocks: [Block<n>]) -> List<Block<n>> {
   for at, block in blocks {
     invariant every cell: [Int; n] {
       if @sieve.passes(cell) {
-        covers(clipped, cell) == (@has(cell) and any i in 0..at { blocks[i].has(cell) })
-      }
-    }
-
-    invariant every cell: [Int; n] {
-      if @sieve.passes(cell) {
         carve.times_in(clipped, cell)
           == if @has(cell) { carve.times_in(blocks[..at], cell) } else { 0 }
       }
@@ -206,7 +200,6 @@ pub fn Lattice.sliced_axis<n>(self, other: Lattice<n>) -> Size? {
   if n == 0 { return none }
   var sliced: Size? = none
   for axis in 0..n {
-    invariant sliced is none or sliced is some(found) and found < axis
     invariant every cell: [Int; n] {
       every done in 0..axis {
         if @has(cell) and sliced != done { other.has_value(done, cell[done]) }
@@ -268,7 +261,6 @@ pub fn Lattice.offset_of<n>(self, cell: [Int; n]) -> Count {
   proved require @has(cell) and @volume() <= i128.max_value()
   claim result == @offset(cell) and result < @volume()
 
-  proof @squeezing_keeps_cell(cell)
   @squeezed().offset_of(@sieve.squeeze(cell))
 }
 
@@ -279,17 +271,7 @@ pub fn Lattice.cell_at<n>(self, offset: Count) -> [Int; n] {
 
   squeezed = @squeezed().cell_at(offset)
   var cell = [0; n]
-  for axis, gaps in @sieve.axes {
-    invariant every done in 0..axis {
-      @block.sides[done].has(cell[done])
-        and not @sieve.axes[done].has(cell[done])
-        and @sieve.axes[done].squeezed(cell[done]) == squeezed[done]
-    }
-
-    cell[axis] = gaps.stretch(squeezed[axis])
-  }
-
-  prove @sieve.squeeze(cell) == squeezed
+  for axis, gaps in @sieve.axes { cell[axis] = gaps.stretch(squeezed[axis]) }
   cell
 }
 
@@ -385,13 +367,13 @@ proof fn Lattice.squeezing_keeps_cell<n>(self, cell: [Int; n]) {
 pub proof fn Lattice.offset_is_in_range<n>(self, cell: [Int; n]) {
   claim if @has(cell) { 0 <= @offset(cell) < @volume() }
 
-  @squeezing_keeps_cell(cell)
   @squeezed().offset_is_in_range(@sieve.squeeze(cell))
 }
 
 pub proof fn Lattice.offsets_differ<n>(self, a: [Int; n], b: [Int; n]) {
   claim if @has(a) and @has(b) and @offset(a) == @offset(b) { a == b }
 
+  // Both cells are in the squeezed block, and squeezing keeps different cells apart.
   @squeezing_keeps_cell(a)
   @squeezing_keeps_cell(b)
   @squeezed().offsets_differ(@sieve.squeeze(a), @sieve.squeeze(b))

@@ -85,7 +85,6 @@ pub fn Layout.add<n>(edit self, blocks: [Block<n>], holes: [Block<n>]) fails Too
   }
 
   fresh = sift(blocks, holes, @lattices_overlapping(blocks))
-  proof counted_once_is_apart(fresh)
   @append(fresh)
 }
 

@@ -31,7 +31,6 @@ pub fn pack<n>(lattices: [Lattice<n>]) -> List<SavedPiece<n>> {
 
     var gaps = [SavedGaps.as_in(0); n]
     for axis, own in lattice.sieve.axes {
-      invariant are_uses(first_uses, lattices, at + 1)
       invariant every done in 0..axis {
         is_packed_axis(lattice.sieve, done, lattices[..at], gaps[done])
       }
@@ -79,12 +78,6 @@ fn unpack_sieve<n>(saved: [SavedGaps; n], earlier: [Lattice<n>]) -> Sieve<n>? {
 
   var axes = copy Sieve<n>.open().axes.value
   for axis, gaps in saved {
-    invariant every original: Sieve<n> {
-      if are_packed_axes(original, earlier, saved) {
-        every done in 0..axis { axes[done] == original.axes[done] }
-      }
-    }
-
     axes[axis] = match gaps {
       :listed(ranges) => Frozen.of(try Gaps.from_ranges(ranges))
       :as_in(at) => (try earlier.get(at)).sieve.axes[axis]

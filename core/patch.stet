@@ -13,11 +13,7 @@ pub fn patches_of<n>(lattices: [Lattice<n>]) -> List<Patch<n>> {
   claim every cell: [Int; n] { any_holds(result, cell) == any_has(lattices, cell) }
 
   var patches = List<Patch<n>>()
-  for at, lattice in lattices {
-    invariant every cell: [Int; n] {
-      any_holds(patches, cell) == any i in 0..at { lattices[i].has(cell) }
-    }
-
+  for lattice in lattices {
     if edit patches.last() is some(patch) and patch.outline.sieve == lattice.sieve {
       patch.add(lattice)
     } else {

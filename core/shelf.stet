@@ -29,8 +29,6 @@ fn Shelf.share_sieve<n>(edit self, sieve: Sieve<n>) -> Sieve<n> {
 
   var axes = copy sieve.axes.value
   for axis, gaps in sieve.axes {
-    invariant axes == sieve.axes.value
-
     if @known.position(gaps) is some(at) {
       axes[axis] = @known.key_at(at)
     } else {

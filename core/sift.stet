@@ -77,14 +77,7 @@ fn Job.share_out<n>(self, parts: [Lattice<n>]) -> List<Job<n>> {
   }
 
   var jobs = List<Job<n>>()
-  for at, part in parts {
-    invariant every cell: [Int; n] {
-      times_due(jobs, cell) == if @wants(cell) { times_in(parts[..at], cell) } else { 0 }
-    }
-
-    jobs.push(@within(part) else continue)
-  }
-
+  for part in parts { jobs.push(@within(part) else continue) }
   jobs
 }
 
@@ -112,7 +105,6 @@ fn Job.without_slices<n>(take self) -> Job<n>? {
 
   var job = self
   loop {
-    invariant job.is_trimmed()
     invariant every cell: [Int; n] { job.has(cell) == (old self).has(cell) }
 
     region = try without_slices(job.region, job.holes, job.taken)
@@ -128,7 +120,6 @@ fn Job.turn_patches_into_holes<n>(edit self) {
 
   patches = replace(edit @taken, [])
   for at, patch in patches {
-    invariant @is_trimmed()
     invariant every cell: [Int; n] {
       (@has(cell) and not any i in at..patches.size { patches[i].has(cell) })
         == (old self).has(cell)

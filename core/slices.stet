@@ -84,7 +84,6 @@ fn without_pieces<n>(region: Lattice<n>, pieces: [Lattice<n>]) -> Lattice<n>? {
   // Changing an axis copies its gaps, so a run of slices on one axis is left out at once.
   var rest = copy region, run_axis: Size = 0, run = List<Range>()
   for piece in pieces {
-    invariant run_axis < n
     invariant every cell: [Int; n] { is_narrowed(region, rest, cell, any_has(pieces, cell)) }
     invariant every cell: [Int; n] {
       if rest.has(cell) and numbering.covers(run, cell[run_axis]) { any_has(pieces, cell) }

@@ -6,12 +6,6 @@ pub proof fn Layout.is_one_to_one<n>(self, a: [Int; n], a_index: Int, b: [Int; n
     (a == b) == (a_index == b_index)
   }
 
-  prove every i, piece in @pieces {
-    every j, other in @pieces {
-      if piece.cells.has(a) and other.cells.has(a) { i == j }
-    }
-  }
-
   prove every piece in @pieces {
     if piece.cells.has(a) { 0 <= piece.cells.offset(a) < piece.cells.volume() }
   } by {
@@ -34,7 +28,6 @@ proof fn appending_extends<n>(earlier: Layout<n>, later: Layout<n>) {
   require every i, piece in earlier.pieces { later.pieces[i] == piece }
   claim later.extends(earlier)
 
-  prove every i in earlier.pieces.size..later.pieces.size { later.pieces[i].start >= earlier.size }
   prove every cell: [Int; n] {
     every piece in later.pieces {
       if piece.cells.has(cell) { 0 <= piece.cells.offset(cell) < piece.cells.volume() }
@@ -43,11 +36,6 @@ proof fn appending_extends<n>(earlier: Layout<n>, later: Layout<n>) {
     // Without this lemma, the search takes about a minute.
     piece.cells.offset_is_in_range(cell)
   }
-}
-
-proof fn counted_once_is_apart<n>(lattices: [Lattice<n>]) {
-  require every cell: [Int; n] { times_in(lattices, cell) <= 1 }
-  claim are_apart(lattices)
 }
 
 proof fn total_grows<n>(lattices: [Lattice<n>], few: Int, many: Int) {
