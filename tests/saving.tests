@@ -124,3 +124,24 @@ test "a grid with gaps is still read and written as it first was" {
 
   expect grid.draw() is none
 }
+
+data Season is Bytes { decks: List<Deck>, grids: List<Grid<2>> }
+
+// This was saved by the last version without exclusions. A list of records is written as a table,
+// which a deck or a grid couldn't read if it had a stand-in of its own.
+const season =
+  "82e53d6962a203a20d4250e05d641fc15c0289ec2d0a911f67ec8e65a18debbe1f5e5532fbeea293f81f0bc942ee90"
+    + "86c171831c74fcbefcfa016162000104a102c090f8bb0104641fce56971cde3558971f421efc0b1046c8bf1f2f53"
+    + "7eddbfbc7b981f64f6e7ff7a82f2c3831c74fcbefcfa00600060a203a20d42503eb6641fc15c0289ec2d0a911f67"
+    + "ec8e65a18debbe1f5e5532fbeea293f81f0bc942ee9086c171831c74fcbefcfa016162000306a1029e22b5c762c1"
+    + "23c1a102c090f8bb0202c123c160a202c090f8bb01030103641fce56971cde3558971f421efc0b1046c8bf1f2f53"
+    + "7eddbfbc7b981f64f6e7ff7a82f2c3831c74fcbefcfa00600060"
+
+test "lists of decks and grids are still read and written inside a caller's own type" {
+  saved = codec.from_hex(season) else panic("it's hex")
+  var read_back = bytes.try_decode<Season>(saved) else panic("it should be read")
+  expect bytes.encode(read_back) == saved
+  for value in [4, 1, 3] { expect read_back.decks[0].draw() == value }
+  for cell in [[3, 2], [1, 2], [1, 3], [1, 1], [3, 3]] { expect read_back.grids[0].draw() == cell }
+  expect read_back.decks[1].size() == 0 and read_back.grids[1].size() == 0
+}
