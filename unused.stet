@@ -10,6 +10,7 @@ must only panic explicitly
 
 import ./core/block
 import ./core/deck
+import ./core/exclusion
 import ./core/grid
 import ./core/layout
 import ./core/range
@@ -35,6 +36,9 @@ pub type Status = status.Status
 
 // Why a value couldn't be claimed or put back: `:outside`, `:already_dealt` or `:not_dealt`.
 pub type Refusal = status.Refusal
+
+// What `exclude` returns: how many available values it `removed`, and the `dealt` ones it covers.
+pub type Exclusion<Value> = exclusion.Exclusion<Value>
 
 // A number of values. It's an i128, since a domain can have more than an Int can count.
 pub type Count = shuffle.Count

@@ -2,6 +2,8 @@
 
 import bytes { Bytes }
 import random { Rng }
+import ./domain { Domain }
+import ./exclusion { Exclusion }
 import ./numbering { Numbering, covers }
 import ./range { Range }
 import ./saving { Unreadable }
@@ -10,27 +12,29 @@ import ./status { Refusal, Status }
 import ./uniform
 
 // The values of some ranges, to be dealt in random order. A copy deals what the original would.
-pub type Deck { numbering: Numbering, shuffle: Shuffle, rng: Rng }
-  claim @shuffle.size == @numbering.size
+pub type Deck { domain: Domain, shuffle: Shuffle, rng: Rng }
+  claim @shuffle.size == @domain.numbering.size
 
-// A deck can be a field of a caller's own saved type.
-pub Deck is Bytes
+// A deck can be a field of a caller's own saved type. It has to stay a record with these names, or
+// earlier saves couldn't be read.
+pub Deck is Bytes { domain as "numbering" }
 
 // Returns a deck of the values that are in any of `ranges` and in none of `holes`. These may
 // overlap, and be in any order. The same seed and the same calls always deal the same values.
 pub fn Deck.new(seed: i128, ranges: [Range], holes: [Range] = []) -> Deck {
   claim result.remaining() == result.size() and identical(result.rng, random.new(seed))
+  claim every value: Int { not result.is_excluded(value) }
   claim every value: Int {
     result.status(value) == if is_wanted(ranges, holes, value) { :available } else { :outside }
   }
 
-  var deck = Deck { numbering: Numbering.new(), shuffle: Shuffle.new(), rng: random.new(seed) }
+  var deck = Deck { domain: Domain.new(), shuffle: Shuffle.new(), rng: random.new(seed) }
   deck.add(ranges, holes)
   deck
 }
 
 // Returns the number of values in the domain, whether they've been dealt or not.
-pub fn Deck.size(self) -> Count { @shuffle.size }
+pub fn Deck.size(self) -> Count { @shuffle.size + @domain.held.size }
 
 // Returns the number of values that are available.
 pub fn Deck.remaining(self) -> Count { @shuffle.remaining() }
@@ -38,14 +42,23 @@ pub fn Deck.remaining(self) -> Count { @shuffle.remaining() }
 pub fn Deck.status(self, value: Int) -> Status {
   claim never panics
 
-  index = @numbering.index_of(value) else return :outside
+  if @domain.held.has(value) { return :dealt }
+  index = @domain.numbering.index_of(value) else return :outside
   if @shuffle.is_dealt(index) { :dealt } else { :available }
+}
+
+// Whether any exclusion so far has covered the value, whatever its status.
+pub fn Deck.is_excluded(self, value: Int) -> Bool {
+  claim never panics
+  claim if result { @status(value) != :available }
+
+  @domain.excluded.has(value)
 }
 
 // Deals one of the available values, each equally likely, or returns none if there are none.
 pub fn Deck.draw(edit self) -> Int? {
   claim never panics
-  claim @size() == (old self).size()
+  claim @size() == (old self).size() and @excludes_same_as(old self)
   claim (result is none) == ((old self).remaining() == 0)
   claim if result is some(value) {
     (old self).status(value) == :available
@@ -70,13 +83,13 @@ pub fn Deck.draw(edit self) -> Int? {
   if @remaining() == 0 { return none }
   index = @shuffle.available_at(uniform.below(edit @rng, @shuffle.remaining()))
   @shuffle.deal(index)
-  @numbering.value_at(index)
+  @domain.numbering.value_at(index)
 }
 
 // Deals a value by name, so that no draw gives it. A refusal changes nothing.
 pub fn Deck.claim(edit self, value: Int) fails Refusal {
   claim never panics
-  claim @size() == (old self).size() and identical(@rng, old @rng)
+  claim @size() == (old self).size() and identical(@rng, old @rng) and @excludes_same_as(old self)
   claim match (old self).status(value) {
     :available => succeeds
     :dealt => fails :already_dealt
@@ -91,41 +104,51 @@ pub fn Deck.claim(edit self, value: Int) fails Refusal {
 
   claim every other: Int { other == value or @status(other) == (old self).status(other) }
 
-  index = @numbering.index_of(value) else fail :outside
+  if @domain.held.has(value) { fail :already_dealt }
+  index = @domain.numbering.index_of(value) else fail :outside
   if @shuffle.is_dealt(index) { fail :already_dealt }
   @shuffle.deal(index)
 }
 
-// Returns a value that was drawn or claimed, which is then as likely to be drawn as any other. A
-// refusal changes nothing.
+// Returns a value that was drawn or claimed, which is then as likely to be drawn as any other. If
+// it's been excluded, it leaves the domain instead. A refusal changes nothing.
 pub fn Deck.put_back(edit self, value: Int) fails Refusal {
   claim never panics
-  claim @size() == (old self).size() and identical(@rng, old @rng)
+  claim identical(@rng, old @rng) and @excludes_same_as(old self)
   claim match (old self).status(value) {
     :available => fails :not_dealt
     :dealt => succeeds
     :outside => fails :outside
   }
 
-  claim if succeeds {
-    @status(value) == :available and @remaining() == (old self).remaining() + 1
-  } else {
+  claim if fails {
     identical(self, old self)
+  } else if @is_excluded(value) {
+    @status(value) == :outside
+      and @size() == (old self).size() - 1
+      and @remaining() == (old self).remaining()
+  } else {
+    @status(value) == :available
+      and @size() == (old self).size()
+      and @remaining() == (old self).remaining() + 1
   }
 
   claim every other: Int { other == value or @status(other) == (old self).status(other) }
 
-  index = @numbering.index_of(value) else fail :outside
+  if @domain.held.has(value) { return @domain.release(value) }
+  index = @domain.numbering.index_of(value) else fail :outside
   if not @shuffle.is_dealt(index) { fail :not_dealt }
   @shuffle.put_back(index)
 }
 
 // Adds the values that are in any of `ranges` and in none of `holes`, and returns how many of them
 // were new. Values that are already in the domain stay as they are, even if they're in `holes`.
-// Earlier holes aren't remembered, so pass those again to keep them out.
+// Earlier holes aren't remembered, so pass those again to keep them out. Excluded values stay out.
 pub fn Deck.add(edit self, ranges: [Range], holes: [Range] = []) -> ignorable Count {
   claim every value: Int {
-    if (old self).status(value) == :outside and is_wanted(ranges, holes, value) {
+    if (old self).status(value) == :outside
+        and is_wanted(ranges, holes, value)
+        and not @is_excluded(value) {
       @status(value) == :available
     } else {
       @status(value) == (old self).status(value)
@@ -134,12 +157,63 @@ pub fn Deck.add(edit self, ranges: [Range], holes: [Range] = []) -> ignorable Co
 
   claim @size() == (old self).size() + result
   claim @remaining() == (old self).remaining() + result
-  claim identical(@rng, old @rng)
+  claim identical(@rng, old @rng) and @excludes_same_as(old self)
 
-  @numbering.add(ranges, holes)
-  added = @numbering.size - @shuffle.size
-  @shuffle.grow_to(@numbering.size)
+  @domain.add(ranges, holes)
+  added = @domain.numbering.size - @shuffle.size
+  @shuffle.grow_to(@domain.numbering.size)
   added
+}
+
+// Takes the available values of `ranges` out of the domain, and keeps every later `add` from
+// bringing in any of their values. A dealt one stays dealt until it's put back. The ranges may
+// overlap, be in any order and reach outside the domain. A call takes time by how many values are
+// dealt, so pass many ranges at once where you can.
+pub fn Deck.exclude(edit self, ranges: [Range]) -> ignorable Exclusion<Int> {
+  claim every value: Int {
+    @is_excluded(value) == ((old self).is_excluded(value) or covers(ranges, value))
+  }
+
+  claim every value: Int {
+    if (old self).status(value) == :available and covers(ranges, value) {
+      @status(value) == :outside
+    } else {
+      @status(value) == (old self).status(value)
+    }
+  }
+
+  claim @size() == (old self).size() - result.removed
+  claim @remaining() == (old self).remaining() - result.removed
+  claim identical(@rng, old @rng)
+  claim every value: Int {
+    result.dealt.has(value) == (@status(value) == :dealt and covers(ranges, value))
+  }
+
+  claim every i in 1..result.dealt.size { result.dealt[i - 1] < result.dealt[i] }
+
+  before = @shuffle.remaining()
+  if @domain.exclude(ranges) is some(earlier) {
+    @shuffle = deal_again(earlier, @shuffle, edit @domain)
+  }
+
+  Exclusion { removed: before - @shuffle.remaining(), dealt: @domain.held_in(ranges) }
+}
+
+// Returns a shuffle of the domain's new indexes, in which the same values are dealt. Those that
+// have lost their index are held.
+fn deal_again(earlier: Numbering, shuffle: Shuffle, edit domain: Domain) -> Shuffle {
+  var again = Shuffle.new()
+  again.grow_to(domain.numbering.size)
+  for position in 0..shuffle.dealt {
+    value = earlier.value_at(shuffle.dealt_at(position))
+    if domain.numbering.index_of(value) is some(index) {
+      again.deal(index)
+    } else {
+      domain.hold(value)
+    }
+  }
+
+  again
 }
 
 // Returns the whole state as bytes, including that of the random generator.
@@ -159,7 +233,7 @@ pub proof fn each_available_value_has_a_rank(deck: Deck, value: Int) {
   require deck.status(value) == :available
   claim any rank: Count { rank < deck.remaining() and deck.has_rank(value, rank) }
 
-  if deck.numbering.index_of(value) is some(index) {
+  if deck.domain.numbering.index_of(value) is some(index) {
     prove deck.has_rank(value, deck.shuffle.rank_of(index))
   }
 }
@@ -170,7 +244,7 @@ pub proof fn each_rank_has_an_available_value(deck: Deck, rank: Count) {
     deck.status(value) == :available and deck.has_rank(value, rank)
   }
 
-  value = deck.numbering.value_at(deck.shuffle.available_at(rank))
+  value = deck.domain.numbering.value_at(deck.shuffle.available_at(rank))
   prove deck.status(value) == :available and deck.has_rank(value, rank)
 }
 
@@ -181,8 +255,12 @@ pub proof fn ranks_are_not_shared(deck: Deck, a: Int, a_rank: Count, b: Int, b_r
 
 spec fn Deck.has_rank(self, value: Int, rank: Int) -> Bool {
   any index: Count {
-    @numbering.is_numbered(value, index) and @shuffle.rank_of(index) == rank
+    @domain.numbering.is_numbered(value, index) and @shuffle.rank_of(index) == rank
   }
+}
+
+spec fn Deck.excludes_same_as(self, other: Deck) -> Bool {
+  every value: Int { @is_excluded(value) == other.is_excluded(value) }
 }
 
 spec fn is_wanted(ranges: [Range], holes: [Range], value: Int) -> Bool {
@@ -192,8 +270,7 @@ spec fn is_wanted(ranges: [Range], holes: [Range], value: Int) -> Bool {
 // A save holds the stand-ins of these two parts, and the generator. Each part is read back as it
 // was.
 pub proof fn a_deck_reads_back(deck: Deck) {
-  claim Numbering.from_stand_in(deck.numbering.stand_in()) is some(numbering)
-    and numbering.is_same(deck.numbering)
+  claim Domain.from_stand_in(deck.domain.stand_in()) is some(domain) and domain.is_same(deck.domain)
   claim Shuffle.from_stand_in(deck.shuffle.stand_in()) is some(shuffle)
     and shuffle.is_same(deck.shuffle)
 }
@@ -203,12 +280,11 @@ pub proof fn same_decks_agree(a: Deck, b: Deck, value: Int, rank: Count) {
   require a.is_same(b)
   claim a.size() == b.size() and a.remaining() == b.remaining()
   claim a.status(value) == b.status(value) and a.has_rank(value, rank) == b.has_rank(value, rank)
+  claim a.is_excluded(value) == b.is_excluded(value)
 
-  a.numbering.same_gives_same_index(b.numbering, value)
+  a.domain.numbering.same_gives_same_index(b.domain.numbering, value)
 }
 
 spec fn Deck.is_same(self, other: Deck) -> Bool {
-  @numbering.is_same(other.numbering)
-    and @shuffle.is_same(other.shuffle)
-    and identical(@rng, other.rng)
+  @domain.is_same(other.domain) and @shuffle.is_same(other.shuffle) and identical(@rng, other.rng)
 }

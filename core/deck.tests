@@ -32,3 +32,25 @@ test "a state that breaks a rule is refused, even with a good checksum" {
 
   expect Deck.restore(saved) fails :invalid
 }
+
+// Comes before the excluded ranges, and again before the held values.
+const divider = (1, 0)
+
+test "exclusions are refused unless they agree with the rest" {
+  deck = Deck.restore(forge([(1, 2), divider, (3, 5), divider, (4, 4)], 2, 0, []))
+  expect deck.size() == 3 and deck.status(4) == :dealt and deck.is_excluded(5)
+
+  saved = each(
+    forge([(1, 2), divider, (2, 5), divider], 2, 0, []),                  // 2 could be drawn.
+    forge([(1, 2), divider, (3, 5), divider, (2, 2)], 2, 0, []),          // So could a held value.
+    forge([(1, 2), divider, (3, 5), divider, (6, 6)], 2, 0, []),          // 6 isn't excluded.
+    forge([(1, 2), divider, (3, 5), divider, (4, 4), (4, 4)], 2, 0, []),  // 4 is held twice.
+    forge([(1, 2), divider, (3, 5), divider, (4, 5)], 2, 0, []),          // A range is held.
+    forge([(1, 2), divider, (3, 5), divider, (4, 4)], 3, 0, []),          // The shuffle counts 4.
+    forge([(1, 2), divider, (5, 5), (3, 3), divider], 2, 0, []),          // They're out of order.
+    forge([(1, 2), divider, (3, 5)], 2, 0, []),                           // A divider is missing.
+    forge([(1, 2), divider, (3, 5), divider, divider], 2, 0, []),         // There's one too many.
+  )
+
+  expect Deck.restore(saved) fails :invalid
+}

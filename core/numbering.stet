@@ -78,6 +78,24 @@ pub fn Numbering.add(edit self, ranges: [Range], holes: [Range]) {
   }
 }
 
+// Whether any value of the ranges has an index.
+pub fn Numbering.meets(self, ranges: [Range]) -> Bool {
+  claim result == any value: Int { covers(ranges, value) and @has(value) }
+
+  ranges.any(range => @run_reaching(range.first) is some(run) and run.values.first <= range.last)
+}
+
+// Numbers afresh the values that are in none of the ranges.
+pub fn Numbering.without(self, ranges: [Range]) -> Numbering {
+  claim every value: Int {
+    result.has(value) == (@has(value) and not covers(ranges, value))
+  }
+
+  var rest = Numbering.new()
+  rest.add(@runs.map(run => run.values), ranges)
+  rest
+}
+
 fn union(ranges: [Range]) -> Numbering {
   claim every value: Int { result.has(value) == covers(ranges, value) }
 

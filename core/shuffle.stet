@@ -43,6 +43,14 @@ pub fn Shuffle.available_at(self, rank: Count) -> Count {
   @partner(@dealt + rank)
 }
 
+// Returns one of the dealt indexes. Each has exactly one position below `dealt`.
+pub fn Shuffle.dealt_at(self, position: Count) -> Count {
+  require position < @dealt
+  claim result < @size and @is_dealt(result) and @rank_of(result) == position - @dealt
+
+  @partner(position)
+}
+
 pub spec fn Shuffle.rank_of(self, index: Count) -> Int { @partner(index) - @dealt }
 
 pub proof fn available_index_has_a_rank(shuffle: Shuffle, index: Count) {

@@ -1,14 +1,21 @@
-// Compares a deck with two sets that list every value.
+// Compares a deck with sets that list every value.
 
-import unused { Deck, Range, Status }
+import unused { Deck, Exclusion, Range, Status }
 
 // Few enough values that the steps often meet.
 type Value = Int where -6 <= it <= 6
 type Ends = (Value, Value)
 data Domain { ranges: List<Ends>, holes: List<Ends> }
-type Step = draw | claim_value(Value) | put_back(Value) | add(Domain) | save_and_restore
 
-type Model { available: Set<Int> = Set(), dealt: Set<Int> = Set() }
+type Step =
+  | draw
+  | claim_value(Value)
+  | put_back(Value)
+  | add(Domain)
+  | exclude(List<Ends>)
+  | save_and_restore
+
+type Model { available: Set<Int> = Set(), dealt: Set<Int> = Set(), excluded: Set<Int> = Set() }
 
 fn Model.status(self, value: Int) -> Status {
   if @available.has(value) { :available } else if @dealt.has(value) { :dealt } else { :outside }
@@ -18,13 +25,25 @@ fn Model.add(edit self, domain: Domain) -> Int {
   var added = 0
   for value in -6..=6 {
     is_described = is_between(domain.ranges, value) and not is_between(domain.holes, value)
-    if is_described and @status(value) == :outside {
+    if is_described and @status(value) == :outside and not @excluded.has(value) {
       @available.add(value)
       added += 1
     }
   }
 
   added
+}
+
+fn Model.exclude(edit self, ends: [Ends]) -> Exclusion<Int> {
+  var exclusion = Exclusion<Int> { removed: 0, dealt: [] }
+  for value in -6..=6 {
+    if not is_between(ends, value) { continue }
+    @excluded.add(value)
+    if @available.swap_remove(value) { exclusion.removed += 1 }
+    if @dealt.has(value) { exclusion.dealt.push(value) }
+  }
+
+  exclusion
 }
 
 fn Model.deal(edit self, value: Int) {
@@ -58,7 +77,7 @@ fn take_step(edit deck: Deck, edit model: Model, step: Step) {
       :dealt => {
         deck.put_back(value)
         model.dealt.swap_remove(value)
-        model.available.add(value)
+        if not model.excluded.has(value) { model.available.add(value) }
       }
       :available => expect deck.put_back(value) fails :not_dealt
       :outside => expect deck.put_back(value) fails :outside
@@ -66,6 +85,7 @@ fn take_step(edit deck: Deck, edit model: Model, step: Step) {
     :add(domain) => {
       expect deck.add(to_ranges(domain.ranges), to_ranges(domain.holes)) == model.add(domain)
     }
+    :exclude(ends) => expect deck.exclude(to_ranges(ends)) == model.exclude(ends)
     :save_and_restore => {
       var original = copy deck
       deck = Deck.restore(deck.save())
@@ -86,6 +106,9 @@ test "a deck agrees with the model after every step" (
     take_step(edit deck, edit model, step)
     expect deck.remaining() == model.available.size
     expect deck.size() == model.available.size + model.dealt.size
-    for value in -7..=7 { expect deck.status(value) == model.status(value) }
+    for value in -7..=7 {
+      expect deck.status(value) == model.status(value)
+      expect deck.is_excluded(value) == model.excluded.has(value)
+    }
   }
 }

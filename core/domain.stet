@@ -1,0 +1,123 @@
+// A deck's values, and those that it has excluded for good.
+//
+// An excluded value has no index, so nothing can draw it. One that was dealt at the time is `held`
+// beside the numbering until it's put back.
+
+import ./gaps { Gaps }
+import ./numbering { Numbering, covers }
+import ./range { Range }
+import ./sections
+
+pub type Domain {
+  pub readonly numbering: Numbering,
+  pub readonly excluded: Gaps,
+  pub readonly held: Set<Int>,
+}
+  claim every value: Int { not (@numbering.has(value) and @excluded.has(value)) }
+  claim every value in @held { @excluded.has(value) }
+
+pub fn Domain.new() -> Domain {
+  Domain { numbering: Numbering.new(), excluded: Gaps.empty(), held: Set() }
+}
+
+// Numbers the values that are in `ranges`, aren't in `holes` or excluded, and have no index yet.
+pub fn Domain.add(edit self, ranges: [Range], holes: [Range]) {
+  claim @numbering.extends(old @numbering)
+  claim identical(@excluded, old @excluded) and identical(@held, old @held)
+  claim every value: Int {
+    @numbering.has(value)
+      == ((old @numbering).has(value)
+        or (covers(ranges, value) and not covers(holes, value) and not @excluded.has(value)))
+  }
+
+  if @excluded.is_empty() { return @numbering.add(ranges, holes) }
+  @numbering.add(ranges, @excluded.touching(ranges).ranges() + (copy holes))
+}
+
+// Excludes the ranges. If that takes any value's index, the rest are numbered afresh, and it
+// returns the numbering that they had.
+pub fn Domain.exclude(edit self, ranges: [Range]) -> Numbering? {
+  claim identical(@held, old @held)
+  claim if result is some(earlier) {
+    identical(earlier, old @numbering)
+  } else {
+    identical(@numbering, old @numbering)
+  }
+
+  claim every value: Int {
+    @excluded.has(value) == ((old @excluded).has(value) or covers(ranges, value))
+      and @numbering.has(value) == ((old @numbering).has(value) and not covers(ranges, value))
+  }
+
+  @excluded = Gaps(@excluded.ranges() + (copy ranges))
+  if not @numbering.meets(ranges) { return none }
+  rest = @numbering.without(ranges)
+  replace(edit @numbering, rest)
+}
+
+pub fn Domain.hold(edit self, value: Int) {
+  proved require @excluded.has(value)
+
+  @held.add(value)
+}
+
+pub fn Domain.release(edit self, value: Int) { @held.swap_remove(value) }
+
+// Returns the held values that are in any of the ranges, in ascending order.
+pub fn Domain.held_in(self, ranges: [Range]) -> List<Int> {
+  claim every value: Int {
+    result.has(value) == (@held.has(value) and covers(ranges, value))
+  }
+
+  claim every i in 1..result.size { result[i - 1] < result[i] }
+
+  wanted = Gaps(ranges)
+  @held.keys().filter(value => wanted.has(value)).sorted()
+}
+
+// A range as it's saved, which unlike a Range may be backward.
+pub data SavedRange { first: Int, last: Int }
+
+// Versions that don't know exclusions refuse a backward range, so they can't deal what's excluded.
+const divider = SavedRange { first: 1, last: 0 }
+
+// A domain is saved as its runs, then its excluded ranges, and then a range for each held value.
+pub Domain is StandIn {
+  fn stand_in(self) -> List<SavedRange> {
+    held = @held.keys().map(value => SavedRange { first: value, last: value })
+    sections.join(to_saved(@numbering.stand_in()), to_saved(@excluded.ranges()), held, divider)
+  }
+
+  fn from_stand_in(take saved: List<SavedRange>) -> Domain? {
+    (saved_runs, saved_excluded, saved_held) = try sections.split(saved, divider)
+    numbering = try Numbering.from_stand_in(try from_saved(saved_runs))
+    excluded_ranges = try from_saved(saved_excluded)
+    excluded = try Gaps.from_ranges(excluded_ranges)
+    if numbering.meets(excluded_ranges) { return none }
+
+    var held = Set<Int>()
+    for SavedRange { first, last } in saved_held {
+      if first != last or not excluded.has(first) or not held.add(first) { return none }
+    }
+
+    Domain { numbering, excluded, held }
+  }
+}
+
+fn to_saved(ranges: [Range]) -> List<SavedRange> {
+  ranges.map(Range { first, last } => SavedRange { first, last })
+}
+
+fn from_saved(saved: [SavedRange]) -> List<Range>? {
+  var ranges = List<Range>()
+  for SavedRange { first, last } in saved {
+    if last < first { return none }
+    ranges.push(Range { first, last })
+  }
+
+  ranges
+}
+
+pub spec fn Domain.is_same(self, other: Domain) -> Bool {
+  @numbering.is_same(other.numbering) and @excluded == other.excluded and @held == other.held
+}
