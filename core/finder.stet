@@ -79,6 +79,36 @@ pub fn Finder.overlapping<n>(self, block: Block<n>) -> List<Size> {
   found.map(entry => entry.id)
 }
 
+// Returns the ids of the blocks that share a cell with any of these, in ascending order.
+pub fn Finder.overlapping_any<n>(self, blocks: [Block<n>]) -> List<Size> {
+  claim every id: Size {
+    result.has(id) == any entry: Entry<n> {
+      entry.id == id and @has(entry) and any block in blocks { entry.block.overlaps(block) }
+    }
+  }
+
+  var ids = Set<Size>()
+  for block in blocks { ids.extend(@overlapping(block)) }
+  ids.keys().sorted()
+}
+
+// Whether one of the blocks has all of this one.
+pub fn Finder.any_contains<n>(self, block: Block<n>) -> Bool {
+  claim result == any entry: Entry<n> { @has(entry) and entry.block.contains(block) }
+
+  @trees.any(tree => tree.any_contains(block))
+}
+
+fn Tree.any_contains<n>(self, block: Block<n>) -> Bool {
+  claim result == any entry: Entry<n> { @holds(entry) and entry.block.contains(block) }
+
+  if not @bounds.contains(block) { return false }
+  match @node {
+    :leaf(entries) => entries.any(entry => entry.block.contains(block))
+    :branch(halves) => halves.any(half => half.any_contains(block))
+  }
+}
+
 fn Tree.gather<n>(self, block: Block<n>, edit found: List<Entry<n>>) {
   claim found.size >= old found.size
   claim every entry: Entry<n> {

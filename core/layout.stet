@@ -103,19 +103,9 @@ fn Layout.lattices_overlapping<n>(self, blocks: [Block<n>]) -> List<Lattice<n>> 
     if covers(blocks, cell) { any_has(result, cell) == @has(cell) }
   }
 
-  var ids = Set<Size>()
-  for at, block in blocks {
-    invariant every id in ids { id < @pieces.size }
-    invariant every id, piece in @pieces {
-      every i in 0..at {
-        if piece.cells.block.overlaps(blocks[i]) { ids.has(id) }
-      }
-    }
-
-    ids.extend(@overlapping(block))
-  }
-
-  found = ids.keys().sorted().map(id => @pieces[id].cells)
+  prove every id, piece in @pieces { @finder.has(Entry { block: piece.cells.block, id }) }
+  ids = @finder.overlapping_any(blocks)
+  found = ids.map(id => @pieces[id].cells)
   prove every id, piece in @pieces {
     if ids.has(id) { found.has(piece.cells) }
   }

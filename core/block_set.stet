@@ -1,0 +1,50 @@
+// The cells of some blocks, which may overlap. They're never counted or cut apart, so there may be
+// any number of cells, and blocks that cross cost nothing more.
+
+import ./block { Block, covers }
+import ./finder { Entry, Finder }
+
+pub type BlockSet<n> { pub readonly blocks: List<Block<n>>, finder: Finder<n> }
+  claim @finder.lists(@blocks)
+
+pub fn BlockSet.new<n>() -> BlockSet<n> {
+  claim result.blocks.is_empty()
+
+  BlockSet { blocks: [], finder: Finder<n>.new() }
+}
+
+pub fn BlockSet.of<n>(blocks: [Block<n>]) -> BlockSet<n> {
+  require n > 0
+  claim result.blocks == blocks
+
+  var finder = Finder<n>.new()
+  finder.add(blocks)
+  BlockSet { blocks, finder }
+}
+
+// Skips a block that's inside an earlier one, so that repeating it costs nothing.
+pub fn BlockSet.add<n>(edit self, block: Block<n>) {
+  require n > 0
+  claim every cell: [Int; n] {
+    covers(@blocks, cell) == (covers(old @blocks, cell) or block.has(cell))
+  }
+
+  if @finder.any_contains(block) { return }
+  @blocks.push(block)
+  @finder.add([block])
+}
+
+pub fn BlockSet.has<n>(self, cell: [Int; n]) -> Bool {
+  claim result == covers(@blocks, cell)
+
+  @finder.any_contains(Block.of_cell(cell))
+}
+
+// Returns the blocks that overlap any of these, oldest first.
+pub fn BlockSet.near<n>(self, others: [Block<n>]) -> List<Block<n>> {
+  claim every cell: [Int; n] {
+    if covers(others, cell) { covers(result, cell) == covers(@blocks, cell) }
+  }
+
+  @finder.overlapping_any(others).map(id => @blocks[id])
+}
