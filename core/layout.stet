@@ -4,6 +4,8 @@
 part proofs/layout
 
 import ./block { Block, covers }
+import ./block_set { BlockSet }
+import ./erase { erase }
 import ./finder { Entry, Finder }
 import ./lattice { Lattice, any_has, times_in }
 import ./overlap { are_apart, has_overlap }
@@ -86,6 +88,26 @@ pub fn Layout.add<n>(edit self, blocks: [Block<n>], holes: [Block<n>]) fails Too
 
   fresh = sift(blocks, holes, @lattices_overlapping(blocks))
   @append(fresh)
+}
+
+// Whether any cell of the block has an index.
+pub fn Layout.meets<n>(self, block: Block<n>) -> Bool {
+  claim result == any cell: [Int; n] { block.has(cell) and @has(cell) }
+
+  @overlapping(block).any(id => @pieces[id].cells.meets(block))
+}
+
+// Numbers afresh the cells that are in none of the blocks.
+pub fn Layout.without<n>(self, blocks: [Block<n>]) -> Layout<n> {
+  require n > 0
+  claim every cell: [Int; n] {
+    result.has(cell) == (@has(cell) and not covers(blocks, cell))
+  }
+
+  kept = erase(@pieces.map(piece => piece.cells), BlockSet.of(blocks))
+  var rest = Layout<n>.new()
+  rest.append(kept) catch TooLarge {} { panic("a part is never larger than the whole") }
+  rest
 }
 
 // Returns the positions of the pieces whose bounds share a cell with the block.

@@ -96,3 +96,19 @@ test "a block that grows takes a piece for each face that moves" (seed: Int, ste
   expect_growth_is_cheap<2>(edit rng, steps)
   expect_growth_is_cheap<3>(edit rng, steps)
 }
+
+fn expect_layers_are_taken_out_whole<n>(edit rng: Rng, count: BlockCount) {
+  var layout = Layout<n>.new()
+  layout.add([cube<n>()], [])
+  layers = random_layers<n>(edit rng, count)
+  rest = layout.without(layers)
+  expect rest.pieces.size <= 2 * n * count
+  for layer in layers { expect layout.meets(layer) and not rest.meets(layer) }
+}
+
+test "taking a layer out later costs what it does as a hole" (seed: Int, count: BlockCount) {
+  var rng = random.new(seed)
+  expect_layers_are_taken_out_whole<1>(edit rng, count)
+  expect_layers_are_taken_out_whole<3>(edit rng, count)
+  expect_layers_are_taken_out_whole<8>(edit rng, count)
+}

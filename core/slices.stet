@@ -20,7 +20,8 @@ pub fn without_slices<n>(region: Lattice<n>, holes: [Block<n>], taken: [Patch<n>
   without_pieces(try without_pieces(rest, pieces), pieces.reversed())
 }
 
-fn without_holes<n>(region: Lattice<n>, holes: [Block<n>]) -> Lattice<n>? {
+// The same, for holes alone.
+pub fn without_holes<n>(region: Lattice<n>, holes: [Block<n>]) -> Lattice<n>? {
   claim every cell: [Int; n] { is_narrowed(region, result, cell, covers(holes, cell)) }
 
   var slices = [List<Range>(); n]

@@ -1,0 +1,36 @@
+import /tests/small_blocks { Corners, Strip, World }
+import /tests/small_lattices { Pattern }
+import ./block { Block }
+import ./range { Range }
+import ./sift { sift }
+
+test "each cell that's left is in one lattice, and no other is" (
+  world: World<3>,
+  patterns: List<Pattern<3>>,
+  others: List<Corners<3>>,
+  slices: [Strip?; 3],
+) {
+  var lattices = List<Lattice<3>>()
+  for lattice in patterns.filter_map(pattern => pattern.lattice(world)) {
+    if lattices.all(other => other.shared_cell(lattice) is none) { lattices.push(lattice) }
+  }
+
+  unwanted = others + slices.filter_map(slice => slice?.corners<3>())
+  kept = erase(lattices, BlockSet.of(world.blocks(unwanted)))
+  for cell in world.cells() {
+    is_left = lattices.any(lattice => lattice.has(cell)) and not world.is_in_any(unwanted, cell)
+    expect kept.count(lattice => lattice.has(cell)) == Int(is_left)
+  }
+}
+
+test "slices cut no lattice in two, and the lattices still share their gaps" {
+  side = Range(1, 99)
+  lattices = sift([Block([side, side])], [Block.of_cell([30, 30]), Block.of_cell([70, 60])], [])
+  slices = [
+    Block([Range(10, 10), side]),
+    Block([side, Range(50, 51)]),
+    Block([Range(80, 80), side]),
+  ]
+  kept = erase(lattices, BlockSet.of(slices))
+  expect kept.size == lattices.size and kept.all(lattice => lattice.sieve == kept[0].sieve)
+}
