@@ -1,6 +1,7 @@
 // A generic claim is proved for each size that the package uses it with. So this uses a grid's
 // calls and laws in one, two and three dimensions.
 
+import ./core/block { Block }
 import ./core/grid { Grid }
 import ./core/shuffle { Count }
 
@@ -8,6 +9,12 @@ pub fn claim_cells(edit line: Grid<1>, edit plane: Grid<2>, edit space: Grid<3>,
   line.claim([at; 1])
   plane.claim([at; 2])
   space.claim([at; 3])
+}
+
+pub fn exclude_cells(edit line: Grid<1>, edit plane: Grid<2>, edit space: Grid<3>, at: Int) {
+  line.exclude([Block.of_cell([at; 1])])
+  plane.exclude([Block.of_cell([at; 2])])
+  space.exclude([Block.of_cell([at; 3])])
 }
 
 pub proof fn grid_laws_hold(line: Grid<1>, plane: Grid<2>, space: Grid<3>, at: Int, rank: Count) {

@@ -23,6 +23,15 @@ pub fn Block.of_cell<n>(cell: [Int; n]) -> Block<n> {
   Block { sides }
 }
 
+// Returns the cell that's lowest on every axis.
+internal fn Block.corner<n>(self) -> [Int; n] {
+  claim every axis, side in @sides { result[axis] == side.first }
+
+  var cell = [0; n]
+  for axis, side in @sides { cell[axis] = side.first }
+  cell
+}
+
 // Returns the number of cells, or none if that's too many for a Count.
 internal fn Block.size<n>(self) -> Count? {
   claim if result is some(size) { size == @volume() } else { @volume() > i128.max_value() }

@@ -3,6 +3,8 @@
 import bytes { Bytes }
 import random { Rng }
 import ./block { Block, covers }
+import ./exclusion { Exclusion }
+import ./grid_domain { GridDomain }
 import ./layout { Layout, TooLarge }
 import ./saving { Unreadable }
 import ./shuffle { Count, Shuffle }
@@ -11,11 +13,13 @@ import ./uniform
 
 // The cells of some blocks in n dimensions, to be dealt in random order. A copy deals what the
 // original would.
-pub type Grid<n> { layout: Layout<n>, shuffle: Shuffle, rng: Rng }
-  claim @shuffle.size == @layout.size
+pub type Grid<n> { domain: GridDomain<n>, shuffle: Shuffle, rng: Rng }
+  claim @shuffle.size == @domain.layout.size
+  claim @shuffle.size <= i128.max_value() - @domain.held.size
 
-// A grid can be a field of a caller's own saved type.
-pub Grid<n> is Bytes
+// A grid can be a field of a caller's own saved type. It has to stay a record with these names, or
+// earlier saves couldn't be read.
+pub Grid<n> is Bytes { domain as "layout" }
 
 // Returns a grid of the cells that are in any of `blocks` and in none of `holes`. These may
 // overlap, and be in any order. The same seed and the same calls always deal the same cells.
@@ -29,28 +33,37 @@ pub fn Grid.new<n>(seed: i128, blocks: [Block<n>], holes: [Block<n>] = []) -> Gr
   claim if succeeds {
     every cell: [Int; n] {
       result.status(cell) == if is_wanted(blocks, holes, cell) { :available } else { :outside }
+        and not result.is_excluded(cell)
     }
   }
 
-  var grid = Grid { layout: Layout<n>.new(), shuffle: Shuffle.new(), rng: random.new(seed) }
+  var grid = Grid { domain: GridDomain<n>.new(), shuffle: Shuffle.new(), rng: random.new(seed) }
   grid.add(blocks, holes)
   grid
 }
 
 // Returns the number of cells in the domain, whether they've been dealt or not.
-pub fn Grid.size<n>(self) -> Count { @shuffle.size }
+pub fn Grid.size<n>(self) -> Count { @shuffle.size + @domain.held.size }
 
 // Returns the number of cells that are available.
 pub fn Grid.remaining<n>(self) -> Count { @shuffle.remaining() }
 
 pub fn Grid.status<n>(self, cell: [Int; n]) -> Status {
-  index = @layout.index_of(cell) else return :outside
+  if @domain.held.has(cell) { return :dealt }
+  index = @domain.layout.index_of(cell) else return :outside
   if @shuffle.is_dealt(index) { :dealt } else { :available }
+}
+
+// Whether any exclusion so far has covered the cell, whatever its status.
+pub fn Grid.is_excluded<n>(self, cell: [Int; n]) -> Bool {
+  claim if result { @status(cell) != :available }
+
+  @domain.excluded.has(cell)
 }
 
 // Deals one of the available cells, each equally likely, or returns none if there are none.
 pub fn Grid.draw<n>(edit self) -> [Int; n]? {
-  claim @size() == (old self).size()
+  claim @size() == (old self).size() and @excludes_same_as(old self)
   claim (result is none) == ((old self).remaining() == 0)
   claim if result is some(cell) {
     (old self).status(cell) == :available
@@ -75,12 +88,12 @@ pub fn Grid.draw<n>(edit self) -> [Int; n]? {
   if @remaining() == 0 { return none }
   index = @shuffle.available_at(uniform.below(edit @rng, @shuffle.remaining()))
   @shuffle.deal(index)
-  @layout.cell_at(index)
+  @domain.layout.cell_at(index)
 }
 
 // Deals a cell by name, so that no draw gives it. A refusal changes nothing.
 pub fn Grid.claim<n>(edit self, cell: [Int; n]) fails Refusal {
-  claim @size() == (old self).size() and identical(@rng, old @rng)
+  claim @size() == (old self).size() and identical(@rng, old @rng) and @excludes_same_as(old self)
   claim match (old self).status(cell) {
     :available => succeeds
     :dealt => fails :already_dealt
@@ -95,41 +108,50 @@ pub fn Grid.claim<n>(edit self, cell: [Int; n]) fails Refusal {
 
   claim every other: [Int; n] { other == cell or @status(other) == (old self).status(other) }
 
-  index = @layout.index_of(cell) else fail :outside
+  if @domain.held.has(cell) { fail :already_dealt }
+  index = @domain.layout.index_of(cell) else fail :outside
   if @shuffle.is_dealt(index) { fail :already_dealt }
   @shuffle.deal(index)
 }
 
-// Returns a cell that was drawn or claimed, which is then as likely to be drawn as any other. A
-// refusal changes nothing.
+// Returns a cell that was drawn or claimed, which is then as likely to be drawn as any other. If
+// it's been excluded, it leaves the domain instead. A refusal changes nothing.
 pub fn Grid.put_back<n>(edit self, cell: [Int; n]) fails Refusal {
-  claim @size() == (old self).size() and identical(@rng, old @rng)
+  claim identical(@rng, old @rng) and @excludes_same_as(old self)
   claim match (old self).status(cell) {
     :available => fails :not_dealt
     :dealt => succeeds
     :outside => fails :outside
   }
 
-  claim if succeeds {
-    @status(cell) == :available and @remaining() == (old self).remaining() + 1
-  } else {
+  claim if fails {
     identical(self, old self)
+  } else if @is_excluded(cell) {
+    @status(cell) == :outside
+      and @size() == (old self).size() - 1
+      and @remaining() == (old self).remaining()
+  } else {
+    @status(cell) == :available
+      and @size() == (old self).size()
+      and @remaining() == (old self).remaining() + 1
   }
 
   claim every other: [Int; n] { other == cell or @status(other) == (old self).status(other) }
 
-  index = @layout.index_of(cell) else fail :outside
+  if @domain.held.has(cell) { return @domain.release(cell) }
+  index = @domain.layout.index_of(cell) else fail :outside
   if not @shuffle.is_dealt(index) { fail :not_dealt }
   @shuffle.put_back(index)
 }
 
 // Adds the cells that are in any of `blocks` and in none of `holes`, and returns how many of them
 // were new. Cells that are already in the domain stay as they are, even if they're in `holes`.
-// Earlier holes aren't remembered, so pass those again to keep them out. A failure changes nothing.
+// Earlier holes aren't remembered, so pass those again to keep them out. Excluded cells stay out.
+// A failure changes nothing.
 pub fn Grid.add<n>(edit self, blocks: [Block<n>], holes: [Block<n>] = []) -> ignorable Count
     fails TooLarge {
   require n > 0
-  claim identical(@rng, old @rng)
+  claim identical(@rng, old @rng) and @excludes_same_as(old self)
   claim if succeeds {
     @size() == (old self).size() + result and @remaining() == (old self).remaining() + result
   } else {
@@ -137,17 +159,68 @@ pub fn Grid.add<n>(edit self, blocks: [Block<n>], holes: [Block<n>] = []) -> ign
   }
 
   claim every cell: [Int; n] {
-    if succeeds and (old self).status(cell) == :outside and is_wanted(blocks, holes, cell) {
+    if succeeds
+        and (old self).status(cell) == :outside
+        and is_wanted(blocks, holes, cell)
+        and not @is_excluded(cell) {
       @status(cell) == :available
     } else {
       @status(cell) == (old self).status(cell)
     }
   }
 
-  @layout.add(blocks, holes)
-  added = @layout.size - @shuffle.size
-  @shuffle.grow_to(@layout.size)
+  @domain.add(blocks, holes)
+  added = @domain.layout.size - @shuffle.size
+  @shuffle.grow_to(@domain.layout.size)
   added
+}
+
+// Takes the available cells of `blocks` out of the domain, and keeps every later `add` from
+// bringing in any of their cells. A dealt one stays dealt until it's put back. The blocks may
+// overlap, be in any order and reach outside the domain. A call takes time by how many cells are
+// dealt, so pass many blocks at once where you can.
+pub fn Grid.exclude<n>(edit self, blocks: [Block<n>]) -> ignorable Exclusion<[Int; n]> {
+  require n > 0
+  claim every cell: [Int; n] {
+    @is_excluded(cell) == ((old self).is_excluded(cell) or covers(blocks, cell))
+  }
+
+  claim every cell: [Int; n] {
+    if (old self).status(cell) == :available and covers(blocks, cell) {
+      @status(cell) == :outside
+    } else {
+      @status(cell) == (old self).status(cell)
+    }
+  }
+
+  claim @size() == (old self).size() - result.removed
+  claim @remaining() == (old self).remaining() - result.removed
+  claim identical(@rng, old @rng)
+  claim every cell: [Int; n] {
+    result.dealt.has(cell) == (@status(cell) == :dealt and covers(blocks, cell))
+  }
+
+  claim every i in 1..result.dealt.size { result.dealt[i - 1] < result.dealt[i] }
+
+  before = @shuffle.remaining()
+  if @domain.exclude(blocks) is some(earlier) {
+    @shuffle = deal_again(earlier, @shuffle, edit @domain)
+  }
+
+  Exclusion { removed: before - @shuffle.remaining(), dealt: @domain.held_in(blocks) }
+}
+
+// Returns a shuffle of the domain's new indexes, in which the same cells are dealt. Those that have
+// lost their index are held.
+fn deal_again<n>(earlier: Layout<n>, shuffle: Shuffle, edit domain: GridDomain<n>) -> Shuffle {
+  var again = Shuffle.new()
+  again.grow_to(domain.layout.size)
+  for position in 0..shuffle.dealt {
+    cell = earlier.cell_at(shuffle.dealt_at(position))
+    if domain.layout.index_of(cell) is some(index) { again.deal(index) } else { domain.hold(cell) }
+  }
+
+  again
 }
 
 // Returns the whole state as bytes, including that of the random generator.
@@ -167,7 +240,7 @@ pub proof fn each_available_cell_has_a_rank<n>(grid: Grid<n>, cell: [Int; n]) {
   require grid.status(cell) == :available
   claim any rank: Count { rank < grid.remaining() and grid.has_rank(cell, rank) }
 
-  if grid.layout.index_of(cell) is some(index) {
+  if grid.domain.layout.index_of(cell) is some(index) {
     prove grid.has_rank(cell, grid.shuffle.rank_of(index))
   }
 }
@@ -179,7 +252,7 @@ pub proof fn each_rank_has_an_available_cell<n>(grid: Grid<n>, rank: Count) {
     if grid.has_rank(cell, rank) and grid.status(cell) returns status { status == :available }
   }
 
-  prove grid.has_rank(grid.layout.cell_at(grid.shuffle.available_at(rank)), rank)
+  prove grid.has_rank(grid.domain.layout.cell_at(grid.shuffle.available_at(rank)), rank)
 }
 
 pub proof fn ranks_are_not_shared<n>(
@@ -195,8 +268,12 @@ pub proof fn ranks_are_not_shared<n>(
 
 pub spec fn Grid.has_rank<n>(self, cell: [Int; n], rank: Int) -> Bool {
   any index: Count {
-    @layout.is_numbered(cell, index) and @shuffle.rank_of(index) == rank
+    @domain.layout.is_numbered(cell, index) and @shuffle.rank_of(index) == rank
   }
+}
+
+spec fn Grid.excludes_same_as<n>(self, other: Grid<n>) -> Bool {
+  @domain.excluded.blocks == other.domain.excluded.blocks
 }
 
 spec fn is_wanted<n>(blocks: [Block<n>], holes: [Block<n>], cell: [Int; n]) -> Bool {
@@ -207,8 +284,8 @@ spec fn is_wanted<n>(blocks: [Block<n>], holes: [Block<n>], cell: [Int; n]) -> B
 // was.
 pub proof fn a_grid_reads_back<n>(grid: Grid<n>) {
   require n > 0
-  claim if Layout<n>.from_stand_in(grid.layout.stand_in()) returns restored {
-    restored is some(layout) and layout.is_same(grid.layout)
+  claim if GridDomain<n>.from_stand_in(grid.domain.stand_in()) returns restored {
+    restored is some(domain) and domain.is_same(grid.domain)
   }
 
   claim Shuffle.from_stand_in(grid.shuffle.stand_in()) is some(shuffle)
@@ -220,8 +297,9 @@ pub proof fn same_grids_agree<n>(a: Grid<n>, b: Grid<n>, cell: [Int; n], rank: C
   require a.is_same(b)
   claim a.size() == b.size() and a.remaining() == b.remaining()
   claim a.status(cell) == b.status(cell) and a.has_rank(cell, rank) == b.has_rank(cell, rank)
+  claim a.is_excluded(cell) == b.is_excluded(cell)
 }
 
 pub spec fn Grid.is_same<n>(self, other: Grid<n>) -> Bool {
-  @layout.is_same(other.layout) and @shuffle.is_same(other.shuffle) and identical(@rng, other.rng)
+  @domain.is_same(other.domain) and @shuffle.is_same(other.shuffle) and identical(@rng, other.rng)
 }

@@ -49,3 +49,52 @@ test "pieces may lie in each other's gaps, and may not share a cell" {
 
   expect Grid<1>.restore(saved) fails :invalid
 }
+
+fn span(first: Int, last: Int) -> SavedPiece<1> { SavedPiece { sides: [Range(first, last)] } }
+
+// Saves 1 to 2, and then these.
+fn forge_excluding(rest: [SavedPiece<1>], size: Count = 2) -> List<u8> {
+  layout = [span(1, 2)][..] + rest
+  shuffle = SavedShuffle { size, dealt: 0, pairs: [] }
+  saving.save(ForgedWithGaps { layout, shuffle, rng: random.new(1) })
+}
+
+test "exclusions are refused unless they agree with the rest" {
+  divider = SavedPiece<1>.divider()
+  grid = Grid<1>.restore(forge_excluding([divider, span(3, 5), divider, span(4, 4)]))
+  expect grid.size() == 3 and grid.status([4]) == :dealt and grid.is_excluded([5])
+
+  gapped = SavedPiece { sides: [Range(3, 5)], gaps: [:listed([Range(4, 4)])] }
+  saved = each(
+    forge_excluding([divider, span(2, 5), divider]),                          // 2 could be drawn.
+    forge_excluding([divider, span(3, 5), divider, span(2, 2)]),              // A held one could.
+    forge_excluding([divider, span(3, 5), divider, span(6, 6)]),              // 6 isn't excluded.
+    forge_excluding([divider, span(3, 5), divider, span(4, 4), span(4, 4)]),  // 4 is held twice.
+    forge_excluding([divider, span(3, 5), divider, span(4, 5)]),              // A block is held.
+    forge_excluding([divider, span(3, 5), divider, span(4, 4)], size: 3),     // 4 has an index.
+    forge_excluding([divider, gapped, divider]),
+    forge_excluding([divider, span(3, 5)]),
+    forge_excluding([divider, span(3, 5), divider, divider]),
+  )
+
+  expect Grid<1>.restore(saved) fails :invalid
+}
+
+data ForgedPlane is Bytes { layout: List<SavedPiece<2>>, shuffle: SavedShuffle, rng: Rng }
+
+test "held cells can't take a restored grid past its limit" {
+  // These have 2^127 - 1 cells.
+  var layout: List<SavedPiece<2>> = [
+    SavedPiece { sides: [Range(1, Int.max_value()), Range(Int.min_value(), Int.max_value())] },
+    SavedPiece { sides: [Range(0, 0), Range(Int.min_value() + 1, Int.max_value())] },
+  ]
+
+  outside = SavedPiece { sides: [Range(-1, -1); 2] }
+  layout.extend([SavedPiece<2>.divider(), outside, SavedPiece<2>.divider()])
+  shuffle = SavedShuffle { size: i128.max_value(), dealt: 0, pairs: [] }
+  var forged = ForgedPlane { layout, shuffle, rng: random.new(1) }
+  expect Grid<2>.restore(saving.save(forged)).size() == i128.max_value()
+
+  forged.layout.push(outside)
+  expect Grid<2>.restore(saving.save(forged)) fails :invalid
+}

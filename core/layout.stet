@@ -77,8 +77,11 @@ pub fn Layout.cell_at<n>(self, index: Count) -> [Int; n] {
 }
 
 // Gives the next indexes to the cells that are in `blocks`, aren't in `holes` and have none yet.
-pub fn Layout.add<n>(edit self, blocks: [Block<n>], holes: [Block<n>]) fails TooLarge {
+// `reserved` counts other cells, which share the limit.
+pub fn Layout.add<n>(edit self, blocks: [Block<n>], holes: [Block<n>], reserved: Size = 0)
+    fails TooLarge {
   require n > 0
+  claim if succeeds { @size + reserved <= i128.max_value() }
   claim if fails { identical(self, old self) } else { @extends(old self) }
   claim if succeeds {
     every cell: [Int; n] {
@@ -87,7 +90,7 @@ pub fn Layout.add<n>(edit self, blocks: [Block<n>], holes: [Block<n>]) fails Too
   }
 
   fresh = sift(blocks, holes, @lattices_overlapping(blocks))
-  @append(fresh)
+  @append(fresh, reserved)
 }
 
 // Whether any cell of the block has an index.
@@ -106,7 +109,7 @@ pub fn Layout.without<n>(self, blocks: [Block<n>]) -> Layout<n> {
 
   kept = erase(@pieces.map(piece => piece.cells), BlockSet.of(blocks))
   var rest = Layout<n>.new()
-  rest.append(kept) catch TooLarge {} { panic("a part is never larger than the whole") }
+  rest.append(kept, 0) catch TooLarge {} { panic("a part is never larger than the whole") }
   rest
 }
 
@@ -135,10 +138,12 @@ fn Layout.lattices_overlapping<n>(self, blocks: [Block<n>]) -> List<Lattice<n>> 
   found
 }
 
-fn Layout.append<n>(edit self, lattices: [Lattice<n>]) fails TooLarge {
+fn Layout.append<n>(edit self, lattices: [Lattice<n>], reserved: Size) fails TooLarge {
   require n > 0
   proved require are_apart(lattices)
   proved require every cell: [Int; n] { not (@has(cell) and any_has(lattices, cell)) }
+  claim fails == (old @size + total_volume(lattices, lattices.size) + reserved > i128.max_value())
+  claim if succeeds { @size == old @size + total_volume(lattices, lattices.size) }
   claim if fails { identical(self, old self) } else { @extends(old self) }
   claim if succeeds {
     every cell: [Int; n] {
@@ -146,7 +151,8 @@ fn Layout.append<n>(edit self, lattices: [Lattice<n>]) fails TooLarge {
     }
   }
 
-  _ = place(lattices, @size)  // If this fails, the shelf has to stay as it was.
+  // If it's too large, the shelf has to stay as it was.
+  if place(lattices, @size).1 > i128.max_value() - reserved { fail TooLarge {} }
   (pieces, size) = place(@shelf.share(lattices), @size)
   @pieces.append(pieces)
   @finder.add(lattices.map(lattice => lattice.block))

@@ -12,7 +12,13 @@ import ./range { Range }
 pub data SavedPiece<n> { sides: [Range; n], gaps: [SavedGaps; n]? = none }
 
 // `as_in` has the position of an earlier piece with the same gaps on this axis.
-pub type SavedGaps = listed(List<Range>) | as_in(Size)
+pub type SavedGaps = listed(List<Range>) | as_in(Size) | divider
+
+// Comes between the sections of a grid that has exclusions. Versions that don't know those refuse
+// it, so they can't deal what's excluded.
+pub fn SavedPiece.divider<n>() -> SavedPiece<n> {
+  SavedPiece { sides: [Range { first: 0, last: 0 }; n], gaps: [SavedGaps.divider; n] }
+}
 
 pub fn pack<n>(lattices: [Lattice<n>]) -> List<SavedPiece<n>> {
   claim is_packed(lattices, result)
@@ -81,6 +87,7 @@ fn unpack_sieve<n>(saved: [SavedGaps; n], earlier: [Lattice<n>]) -> Sieve<n>? {
     axes[axis] = match gaps {
       :listed(ranges) => Frozen.of(try Gaps.from_ranges(ranges))
       :as_in(at) => (try earlier.get(at)).sieve.axes[axis]
+      :divider => return none
     }
   }
 
@@ -113,6 +120,7 @@ spec fn is_packed_axis<n>(
   0 <= axis < n and match saved {
     :listed(ranges) => sieve.axes[axis].is_listed_as(ranges)
     :as_in(at) => at < earlier.size and earlier[at].sieve.axes[axis] == sieve.axes[axis]
+    :divider => false
   }
 }
 

@@ -1,9 +1,10 @@
-// Compares a grid with a map that lists every cell.
+// Compares a grid with a map that lists every cell, and a set of those that are excluded.
 
-import unused { Grid, Status }
+import unused { Exclusion, Grid, Status }
 import ./small_blocks { Coordinate, Corners, Strip, World }
 
 type Model<n> = Map<[Int; n], Status>
+type Cells<n> = Set<[Int; n]>
 data Domain<n> { blocks: List<Corners<n>>, slices: [Strip?; n], others: List<Corners<n>> }
 
 fn Domain.holes<n>(self) -> List<Corners<n>> {
@@ -17,20 +18,43 @@ type Step<n> =
   | put_back([Coordinate; n])
   | put_back_first
   | add(Domain<n>)
+  | exclude(List<Corners<n>>)
+  | exclude_slice(Strip)
   | save_and_restore
 
-fn add_to<n>(edit model: Model<n>, domain: Domain<n>, world: World<n>) -> Int {
+fn add_to<n>(edit model: Model<n>, domain: Domain<n>, excluded: Cells<n>, world: World<n>) -> Int {
   holes = domain.holes()
   var added = 0
   for cell in world.cells() {
     is_described = world.is_in_any(domain.blocks, cell) and not world.is_in_any(holes, cell)
-    if is_described and model[cell] == :outside {
+    if is_described and model[cell] == :outside and not excluded.has(cell) {
       model[cell] = :available
       added += 1
     }
   }
 
   added
+}
+
+fn exclude<n>(
+  edit grid: Grid<n>,
+  edit model: Model<n>,
+  edit excluded: Cells<n>,
+  blocks: [Corners<n>],
+  world: World<n>,
+) {
+  var expected = Exclusion<[Int; n]> { removed: 0, dealt: [] }
+  for cell in world.cells() {
+    if not world.is_in_any(blocks, cell) { continue }
+    excluded.add(cell)
+    if model[cell] == :dealt { expected.dealt.push(cell) }
+    if model[cell] == :available {
+      model[cell] = :outside
+      expected.removed += 1
+    }
+  }
+
+  expect grid.exclude(world.blocks(blocks)) == expected
 }
 
 fn claim_cell<n>(edit grid: Grid<n>, edit model: Model<n>, cell: [Int; n]) {
@@ -44,11 +68,11 @@ fn claim_cell<n>(edit grid: Grid<n>, edit model: Model<n>, cell: [Int; n]) {
   }
 }
 
-fn put_back<n>(edit grid: Grid<n>, edit model: Model<n>, cell: [Int; n]) {
+fn put_back<n>(edit grid: Grid<n>, edit model: Model<n>, excluded: Cells<n>, cell: [Int; n]) {
   match model[cell] {
     :dealt => {
       grid.put_back(cell)
-      model[cell] = :available
+      model[cell] = if excluded.has(cell) { :outside } else { :available }
     }
     :available => expect grid.put_back(cell) fails :not_dealt
     :outside => expect grid.put_back(cell) fails :outside
@@ -64,17 +88,27 @@ fn draw<n>(edit grid: Grid<n>, edit model: Model<n>) {
   }
 }
 
-fn take_step<n>(edit grid: Grid<n>, edit model: Model<n>, step: Step<n>, world: World<n>) {
+fn take_step<n>(
+  edit grid: Grid<n>,
+  edit model: Model<n>,
+  edit excluded: Cells<n>,
+  step: Step<n>,
+  world: World<n>,
+) {
   match step {
     :draw => draw(edit grid, edit model)
     :claim_cell(place) => claim_cell(edit grid, edit model, world.cell(place))
-    :put_back(place) => put_back(edit grid, edit model, world.cell(place))
+    :put_back(place) => put_back(edit grid, edit model, excluded, world.cell(place))
     :put_back_first => if world.cells().first_where(cell => model[cell] == :dealt) is some(cell) {
-      put_back(edit grid, edit model, cell)
+      put_back(edit grid, edit model, excluded, cell)
     }
     :add(domain) => {
       expect grid.add(world.blocks(domain.blocks), world.blocks(domain.holes()))
-        == add_to(edit model, domain, world)
+        == add_to(edit model, domain, excluded, world)
+    }
+    :exclude(blocks) => exclude(edit grid, edit model, edit excluded, blocks, world)
+    :exclude_slice(strip) => {
+      exclude(edit grid, edit model, edit excluded, [strip.corners<n>()], world)
     }
     :save_and_restore => {
       var original = copy grid
@@ -92,12 +126,15 @@ fn compare<n>(run: Run<n>) {
   Run { seed, world, domain, steps } = run
   var grid = Grid(seed, world.blocks(domain.blocks), world.blocks(domain.holes()))
   var model = Map.of(world.cells(), cell => (cell, Status.outside))
-  _ = add_to(edit model, domain, world)
+  var excluded = Set<[Int; n]>()
+  _ = add_to(edit model, domain, excluded, world)
   for step in steps {
-    take_step(edit grid, edit model, step, world)
+    take_step(edit grid, edit model, edit excluded, step, world)
     expect grid.remaining() == model.count((_, status) => status == :available)
     expect grid.size() == model.count((_, status) => status != :outside)
-    for cell, status in model { expect grid.status(cell) == status }
+    for cell, status in model {
+      expect grid.status(cell) == status and grid.is_excluded(cell) == excluded.has(cell)
+    }
   }
 
   while grid.remaining() > 0 { draw(edit grid, edit model) }

@@ -1,0 +1,102 @@
+import bytes { Bytes }
+import codec
+import unused { Block, Exclusion, Grid, Range, TooLarge }
+import ./statistics { is_even }
+
+const every_int = Range { first: Int.min_value(), last: Int.max_value() }
+
+fn cube<n>(first: Int, last: Int) -> Block<n> { Block([Range(first, last); n]) }
+
+fn row(at: Int) -> Block<2> { Block([Range(at, at), every_int]) }
+
+test "an exclusion lists dealt cells in order, and an add goes around it" {
+  is_saved = each(false, true)
+  var firsts = Map<[Int; 2], Int>()
+  for seed in 0..1_700 {
+    var grid = Grid(seed, [cube<2>(1, 4)])
+    for cell in [[2, 3], [1, 4], [2, 1]] { grid.claim(cell) }
+    exclusion = grid.exclude([row(2), Block([Range(1, 4), Range(4, 4)])])
+    expect exclusion.removed == 4 and exclusion.dealt == [[1, 4], [2, 1], [2, 3]]
+    if is_saved { grid = Grid<2>.restore(grid.save()) }
+    expect grid.size() == 12 and grid.remaining() == 9
+    expect grid.add([cube<2>(1, 5)]) == 8
+    expect grid.status([5, 4]) == :available and grid.status([2, 5]) == :outside
+    firsts.increment(grid.draw() else panic("the grid ran out"))
+  }
+
+  expect firsts.size == 17 and is_even(firsts.values())
+}
+
+test "excluded cells don't count toward the limit" {
+  var grid = Grid<2>(1, [])
+  grid.exclude([Block([Range(Int.min_value(), -1), every_int])])
+  saved = grid.save()
+  expect grid.add([Block([every_int; 2])]) fails TooLarge {}
+  expect grid.save() == saved
+
+  grid.exclude([Block([every_int, Range(0, 0)])])
+  expect grid.add([Block([every_int; 2])]) == i128.max_value() - Int.max_value()
+}
+
+test "an excluded cell that's dealt counts toward the limit until it's put back" {
+  var grid = Grid(1, [Block([Range(0, Int.max_value()), every_int])], [Block.of_cell([0, 0])])
+  grid.claim([5, 5])
+  grid.exclude([Block.of_cell([5, 5])])
+  saved = grid.save()
+  expect grid.size() == i128.max_value()
+  expect grid.add([Block.of_cell([0, 0])]) fails TooLarge {}
+  expect grid.save() == saved
+
+  grid.put_back([5, 5])
+  expect grid.add([Block.of_cell([0, 0])]) == 1 and grid.size() == i128.max_value()
+}
+
+test "an exclusion may cover more cells than a grid can hold" {
+  var grid = Grid(1, [cube<3>(1, 2)])
+  expect grid.exclude([Block([every_int; 3])]).removed == 8
+  grid = Grid<3>.restore(grid.save())
+  expect grid.draw() is none and grid.add([Block([every_int; 3])]) == 0
+}
+
+test "repeating an exclusion, or a part of it, leaves the save as it was" (seed: Int) {
+  blocks = [row(3), cube<2>(5, 7), cube<2>(6, 12), Block.of_cell([1, 9]), cube<2>(50, 60)]
+  var grid = Grid(seed, [cube<2>(1, 9)])
+  for _ in 0..20 { _ = grid.draw() }
+  first = grid.exclude(blocks)
+  saved = grid.save()
+  expect grid.exclude(blocks.reversed()) == Exclusion { removed: 0, dealt: first.dealt }
+  grid.exclude([cube<2>(7, 8), Block.of_cell([3, 99])])
+  expect grid.exclude([]) == Exclusion<[Int; 2]> { removed: 0, dealt: [] }
+  expect grid.save() == saved
+}
+
+data Survey is Bytes { maps: List<Grid<2>> }
+
+test "a copy keeps the exclusions, and so does a caller's own type" {
+  var grid = Grid(1, [cube<2>(1, 2)])
+  grid.claim([2, 2])
+  grid.exclude([row(2), row(3)])
+  saved = bytes.encode(Survey { maps: [grid] })
+  survey = bytes.try_decode<Survey>(saved) else panic("it was just written")
+  var other = each(copy grid, copy survey.maps[0])
+  other.put_back([2, 2])
+  expect other.add([cube<2>(1, 3)]) == 1 and other.size() == 3 and other.remaining() == 3
+}
+
+// This was saved by the last version without exclusions.
+const earlier_grid =
+  "83a20d42503eb6641fd70d3259e4e1cb631f1c663cf4d73c4c041f022ab1ba804098e61fcb293e6770eb3a95831c74"
+    + "fcbefcfa016162000204a1029e22b5c762c123c1a102c090f8bb0202c123c1a102c090f8bb0202a202c090f8bb01"
+    + "0301030c1cdfb6"
+
+test "an earlier save restores with nothing excluded" {
+  saved = codec.from_hex(earlier_grid) else panic("it's hex")
+  var grid = Grid<2>.restore(saved)
+  for at in 0..9 { expect not grid.is_excluded([1 + at / 3, 1 + at % 3]) }
+  expect grid.status([3, 1]) == :dealt
+  for cell in [[3, 3], [1, 1], [1, 3]] { expect grid.draw() == cell }
+  expect grid.draw() is none
+
+  grid = Grid<2>.restore(saved)
+  expect grid.exclude([row(3)]) == Exclusion { removed: 1, dealt: [[3, 1]] }
+}
