@@ -37,7 +37,7 @@ pub fn GridDomain.add<n>(edit self, blocks: [Block<n>], holes: [Block<n>]) fails
     }
   }
 
-  @layout.add(blocks, (copy holes) + @excluded.near(blocks), reserved: @held.size)
+  @layout.add(blocks, holes, @excluded.near(blocks), reserved: @held.size)
 }
 
 // Excludes the blocks. If that takes any cell's index, the rest are numbered afresh, and it returns

@@ -3,7 +3,7 @@
 
 part proofs/layout
 
-import ./block { Block, covers }
+import ./block { Block, bounds_of, covers }
 import ./block_set { BlockSet }
 import ./erase { erase }
 import ./finder { Entry, Finder }
@@ -13,6 +13,7 @@ import ./packing { SavedPiece, is_packed, pack, unpack }
 import ./shelf { Shelf }
 import ./shuffle { Count }
 import ./sift { sift }
+import ./slices { former_slices }
 
 // The cells of a lattice have consecutive indexes, from `start` on.
 type Piece<n> { cells: Lattice<n>, start: Count }
@@ -76,21 +77,42 @@ pub fn Layout.cell_at<n>(self, index: Count) -> [Int; n] {
   piece.cells.cell_at(index - piece.start)
 }
 
-// Gives the next indexes to the cells that are in `blocks`, aren't in `holes` and have none yet.
-// `reserved` counts other cells, which share the limit.
-pub fn Layout.add<n>(edit self, blocks: [Block<n>], holes: [Block<n>], reserved: Size = 0)
-    fails TooLarge {
+// Gives the next indexes to the cells that are in `blocks`, aren't in `holes` or `excluded`, and
+// have none yet. `reserved` counts other cells, which share the limit.
+pub fn Layout.add<n>(
+  edit self,
+  blocks: [Block<n>],
+  holes: [Block<n>],
+  excluded: [Block<n>] = [],
+  reserved: Size = 0,
+) fails TooLarge {
   require n > 0
   claim if succeeds { @size + reserved <= i128.max_value() }
   claim if fails { identical(self, old self) } else { @extends(old self) }
   claim if succeeds {
     every cell: [Int; n] {
-      @has(cell) == ((old self).has(cell) or (covers(blocks, cell) and not covers(holes, cell)))
+      @has(cell)
+        == ((old self).has(cell)
+          or (covers(blocks, cell) and not covers(holes, cell) and not covers(excluded, cell)))
     }
   }
 
-  fresh = sift(blocks, holes, @lattices_overlapping(blocks))
+  former = if @oldest_part(blocks, excluded) is some(part) {
+    former_slices(part, excluded)
+  } else {
+    []
+  }
+
+  fresh = sift(blocks, (copy holes) + (copy excluded), @lattices_overlapping(blocks), former)
   @append(fresh, reserved)
+}
+
+// Returns the bounds of the oldest piece. An empty layout has none, so it guesses that the
+// exclusions were meant for a block that begins where they and the new blocks do.
+fn Layout.oldest_part<n>(self, blocks: [Block<n>], excluded: [Block<n>]) -> Block<n>? {
+  if @pieces.first() is some(oldest) { return oldest.cells.block }
+  both = try (try bounds_of(excluded)).common(try bounds_of(blocks))
+  Block.of_cell(both.corner())
 }
 
 // Whether any cell of the block has an index.

@@ -9,11 +9,17 @@ import ./carve
 import ./cut { choose_cut }
 import ./lattice { Lattice, Sieve, any_has, times_in }
 import ./patch { Patch, any_holds, patches_of }
-import ./slices { broken_slices, without_slices }
+import ./slices { FormerSlice, broken_slices, cut_at_ends, without_slices }
 
 // Returns lattices that don't overlap, and that together have just the cells that are in any of
 // `wanted`, in none of `holes` and in none of `taken`. Those should be in the order they were made.
-pub fn sift<n>(wanted: [Block<n>], holes: [Block<n>], taken: [Lattice<n>]) -> List<Lattice<n>> {
+// `former` points out some of the holes, and only changes how the cells are divided up.
+pub fn sift<n>(
+  wanted: [Block<n>],
+  holes: [Block<n>],
+  taken: [Lattice<n>],
+  former: [FormerSlice<n>] = [],
+) -> List<Lattice<n>> {
   require n > 0
   claim every cell: [Int; n] {
     times_in(result, cell)
@@ -23,7 +29,8 @@ pub fn sift<n>(wanted: [Block<n>], holes: [Block<n>], taken: [Lattice<n>]) -> Li
   var found = List<Lattice<n>>()
   bounds = bounds_of(wanted) else return found
   whole = Lattice.of(bounds, Sieve<n>.open()) else return found
-  var jobs = Job { region: whole, wanted, holes, taken: patches_of(taken) }.share_out([whole])
+  var jobs =
+    Job { region: whole, wanted, holes, taken: patches_of(taken), former }.share_out([whole])
   while jobs.pop() is some(job) {
     invariant every waiting in jobs { waiting.is_trimmed() }
     invariant every cell: [Int; n] {
@@ -43,6 +50,7 @@ type Job<n> {
   wanted: List<Block<n>>,
   holes: List<Block<n>>,
   taken: List<Patch<n>>,
+  former: List<FormerSlice<n>>,
 }
 
 // Finishes the job, or returns smaller ones that stand for the same cells.
@@ -66,6 +74,12 @@ fn Job.advance<n>(take self, edit found: List<Lattice<n>>) -> List<Job<n>> {
 
   job.turn_patches_into_holes()
   if not job.taken.is_empty() { return job.share_out(job.divide()) }
+
+  // Former slices would multiply if they were carved out, so the region is cut until they're gaps.
+  if cut_at_ends(job.region.block, job.former) is some(cut) {
+    return job.share_out(job.region.split(cut.axis, cut.at))
+  }
+
   job.finish(edit found)
   []
 }
@@ -91,7 +105,8 @@ fn Job.within<n>(self, part: Lattice<n>) -> Job<n>? {
   wanted = part.clip(@wanted)
   region = try part.within(try bounds_of(wanted))
   holes = region.clip(@holes)
-  Job { region, wanted, holes, taken: @taken.flat_map(patch => patch.near(region)) }
+  former = @former.filter(slice => region.meets(slice.block))
+  Job { region, wanted, holes, taken: @taken.flat_map(patch => patch.near(region)), former }
 }
 
 // Turns the region's slices into its gaps. Returns none if nothing is left.

@@ -1,6 +1,7 @@
 // Finds the slices of a region, which are the holes and earlier pieces that limit one axis alone.
 
 import ./block { Block, bounds_of, covers }
+import ./cut { Cut, choose_cut }
 import ./lattice { Lattice, Sieve, any_has }
 import ./numbering
 import ./patch { Patch, any_holds }
@@ -138,6 +139,36 @@ fn layers<n>(region: Block<n>, taken: [Patch<n>]) -> List<Block<n>> {
   }
 
   found.values()
+}
+
+// An excluded block that may have been a slice on this axis, until the grid grew past its ends.
+pub data FormerSlice<n> { block: Block<n>, axis: Size }
+
+// A slice covered all that the grid reached at the time, so it's still one of the oldest piece.
+pub fn former_slices<n>(oldest: Block<n>, excluded: [Block<n>]) -> List<FormerSlice<n>> {
+  excluded.filter_map(block => FormerSlice { block, axis: try oldest.sliced_axis(block) })
+}
+
+// Returns a cut where some of them end, which brings them nearer to being slices again. Returns
+// none if they're all of one axis, since those don't cross.
+pub fn cut_at_ends<n>(region: Block<n>, slices: [FormerSlice<n>]) -> Cut? {
+  claim if result is some(cut) { cut.splits(region) }
+
+  first = try slices.first()
+  if slices.all(slice => slice.axis == first.axis) { return none }
+
+  // Each is widened to the whole of its own axis, so that just its ends are left as edges.
+  var widened = List<Block<n>>()
+  for slice in slices {
+    var block = copy slice.block
+    for axis, side in region.sides {
+      if axis == slice.axis { block.sides[axis] = side }
+    }
+
+    if block.overlaps(region) { widened.push(block) }
+  }
+
+  choose_cut(region, widened)
 }
 
 // The rest hasn't gained the cell, and has only lost it if it's unwanted.

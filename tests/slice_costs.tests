@@ -147,3 +147,47 @@ test "an add that fills one slice costs about what a new grid would" (shape: Sha
   expect_filling_each_adds_up<2>(shape)
   expect_filling_each_adds_up<4>(shape)
 }
+
+// An excluded slice is stored as a block too, and not only as a gap.
+fn excluded_bytes<n>(slices: [Block<n>]) -> Int { (slice_bytes + 20 * n) * slices.size }
+
+fn expect_excluded_slices_add_up<n>(shape: Shape) {
+  Holes { slices, others, holes } = shape.holes<n>()
+  var together = Grid(1, [cube<n>()]), one_by_one = copy together, unsliced = copy together
+  together.exclude(holes)
+  for hole in holes { one_by_one.exclude([hole]) }
+  for other in others { unsliced.exclude([other]) }
+  for grid in [together, one_by_one] {
+    expect grid.size() == Grid(1, [cube<n>()], holes).size()
+    expect grid.save().size <= 3 * unsliced.save().size + excluded_bytes(slices)
+  }
+}
+
+test "excluded slices cost by their number, together or one to a call" (shape: Shape) {
+  expect_excluded_slices_add_up<1>(shape)
+  expect_excluded_slices_add_up<2>(shape)
+  expect_excluded_slices_add_up<4>(shape)
+}
+
+// Some slices end where the cube does, some at twice its width, and some never. The grid grows past
+// all of those ends, and fills slices that were only holes.
+fn expect_outgrown_slices_add_up<n>(shape: Shape) {
+  var rng = random.new(~shape.seed), grid = Grid<n>(1, [])
+  grid.add([cube<n>()], List.filled_by(n, axis => random_slice<n>(edit rng, axis)))
+  slices = shape.holes<n>().slices
+  for slice in slices {
+    grid.exclude([if rng.below(3) == 0 { within_cube(slice) } else { slice }])
+  }
+
+  grid.exclude([Block.of_cell([5 * reach / 2; n])])
+
+  // Each end divides the new cells once on each side of each axis.
+  grid.add([Block([Range(-3 * reach, 3 * reach); n])])
+  expect grid.save().size <= 1_000 * n + 4 * n * excluded_bytes(slices)
+}
+
+test "so they do when the grid grows past their ends" (shape: Shape) {
+  set_time_limit(120s)
+  expect_outgrown_slices_add_up<2>(shape)
+  expect_outgrown_slices_add_up<6>(shape)
+}

@@ -85,3 +85,59 @@ test "adds with slices give just the cells that they describe" (seed: Int) {
   compare<2>(seed)
   compare<3>(seed)
 }
+
+// Each slice covers just what the grid reaches at the time, or a little more.
+fn compare_as_it_grows<n>(seed: Int) {
+  cells = all_cells<n>()
+  var rng = random.new(seed), reach = Block([Range(2, 5); n]), grid = Grid<n>(seed, [])
+  var domain = Set<[Int; n]>(), dealt = Set<[Int; n]>(), excluded = List<Block<n>>()
+  for _ in 0..6 {
+    var blocks = List.filled_by(rng.below(n + 1), _ => random_slice_of(edit rng, reach))
+    if rng.below(3) == 0 { blocks.push(Block.of_cell(cells[rng.below(cells.size)])) }
+    before = domain.size
+    domain.retain(cell => dealt.has(cell) or not is_in_any(blocks, cell))
+    exclusion = grid.exclude(blocks)
+    expect exclusion.removed == before - domain.size
+    expect exclusion.dealt == dealt.keys().filter(cell => is_in_any(blocks, cell)).sorted()
+    excluded.extend(blocks)
+
+    reach = widened(edit rng, reach)
+    holes = random_holes<n>(edit rng).filter(_ => rng.below(3) == 0)
+    kept = domain.size
+    domain.extend(cells.filter(cell => {
+      is_in_any([reach], cell) and not is_in_any(holes, cell) and not is_in_any(excluded, cell)
+    }))
+
+    var restored = Grid<n>.restore(grid.save())
+    expect grid.add([reach], holes) == domain.size - kept
+    restored.add([reach], holes)
+    for _ in 0..3 {
+      cell = grid.draw() else break
+      expect domain.has(cell) and dealt.add(cell) and restored.draw() == cell
+    }
+  }
+
+  while grid.draw() is some(cell) { expect domain.has(cell) and dealt.add(cell) }
+  expect dealt == domain and grid.size() == domain.size
+}
+
+fn widened<n>(edit rng: Rng, take block: Block<n>) -> Block<n> {
+  for edit side in block.sides {
+    side =
+      Range(max(0, side.first - rng.below(4) / 3), min(width - 1, side.last + rng.below(4) / 3))
+  }
+
+  block
+}
+
+fn random_slice_of<n>(edit rng: Rng, reach: Block<n>) -> Block<n> {
+  var slice = widened(edit rng, reach)
+  slice.sides[rng.below(n)] = random_range(edit rng, 1)
+  slice
+}
+
+test "a grid that grows past its excluded slices has just the cells that it should" (seed: Int) {
+  set_time_limit(120s)
+  compare_as_it_grows<2>(seed)
+  compare_as_it_grows<3>(seed)
+}
