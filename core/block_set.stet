@@ -22,16 +22,23 @@ pub fn BlockSet.of<n>(blocks: [Block<n>]) -> BlockSet<n> {
   BlockSet { blocks, finder }
 }
 
-// Skips a block that's inside an earlier one, so that repeating it costs nothing.
-pub fn BlockSet.add<n>(edit self, block: Block<n>) {
+// Adds and returns the blocks that aren't inside an earlier one, so that repeats cost nothing.
+pub fn BlockSet.add<n>(edit self, blocks: [Block<n>]) -> List<Block<n>> {
   require n > 0
+  claim @blocks == old @blocks + result
   claim every cell: [Int; n] {
-    covers(@blocks, cell) == (covers(old @blocks, cell) or block.has(cell))
+    covers(@blocks, cell) == (covers(old @blocks, cell) or covers(blocks, cell))
   }
 
-  if @finder.any_contains(block) { return }
-  @blocks.push(block)
-  @finder.add([block])
+  var fresh = List<Block<n>>()
+  for block in blocks {
+    if @finder.any_contains(block) { continue }
+    @blocks.push(block)
+    @finder.add([block])
+    fresh.push(block)
+  }
+
+  fresh
 }
 
 pub fn BlockSet.has<n>(self, cell: [Int; n]) -> Bool {

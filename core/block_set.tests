@@ -7,10 +7,8 @@ test "a set has the cells of its blocks, and repeating them adds none" (
 ) {
   blocks = world.blocks(corners)
   var set = BlockSet<2>.new()
-  for block in blocks { set.add(block) }
-  once = copy set.blocks
-  for block in reverse blocks { set.add(block) }
-  expect set.blocks == once
+  once = set.add(blocks)
+  expect set.add(blocks.reversed()).is_empty() and set.blocks == once
 
   at_once = BlockSet.of(blocks)
   near = BlockSet.of(set.near(world.blocks(others)))

@@ -21,6 +21,10 @@ test "each cell that's left is in one lattice, and no other is" (
     is_left = lattices.any(lattice => lattice.has(cell)) and not world.is_in_any(unwanted, cell)
     expect kept.count(lattice => lattice.has(cell)) == Int(is_left)
   }
+
+  expect any_meets(lattices, BlockSet.of(world.blocks(unwanted))) == world.cells().any(cell => {
+    world.is_in_any(unwanted, cell) and lattices.any(lattice => lattice.has(cell))
+  })
 }
 
 test "slices cut no lattice in two, and the lattices still share their gaps" {

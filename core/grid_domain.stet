@@ -56,10 +56,9 @@ pub fn GridDomain.exclude<n>(edit self, blocks: [Block<n>]) -> Layout<n>? {
       and @layout.has(cell) == ((old @layout).has(cell) and not covers(blocks, cell))
   }
 
-  for block in blocks { @excluded.add(block) }
-  meeting = blocks.filter(block => @layout.meets(block))
-  if meeting.is_empty() { return none }
-  rest = @layout.without(meeting)
+  fresh = BlockSet.of(@excluded.add(blocks))
+  if not @layout.meets(fresh) { return none }
+  rest = @layout.without(fresh)
   replace(edit @layout, rest)
 }
 
@@ -96,7 +95,7 @@ pub GridDomain<n> is StandIn {
     (pieces, saved_excluded, saved_held) = try sections.split(saved, SavedPiece<n>.divider())
     layout = try Layout<n>.from_stand_in(pieces)
     excluded = BlockSet.of(try from_saved(saved_excluded))
-    if excluded.blocks.any(block => layout.meets(block)) { return none }
+    if layout.meets(excluded) { return none }
 
     var held = Set<[Int; n]>()
     for block in try from_saved(saved_held) {

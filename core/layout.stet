@@ -5,7 +5,7 @@ part proofs/layout
 
 import ./block { Block, bounds_of, covers }
 import ./block_set { BlockSet }
-import ./erase { erase }
+import ./erase { any_meets, erase }
 import ./finder { Entry, Finder }
 import ./lattice { Lattice, any_has, times_in }
 import ./overlap { are_apart, has_overlap }
@@ -115,21 +115,22 @@ fn Layout.oldest_part<n>(self, blocks: [Block<n>], excluded: [Block<n>]) -> Bloc
   Block.of_cell(both.corner())
 }
 
-// Whether any cell of the block has an index.
-pub fn Layout.meets<n>(self, block: Block<n>) -> Bool {
-  claim result == any cell: [Int; n] { block.has(cell) and @has(cell) }
+// Whether any cell of the blocks has an index.
+pub fn Layout.meets<n>(self, set: BlockSet<n>) -> Bool {
+  require n > 0
+  claim result == any cell: [Int; n] { @has(cell) and covers(set.blocks, cell) }
 
-  @overlapping(block).any(id => @pieces[id].cells.meets(block))
+  not set.blocks.is_empty() and any_meets(@pieces.map(piece => piece.cells), set)
 }
 
 // Numbers afresh the cells that are in none of the blocks.
-pub fn Layout.without<n>(self, blocks: [Block<n>]) -> Layout<n> {
+pub fn Layout.without<n>(self, set: BlockSet<n>) -> Layout<n> {
   require n > 0
   claim every cell: [Int; n] {
-    result.has(cell) == (@has(cell) and not covers(blocks, cell))
+    result.has(cell) == (@has(cell) and not covers(set.blocks, cell))
   }
 
-  kept = erase(@pieces.map(piece => piece.cells), BlockSet.of(blocks))
+  kept = erase(@pieces.map(piece => piece.cells), set)
   var rest = Layout<n>.new()
   rest.append(kept, 0) catch TooLarge {} { panic("a part is never larger than the whole") }
   rest

@@ -101,9 +101,11 @@ fn expect_layers_are_taken_out_whole<n>(edit rng: Rng, count: BlockCount) {
   var layout = Layout<n>.new()
   layout.add([cube<n>()], [])
   layers = random_layers<n>(edit rng, count)
-  rest = layout.without(layers)
+  rest = layout.without(BlockSet.of(layers))
   expect rest.pieces.size <= 2 * n * count
-  for layer in layers { expect layout.meets(layer) and not rest.meets(layer) }
+  for layer in layers {
+    expect layout.meets(BlockSet.of([layer])) and not rest.meets(BlockSet.of([layer]))
+  }
 }
 
 test "taking a layer out later costs what it does as a hole" (seed: Int, count: BlockCount) {
