@@ -202,6 +202,102 @@ fn many_dimensions() {
   exercise(edit grid)
 }
 
+fn draws(edit deck: Deck, count: Int) -> List<Int> {
+  List.filled_by(count, _ => deck.draw() else panic("the deck ran out"))
+}
+
+fn large_exclusions() {
+  var deck = Deck(10, [Range(1, trillion)])
+  rows = draws(edit deck, million)
+  ranges = List.filled_by(changes, i => Range((i + 1) * million, (i + 1) * million + 999))
+  timed("excluding 100,000 ranges after a million draws", () => {
+    exclusion = deck.exclude(ranges)
+    check(exclusion.removed + exclusion.dealt.size == 100 * million, "each value is counted once")
+  })
+
+  timed("  excluding all but ten values", () => {
+    check(
+      deck.exclude([Range(11, trillion)]).dealt == rows.filter(row => row > 10).sorted(),
+      "the dealt rows are listed",
+    )
+  })
+
+  timed("  saving and restoring", () => deck = Deck.restore(deck.save()))
+  left = [1, 2, 3, 4, 5, 6, 7, 8, 9, 10].filter(row => not rows.has(row))
+  check(draws(edit deck, left.size).sorted() == left and deck.draw() is none, "just those are left")
+}
+
+fn deleted_rows() {
+  var deck = Deck(11, [Range(1, trillion)])
+  deleted = List.filled_by(2 * million, i => Range(1 + 1_000 * i, 1 + 1_000 * i))
+  timed("excluding two million scattered rows", () => deck.exclude(deleted))
+  timed("  adding the whole table again", () => {
+    check(deck.add([Range(1, trillion + 5)]) == 5, "deleted rows stay out")
+  })
+
+  check(deck.size() == trillion + 5 - 2 * million, "deleted rows aren't counted")
+}
+
+fn small_exclusions(drawn: Int, calls: Int) {
+  // With the same seed, it would pick the values that were drawn.
+  var rng = random.new(-12), deck = Deck(12, [Range(1, trillion)])
+  var grid = Grid(12, [cube<2>(1, million)])
+  _ = draws(edit deck, drawn)
+  timed(
+    "{calls} calls that each exclude a value, after {drawn} draws",
+    () => for _ in 0..calls {
+      row = 1 + rng.below(trillion)
+      deck.exclude([Range(row, row)])
+    },
+  )
+
+  check(deck.size() == trillion - calls and deck.size() - deck.remaining() == drawn, "it's exact")
+
+  for _ in 0..drawn { _ = grid.draw() }
+  timed(
+    "  the same for a grid's cells",
+    () => for _ in 0..calls {
+      grid.exclude([Block.of_cell([1 + rng.below(million), 1 + rng.below(million)])])
+    },
+  )
+
+  check(grid.size() == trillion - calls and grid.size() - grid.remaining() == drawn, "it's exact")
+}
+
+// Times a thousand draws, a call for each slice, an add that extends every axis, a save and a
+// restore.
+fn excluded_slices<n>(title: Str, last: Int, holes: [Block<n>]) {
+  var grid = Grid(13, [cube<n>(1, last)]), mixed = copy holes, rng = random.new(13)
+  rng.shuffle(edit mixed)
+  timed(title, () => {
+    cells = List.filled_by(1_000, _ => grid.draw() else panic("the grid ran out"))
+    for slice in mixed { grid.exclude([slice]) }
+    for cell in cells { grid.put_back(cell) }
+    grid.add([cube<n>(1, last + 1)])
+    grid = Grid<n>.restore(grid.save())
+  })
+
+  check(grid.remaining() == Grid(13, [cube<n>(1, last + 1)], holes).size(), "the count is exact")
+  check(grid.save().size < 5_000 + 30 * n * holes.size, "excluded slices don't multiply")
+  Console.print("  {grid.save().size} bytes saved")
+}
+
+fn many_excluded_cells() {
+  var rng = random.new(14), cells = Set<[Int; 2]>(), grid = Grid(14, [cube<2>(1, million)])
+  while cells.size < changes { cells.add([1 + rng.below(million), 1 + rng.below(million)]) }
+  timed("excluding 100,000 cells at once", () => {
+    check(grid.exclude(cells.map(cell => Block.of_cell(cell))).removed == changes, "each is taken")
+  })
+
+  timed("  and then 4,000 slices", () => grid.exclude(slices<2>(100, 200_000)))
+  timed("  adding the whole grid again, with one more row", () => {
+    check(grid.add([Block([Range(0, million), Range(1, million)])]) == 998_000, "a row is new")
+  })
+
+  check(grid.save().size < 150 * changes, "they don't multiply")
+  exercise(edit grid)
+}
+
 fn exercise<n>(edit grid: Grid<n>) {
   var cells = List<[Int; n]>()
   timed(
@@ -222,4 +318,11 @@ fn main() {
   many_slices()
   slices_among_many_holes()
   many_dimensions()
+  large_exclusions()
+  deleted_rows()
+  small_exclusions(10_000, 1_000)
+  small_exclusions(million, 3)
+  excluded_slices("excluding 6 slices on each of 8 axes", 100, slices<8>(10, 60))
+  excluded_slices("excluding 2,000 slices on each of 2 axes", million, slices<2>(100, 200_000))
+  many_excluded_cells()
 }
