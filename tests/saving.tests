@@ -145,3 +145,44 @@ test "lists of decks and grids are still read and written inside a caller's own 
   for cell in [[3, 2], [1, 2], [1, 3], [1, 1], [3, 3]] { expect read_back.grids[0].draw() == cell }
   expect read_back.decks[1].size() == 0 and read_back.grids[1].size() == 0
 }
+
+// These were saved by the first version that had exclusions. Each holds an excluded value.
+const deck_with_exclusions =
+  "83a20d4250e05d641fc15c0289ec2d0a911f67ec8e65a18debbe1f5e5532fbeea293f81f0bc942ee9086c171831c74"
+    + "fcbefcfa016162000103a502c090f8bb01030100040901000505a845cb50"
+
+const grid_with_exclusions =
+  "83a20d42503eb6641fc15c0289ec2d0a911f67ec8e65a18debbe1f5e5532fbeea293f81f0bc942ee9086c171831c74"
+    + "fcbefcfa016162000106a5029e22b5c762c123c1a102c090f8bb0303c123c160a202c090f8bb0102010362c0967f"
+    + "c0967fa202c090f8bb00000000e0a202c090f8bb0304000962c0967fc0967fa202c090f8bb00000000e0a202c090"
+    + "f8bb03030101abd7238a"
+
+test "a deck with exclusions is still read and written as it first was" {
+  saved = codec.from_hex(deck_with_exclusions) else panic("it's hex")
+  var deck = Deck.restore(saved)
+  expect deck.save() == saved and deck.size() == 4 and deck.status(5) == :dealt
+  for value in 0..=10 { expect deck.is_excluded(value) == (4 <= value <= 9) }
+  for value in [3, 1] { expect deck.draw() == value }
+  expect deck.draw() is none
+}
+
+test "a grid with exclusions is still read and written as it first was" {
+  saved = codec.from_hex(grid_with_exclusions) else panic("it's hex")
+  var grid = Grid<2>.restore(saved)
+  expect grid.save() == saved and grid.size() == 7 and grid.status([3, 1]) == :dealt
+  expect grid.is_excluded([4, 9]) and not grid.is_excluded([1, 2])
+  for cell in [[2, 2], [1, 1], [1, 3], [2, 1], [2, 3]] { expect grid.draw() == cell }
+  expect grid.draw() is none
+}
+
+test "a flipped bit is noticed in exclusions too" {
+  deck = codec.from_hex(deck_with_exclusions) else panic("it's hex")
+  grid = codec.from_hex(grid_with_exclusions) else panic("it's hex")
+  for bit in 0..deck.size * 8 { expect Deck.restore(flipped(deck, bit)) fails :damaged }
+  for bit in 0..grid.size * 8 { expect Grid<2>.restore(flipped(grid, bit)) fails :damaged }
+}
+
+fn flipped(take saved: List<u8>, bit: Int) -> List<u8> {
+  saved[bit / 8] ^= u8(1) << (bit % 8)
+  saved
+}
