@@ -6,9 +6,9 @@ import unused { Block, Deck, Grid, Range }
 const seed = 2027
 
 fn sample_rows() {
-  deleted = Range(1_000, 1_999)
-  var rows = Deck(seed, [Range(1, 1_000_000_000_000)], holes: [deleted])
-  rows.claim(42)  // This one was checked by hand.
+  var rows = Deck(seed, [Range(1, 1_000_000_000_000)])
+  rows.exclude([Range(1_000, 1_999)])  // These were deleted.
+  rows.claim(42)                       // This one was checked by hand.
   for _ in 0..3 {
     row = rows.draw() else break
     Console.print("check row {row}")
@@ -17,9 +17,10 @@ fn sample_rows() {
   Console.print("{rows.remaining()} rows are left")
   saved = rows.save()
 
-  // By the next run the table has grown, and row 42 has to be checked again.
+  // By the next run the table has grown, and row 42 has to be checked again. The deleted rows
+  // stay out.
   var resumed = Deck.restore(saved)
-  added = resumed.add([Range(1, 1_000_000_500_000)], holes: [deleted])
+  added = resumed.add([Range(1, 1_000_000_500_000)])
   resumed.put_back(42)
   Console.print("{added} rows are new, and {resumed.remaining()} are left")
 }
