@@ -5,7 +5,10 @@ import ./block { Block, covers }
 import ./finder { Entry, Finder }
 
 pub type BlockSet<n> { pub readonly blocks: List<Block<n>>, finder: Finder<n> }
-  claim @finder.lists(@blocks)
+  claim @finder.size == @blocks.size
+  claim every entry: Entry<n> {
+    @finder.has(entry) == (entry.id < @blocks.size and @blocks[entry.id] == entry.block)
+  }
 
 pub fn BlockSet.new<n>() -> BlockSet<n> {
   claim result.blocks.is_empty()
@@ -44,6 +47,7 @@ pub fn BlockSet.add<n>(edit self, blocks: [Block<n>]) -> List<Block<n>> {
 pub fn BlockSet.has<n>(self, cell: [Int; n]) -> Bool {
   claim result == covers(@blocks, cell)
 
+  prove every id, block in @blocks { @finder.has(Entry { block, id }) }
   @finder.any_contains(Block.of_cell(cell))
 }
 
@@ -53,5 +57,13 @@ pub fn BlockSet.near<n>(self, others: [Block<n>]) -> List<Block<n>> {
     if covers(others, cell) { covers(result, cell) == covers(@blocks, cell) }
   }
 
-  @finder.overlapping_any(others).map(id => @blocks[id])
+  prove every id, block in @blocks { @finder.has(Entry { block, id }) }
+  ids = @finder.overlapping_any(others)
+  var found = List<Block<n>>()
+  for id in ids { found.push(@blocks[id]) }
+  prove every id, block in @blocks {
+    if ids.has(id) { found.has(block) }
+  }
+
+  found
 }

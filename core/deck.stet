@@ -7,7 +7,7 @@ import ./exclusion { Exclusion }
 import ./numbering { Numbering, covers }
 import ./range { Range }
 import ./saving { Unreadable }
-import ./shuffle { Count, Shuffle }
+import ./shuffle { Count, Shuffle, remaining_is_no_more }
 import ./status { Refusal, Status }
 import ./uniform
 
@@ -202,18 +202,70 @@ pub fn Deck.exclude(edit self, ranges: [Range]) -> ignorable Exclusion<Int> {
 // Returns a shuffle of the domain's new indexes, in which the same values are dealt. Those that
 // have lost their index are held.
 fn deal_again(earlier: Numbering, shuffle: Shuffle, edit domain: Domain) -> Shuffle {
+  proved require shuffle.size == earlier.size
+  proved require every value: Int {
+    domain.numbering.has(value) == (earlier.has(value) and not domain.excluded.has(value))
+  }
+
+  proved require every value in domain.held { not earlier.has(value) }
+  claim identical(domain.numbering, old domain.numbering)
+    and identical(domain.excluded, old domain.excluded)
+  claim result.size == domain.numbering.size and result.remaining() <= shuffle.remaining()
+  claim result.dealt + domain.held.size == shuffle.dealt + (old domain).held.size
+  claim is_dealt_again(earlier, shuffle, shuffle.dealt, old domain, domain, result)
+
   var again = Shuffle.new()
   again.grow_to(domain.numbering.size)
   for position in 0..shuffle.dealt {
+    invariant identical(domain.numbering, old domain.numbering)
+      and identical(domain.excluded, old domain.excluded)
+    invariant again.size == domain.numbering.size
+    invariant again.dealt + domain.held.size == position + (old domain).held.size
+    invariant is_dealt_again(earlier, shuffle, position, old domain, domain, again)
+
     value = earlier.value_at(shuffle.dealt_at(position))
+    prove earlier.has(value) and earlier.index(value) == shuffle.dealt_at(position)
+    prove every other: Int {
+      (earlier.has(other) and shuffle.position_of(earlier.index(other)) == position)
+        == (other == value)
+    }
+
     if domain.numbering.index_of(value) is some(index) {
+      prove every other: Int {
+        (domain.numbering.has(other) and domain.numbering.index(other) == index) == (other == value)
+      }
+
       again.deal(index)
     } else {
       domain.hold(value)
     }
   }
 
+  proof remaining_is_no_more(
+    again,
+    shuffle,
+    index => domain.numbering.earlier_index(earlier, index),
+  )
   again
+}
+
+// The values at the shuffle's first few positions are dealt or held, and no others have become so.
+spec fn is_dealt_again(
+  earlier: Numbering,
+  shuffle: Shuffle,
+  count: Int,
+  before: Domain,
+  domain: Domain,
+  again: Shuffle,
+) -> Bool {
+  every value: Int {
+    is_done = earlier.has(value) and shuffle.position_of(earlier.index(value)) < count
+    if domain.numbering.has(value) {
+      (again.position_of(domain.numbering.index(value)) < again.dealt) == is_done
+    } else {
+      domain.held.has(value) == (is_done or before.held.has(value))
+    }
+  }
 }
 
 // Returns the whole state as bytes, including that of the random generator.

@@ -3,11 +3,11 @@
 // A slice becomes a gap once for each patch, so that its pieces go on sharing one sieve, and aren't
 // each compared with every slice that crosses them. Other blocks are carved out of the pieces.
 
-import ./block { covers }
+import ./block { Block, covers }
 import ./block_set { BlockSet }
 import ./carve
 import ./lattice { Lattice, any_has, times_in }
-import ./patch { Patch, patches_of }
+import ./patch { Patch, patches_of, times_held }
 import ./shelf { Shelf }
 import ./slices { without_holes }
 
@@ -21,7 +21,16 @@ pub fn erase<n>(lattices: [Lattice<n>], unwanted: BlockSet<n>) -> List<Lattice<n
 
   // Many patches may get the same gaps, so each copy is dropped as soon as it's made.
   var kept = List<Lattice<n>>(), shelf = Shelf()
-  for patch in patches_of(lattices) { kept.append(shelf.share(erase_in(patch, unwanted))) }
+  patches = patches_of(lattices)
+  for at, patch in patches {
+    invariant every cell: [Int; n] {
+      times_in(kept, cell)
+        == if covers(unwanted.blocks, cell) { 0 } else { times_held(patches[..at], cell) }
+    }
+
+    kept.append(shelf.share(erase_in(patch, unwanted)))
+  }
+
   kept
 }
 
@@ -36,7 +45,12 @@ fn erase_in<n>(patch: Patch<n>, unwanted: BlockSet<n>) -> List<Lattice<n>> {
   blocks = patch.outline.clip(unwanted.near([patch.outline.block]))
   outline = without_holes(patch.outline, blocks) else return kept
   others = BlockSet.of(outline.clip(blocks))
-  for piece in patch.pieces {
+  for at, piece in patch.pieces {
+    invariant every cell: [Int; n] {
+      times_in(kept, cell)
+        == if covers(unwanted.blocks, cell) { 0 } else { times_in(patch.pieces[..at], cell) }
+    }
+
     carve_out(outline.within(piece.block) else continue, others, edit kept)
   }
 
@@ -51,7 +65,13 @@ fn carve_out<n>(lattice: Lattice<n>, unwanted: BlockSet<n>, edit kept: List<Latt
 
   holes = lattice.clip(unwanted.near([lattice.block]))
   if holes.is_empty() { return kept.push(lattice) }
-  for block in carve.carve([lattice.block], holes) {
+  blocks = carve.carve([lattice.block], holes)
+  for at, block in blocks {
+    invariant every cell: [Int; n] {
+      times_in(kept, cell) - times_in(old kept, cell)
+        == if lattice.sieve.passes(cell) { carve.times_in(blocks[..at], cell) } else { 0 }
+    }
+
     kept.push(Lattice.of(block, lattice.sieve) else continue)
   }
 }
@@ -61,11 +81,34 @@ pub fn any_meets<n>(lattices: [Lattice<n>], unwanted: BlockSet<n>) -> Bool {
   require n > 0
   claim result == any cell: [Int; n] { any_has(lattices, cell) and covers(unwanted.blocks, cell) }
 
-  for patch in patches_of(lattices) {
-    blocks = BlockSet.of(patch.outline.clip(unwanted.near([patch.outline.block])))
-    for piece in patch.pieces {
-      if blocks.near([piece.block]).any(block => piece.meets(block)) { return true }
+  patches_of(lattices).any(patch => patch_meets(patch, unwanted))
+}
+
+fn patch_meets<n>(patch: Patch<n>, unwanted: BlockSet<n>) -> Bool {
+  require n > 0
+  claim result == any cell: [Int; n] { patch.has(cell) and covers(unwanted.blocks, cell) }
+
+  blocks = BlockSet.of(patch.outline.clip(unwanted.near([patch.outline.block])))
+  for at, piece in patch.pieces {
+    invariant every cell: [Int; n] {
+      every i in 0..at {
+        not (patch.pieces[i].has(cell) and covers(unwanted.blocks, cell))
+      }
     }
+
+    if piece_meets(piece, blocks.near([piece.block])) { return true }
+  }
+
+  false
+}
+
+fn piece_meets<n>(piece: Lattice<n>, blocks: [Block<n>]) -> Bool {
+  claim result == any cell: [Int; n] { piece.has(cell) and covers(blocks, cell) }
+
+  for block in blocks {
+    part = piece.within(block) else continue
+    prove part.has(part.block.corner())
+    return true
   }
 
   false

@@ -88,7 +88,16 @@ pub fn Finder.overlapping_any<n>(self, blocks: [Block<n>]) -> List<Size> {
   }
 
   var ids = Set<Size>()
-  for block in blocks { ids.extend(@overlapping(block)) }
+  for at, block in blocks {
+    invariant every id: Size {
+      ids.has(id) == any entry: Entry<n> {
+        entry.id == id and @has(entry) and any i in 0..at { entry.block.overlaps(blocks[i]) }
+      }
+    }
+
+    ids.extend(@overlapping(block))
+  }
+
   ids.keys().sorted()
 }
 
@@ -101,6 +110,12 @@ pub fn Finder.any_contains<n>(self, block: Block<n>) -> Bool {
 
 fn Tree.any_contains<n>(self, block: Block<n>) -> Bool {
   claim result == any entry: Entry<n> { @holds(entry) and entry.block.contains(block) }
+
+  prove every entry: Entry<n> {
+    if @holds(entry) and entry.block.contains(block) { @bounds.contains(block) }
+  } by {
+    bounds_contain(self, entry)
+  }
 
   if not @bounds.contains(block) { return false }
   match @node {

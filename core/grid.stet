@@ -7,7 +7,7 @@ import ./exclusion { Exclusion }
 import ./grid_domain { GridDomain }
 import ./layout { Layout, TooLarge }
 import ./saving { Unreadable }
-import ./shuffle { Count, Shuffle }
+import ./shuffle { Count, Shuffle, remaining_is_no_more }
 import ./status { Refusal, Status }
 import ./uniform
 
@@ -213,14 +213,54 @@ pub fn Grid.exclude<n>(edit self, blocks: [Block<n>]) -> ignorable Exclusion<[In
 // Returns a shuffle of the domain's new indexes, in which the same cells are dealt. Those that have
 // lost their index are held.
 fn deal_again<n>(earlier: Layout<n>, shuffle: Shuffle, edit domain: GridDomain<n>) -> Shuffle {
+  proved require shuffle.size == earlier.size
+  proved require every cell: [Int; n] {
+    domain.layout.has(cell) == (earlier.has(cell) and not domain.excludes(cell))
+  }
+
+  proved require every cell in domain.held { not earlier.has(cell) }
+  claim identical(domain.layout, old domain.layout)
+    and identical(domain.excluded, old domain.excluded)
+  claim result.size == domain.layout.size and result.remaining() <= shuffle.remaining()
+  claim result.dealt + domain.held.size == shuffle.dealt + (old domain).held.size
+  claim is_dealt_again(earlier, shuffle, shuffle.dealt, old domain, domain, result)
+
   var again = Shuffle.new()
   again.grow_to(domain.layout.size)
   for position in 0..shuffle.dealt {
+    invariant identical(domain.layout, old domain.layout)
+      and identical(domain.excluded, old domain.excluded)
+    invariant again.size == domain.layout.size
+    invariant again.dealt + domain.held.size == position + (old domain).held.size
+    invariant is_dealt_again(earlier, shuffle, position, old domain, domain, again)
+
     cell = earlier.cell_at(shuffle.dealt_at(position))
+    prove earlier.has(cell) and earlier.index(cell) == shuffle.dealt_at(position)
+    prove not domain.held.has(cell)
     if domain.layout.index_of(cell) is some(index) { again.deal(index) } else { domain.hold(cell) }
   }
 
+  proof remaining_is_no_more(again, shuffle, index => domain.layout.earlier_index(earlier, index))
   again
+}
+
+// The cells at the shuffle's first few positions are dealt or held, and no others have become so.
+spec fn is_dealt_again<n>(
+  earlier: Layout<n>,
+  shuffle: Shuffle,
+  count: Int,
+  before: GridDomain<n>,
+  domain: GridDomain<n>,
+  again: Shuffle,
+) -> Bool {
+  every cell: [Int; n] {
+    is_done = earlier.has(cell) and shuffle.position_of(earlier.index(cell)) < count
+    if domain.layout.has(cell) {
+      (again.position_of(domain.layout.index(cell)) < again.dealt) == is_done
+    } else {
+      domain.held.has(cell) == (is_done or before.held.has(cell))
+    }
+  }
 }
 
 // Returns the whole state as bytes, including that of the random generator.

@@ -3,7 +3,7 @@
 import ./block { Block, covers }
 import ./block_set { BlockSet }
 import ./layout { Layout, TooLarge }
-import ./packing { SavedPiece }
+import ./packing { SavedPiece, is_packed }
 import ./sections
 
 pub type GridDomain<n> {
@@ -80,42 +80,136 @@ pub fn GridDomain.held_in<n>(self, blocks: [Block<n>]) -> List<[Int; n]> {
   claim every i in 1..result.size { result[i - 1] < result[i] }
 
   wanted = BlockSet.of(blocks)
-  @held.keys().filter(cell => wanted.has(cell)).sorted()
+  found = @held.keys().filter(cell => wanted.has(cell))
+  prove found.all_distinct(cell => cell)
+  ascending(found)
+}
+
+fn ascending<n>(cells: [[Int; n]]) -> List<[Int; n]> {
+  proved require cells.all_distinct(cell => cell)
+  claim every cell: [Int; n] { result.has(cell) == cells.has(cell) }
+  claim every i in 1..result.size { result[i - 1] < result[i] }
+
+  sorted = cells.sorted()
+  prove sorted.all_distinct(cell => cell)
+  prove every i in 1..sorted.size { sorted[i - 1] <= sorted[i] }
+  prove every i in 1..sorted.size { sorted[i - 1] != sorted[i] }
+  sorted
 }
 
 // A domain is saved as its pieces, then its excluded blocks, and then a block for each held cell.
 pub GridDomain<n> is StandIn {
   fn stand_in(self) -> List<SavedPiece<n>> {
-    held = to_saved(@held.keys().map(cell => Block.of_cell(cell)))
-    sections.join(@layout.stand_in(), to_saved(@excluded.blocks), held, SavedPiece<n>.divider())
+    claim n == 0 or @is_saved_as(result)
+
+    pieces = @layout.stand_in()
+    sections.join(pieces, to_saved(@excluded.blocks), held_to_saved(@held), SavedPiece<n>.divider())
   }
 
   fn from_stand_in(take saved: List<SavedPiece<n>>) -> GridDomain<n>? {
-    if n == 0 { return none }  // A grid has at least one axis.
-    (pieces, saved_excluded, saved_held) = try sections.split(saved, SavedPiece<n>.divider())
-    layout = try Layout<n>.from_stand_in(pieces)
-    excluded = BlockSet.of(try from_saved(saved_excluded))
-    if layout.meets(excluded) { return none }
-
-    var held = Set<[Int; n]>()
-    for block in try from_saved(saved_held) {
-      cell = block.corner()
-      if block != Block.of_cell(cell) or not excluded.has(cell) or not held.add(cell) {
-        return none
+    claim every original: GridDomain<n> {
+      if n > 0 and original.is_saved_as(old saved) {
+        result is some(restored) and restored.is_same(original)
       }
     }
 
-    GridDomain { layout, excluded, held }
+    if n == 0 { return none }  // A grid has at least one axis.
+    (pieces, saved_excluded, saved_held) = try sections.split(saved, SavedPiece<n>.divider())
+    layout = try Layout<n>.from_stand_in(pieces)
+    GridDomain.of(
+      layout,
+      BlockSet.of(try from_saved(saved_excluded)),
+      try held_from_saved(saved_held),
+    )
   }
 }
 
+// Returns the domain that has these parts, or none if they break one of its rules.
+fn GridDomain.of<n>(
+  take layout: Layout<n>,
+  take excluded: BlockSet<n>,
+  take held: Set<[Int; n]>,
+) -> GridDomain<n>? {
+  require n > 0
+  claim every original: GridDomain<n> {
+    if (old layout).is_same(original.layout)
+        and (old excluded).blocks == original.excluded.blocks
+        and old held == original.held {
+      result is some(restored) and restored.is_same(original)
+    }
+  }
+
+  if layout.meets(excluded) or held.any(cell => not excluded.has(cell)) { return none }
+  GridDomain { layout, excluded, held }
+}
+
 fn to_saved<n>(blocks: [Block<n>]) -> List<SavedPiece<n>> {
+  claim are_saved_as(blocks, result)
+
   blocks.map(block => SavedPiece { sides: block.sides })
 }
 
 fn from_saved<n>(saved: [SavedPiece<n>]) -> List<Block<n>>? {
+  claim every original: List<Block<n>> {
+    if are_saved_as(original, saved) { result == original }
+  }
+
   if saved.any(piece => piece.gaps is not none) { return none }
   saved.map(piece => Block { sides: piece.sides })
+}
+
+fn held_to_saved<n>(held: Set<[Int; n]>) -> List<SavedPiece<n>> {
+  claim is_held_as(held, result)
+
+  cells = held.keys()
+  saved = cells.map(cell => SavedPiece { sides: Block.of_cell(cell).sides })
+  prove every i, cell in cells { is_just(saved[i], cell) }
+  saved
+}
+
+fn held_from_saved<n>(saved: [SavedPiece<n>]) -> Set<[Int; n]>? {
+  claim every original: Set<[Int; n]> {
+    if is_held_as(original, saved) { result == original }
+  }
+
+  var held = Set<[Int; n]>()
+  for at, piece in saved {
+    invariant every cell: [Int; n] {
+      held.has(cell) == any i in 0..at { is_just(saved[i], cell) }
+    }
+
+    cell = Block { sides: piece.sides }.corner()
+    if not is_just(piece, cell) or not held.add(cell) { return none }
+  }
+
+  held
+}
+
+fn is_just<n>(piece: SavedPiece<n>, cell: [Int; n]) -> Bool {
+  piece.gaps is none
+    and every axis, side in piece.sides { side.first == cell[axis] and side.last == cell[axis] }
+}
+
+spec fn GridDomain.is_saved_as<n>(self, saved: [SavedPiece<n>]) -> Bool {
+  sections.split(saved, SavedPiece<n>.divider()) is some(parts)
+    and is_packed(@layout.lattices(), parts.0)
+    and are_saved_as(@excluded.blocks, parts.1)
+    and is_held_as(@held, parts.2)
+}
+
+spec fn are_saved_as<n>(blocks: [Block<n>], saved: [SavedPiece<n>]) -> Bool {
+  saved.size == blocks.size
+    and every i, block in blocks { saved[i].sides == block.sides and saved[i].gaps is none }
+}
+
+spec fn is_held_as<n>(held: Set<[Int; n]>, saved: [SavedPiece<n>]) -> Bool {
+  saved.all_distinct(piece => piece.sides)
+    and every piece in saved {
+      any cell in held { is_just(piece, cell) }
+    }
+    and every cell in held {
+      any piece in saved { is_just(piece, cell) }
+    }
 }
 
 pub spec fn GridDomain.excludes<n>(self, cell: [Int; n]) -> Bool { covers(@excluded.blocks, cell) }

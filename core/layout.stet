@@ -131,8 +131,13 @@ pub fn Layout.without<n>(self, set: BlockSet<n>) -> Layout<n> {
   }
 
   kept = erase(@pieces.map(piece => piece.cells), set)
+  prove every cell: [Int; n] { times_in(@lattices(), cell) == Int(@has(cell)) } by {
+    @has_cell_once(cell)
+  }
+
+  proof @has_room_for(kept)
   var rest = Layout<n>.new()
-  rest.append(kept, 0) catch TooLarge {} { panic("a part is never larger than the whole") }
+  rest.append(kept, 0) catch TooLarge {} { never }
   rest
 }
 
@@ -275,7 +280,7 @@ pub spec fn Layout.is_same<n>(self, other: Layout<n>) -> Bool {
   @size == other.size and @pieces == other.pieces
 }
 
-spec fn Layout.lattices<n>(self) -> [Lattice<n>] { @pieces.map(piece => piece.cells) }
+pub spec fn Layout.lattices<n>(self) -> [Lattice<n>] { @pieces.map(piece => piece.cells) }
 
 // The pieces use each index from `start` up to `end` once, in order.
 spec fn fill<n>(pieces: [Piece<n>], start: Int, end: Int) -> Bool {
@@ -293,6 +298,8 @@ spec fn Piece.end<n>(self) -> Int { @start + @cells.volume() }
 
 // The number of cells in the first few lattices.
 spec fn total_volume<n>(lattices: [Lattice<n>], count: Int) -> Int {
+  claim result >= 0
+
   if 0 < count <= lattices.size {
     total_volume(lattices, count - 1) + lattices[count - 1].volume()
   } else {

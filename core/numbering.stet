@@ -29,6 +29,8 @@ pub type Numbering {
       @runs[i].end() <= @runs[j].start and are_apart(@runs[i], @runs[j])
     }
   }
+  // So there's room in a Count for more values than these.
+  claim @size <= @runs.size * (1 << 64)
   // The map agrees with the list.
   claim @by_last.is_valid()
   claim every i, run in @runs { @by_last.get(run.values.last) == i }
@@ -82,7 +84,16 @@ pub fn Numbering.add(edit self, ranges: [Range], holes: [Range]) {
 pub fn Numbering.meets(self, ranges: [Range]) -> Bool {
   claim result == any value: Int { covers(ranges, value) and @has(value) }
 
-  ranges.any(range => @run_reaching(range.first) is some(run) and run.values.first <= range.last)
+  for range in ranges {
+    run = @run_reaching(range.first) else continue
+    if run.values.first <= range.last {
+      spec shared = max(run.values.first, range.first)
+      prove covers(ranges, shared) and @has(shared)
+      return true
+    }
+  }
+
+  false
 }
 
 // Numbers afresh the values that are in none of the ranges.
@@ -281,7 +292,44 @@ pub spec fn Numbering.is_same(self, other: Numbering) -> Bool {
   }
 }
 
-spec fn Numbering.is_saved_as(self, ranges: [Range]) -> Bool {
+// Returns the index of a value that has one.
+pub spec fn Numbering.index(self, value: Int) -> Int {
+  opaque
+
+  claim if @has(value) { 0 <= result < @size }
+  claim every index: Count {
+    @is_numbered(value, index) == (@has(value) and index == result)
+  }
+
+  run = @runs.first_where(run => run.values.first <= value <= run.values.last) else return -1
+  run.start + value - run.values.first
+}
+
+pub proof fn Numbering.indexes_differ(self, a: Int, b: Int) {
+  about @index(a), @index(b)
+  claim if @has(a) and @has(b) and @index(a) == @index(b) { a == b }
+
+  if @has(a) and @has(b) {
+    prove @is_numbered(a, @index(a)) and @is_numbered(b, @index(b))
+  }
+}
+
+// Returns the index that the value with this index had, or else -1.
+pub spec fn Numbering.earlier_index(self, earlier: Numbering, index: Int) -> Int {
+  opaque
+
+  claim if 0 <= index < @size and every value: Int {
+    if @has(value) { earlier.has(value) }
+  } {
+    0 <= result < earlier.size and any value: Int {
+      @has(value) and @index(value) == index and earlier.index(value) == result
+    }
+  }
+
+  if 0 <= index < @size { earlier.index(@value_at(index)) } else { -1 }
+}
+
+pub spec fn Numbering.is_saved_as(self, ranges: [Range]) -> Bool {
   ranges.size == @runs.size and every i, run in @runs { ranges[i] == run.values }
 }
 

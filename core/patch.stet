@@ -3,7 +3,7 @@
 
 import ./block { Block }
 import ./gaps { Gaps }
-import ./lattice { Lattice, any_has }
+import ./lattice { Lattice, any_has, times_in }
 
 pub type Patch<n> { pub readonly outline: Lattice<n>, pub readonly pieces: List<Lattice<n>> }
   claim every piece in @pieces { @outline.encloses(piece) }
@@ -11,9 +11,12 @@ pub type Patch<n> { pub readonly outline: Lattice<n>, pub readonly pieces: List<
 // Joins each run of lattices that have the same sieve.
 pub fn patches_of<n>(lattices: [Lattice<n>]) -> List<Patch<n>> {
   claim every cell: [Int; n] { any_holds(result, cell) == any_has(lattices, cell) }
+  claim every cell: [Int; n] { times_held(result, cell) == times_in(lattices, cell) }
 
   var patches = List<Patch<n>>()
-  for lattice in lattices {
+  for at, lattice in lattices {
+    invariant every cell: [Int; n] { times_held(patches, cell) == times_in(lattices[..at], cell) }
+
     if edit patches.last() is some(patch) and patch.outline.sieve == lattice.sieve {
       patch.add(lattice)
     } else {
@@ -27,6 +30,7 @@ pub fn patches_of<n>(lattices: [Lattice<n>]) -> List<Patch<n>> {
 fn Patch.add<n>(edit self, piece: Lattice<n>) {
   proved require piece.sieve == @outline.sieve
   claim every cell: [Int; n] { @has(cell) == ((old self).has(cell) or piece.has(cell)) }
+  claim @pieces == old @pieces + [piece]
 
   @outline = @outline.joined(piece)
   @pieces.push(piece)
@@ -41,6 +45,18 @@ pub fn Patch.near<n>(self, region: Lattice<n>) -> List<Patch<n>> {
   }
 
   var near = patches_of(@pieces.filter(piece => region.meets(piece.block)))
+
+  // These two steps make the proof much quicker.
+  prove every cell: [Int; n] {
+    if region.has(cell) { any_holds(near, cell) == @has(cell) }
+  }
+
+  prove every patch in near {
+    every cell: [Int; n] {
+      if patch.has(cell) { patch.outline.has(cell) }
+    }
+  }
+
   near.retain(patch => patch.outline.shared_cell(region) is not none)
   near
 }
@@ -73,4 +89,9 @@ pub spec fn Patch.has<n>(self, cell: [Int; n]) -> Bool { any_has(@pieces, cell) 
 
 pub spec fn any_holds<n>(patches: [Patch<n>], cell: [Int; n]) -> Bool {
   any patch in patches { patch.has(cell) }
+}
+
+// The number of these patches' pieces that have the cell.
+pub spec fn times_held<n>(patches: [Patch<n>], cell: [Int; n]) -> Int {
+  patches.sum(patch => times_in(patch.pieces, cell))
 }

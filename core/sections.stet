@@ -2,7 +2,12 @@
 // the first. So a domain that has no exclusions is saved as it was before there were any.
 
 pub fn join<T: Copy + Owned + Equal>(first: [T], second: [T], third: [T], divider: T) -> List<T> {
-  claim result == joined(first, second, third, divider)
+  claim if not first.has(divider) and not second.has(divider) {
+    split(result, divider) is some(parts)
+      and parts.0 == first
+      and parts.1 == second
+      and parts.2 == third
+  }
 
   var all = copy first
   if second.is_empty() and third.is_empty() { return all }
@@ -19,9 +24,4 @@ pub fn split<T: Copy + Owned + Equal>(all: [T], divider: T) -> ([T], [T], [T])? 
   rest = all[first_end + 1..]
   second_end = try rest.find(divider)
   (all[..first_end], rest[..second_end], rest[second_end + 1..])
-}
-
-pub spec fn joined<T: Exact>(first: [T], second: [T], third: [T], divider: T) -> [T] {
-  if second.is_empty() and third.is_empty() { return first }
-  first + [divider] + second + [divider] + third
 }

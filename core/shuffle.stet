@@ -46,7 +46,10 @@ pub fn Shuffle.available_at(self, rank: Count) -> Count {
 // Returns one of the dealt indexes. Each has exactly one position below `dealt`.
 pub fn Shuffle.dealt_at(self, position: Count) -> Count {
   require position < @dealt
-  claim result < @size and @is_dealt(result) and @rank_of(result) == position - @dealt
+  claim result < @size and @is_dealt(result) and @position_of(result) == position
+  claim every index: Count {
+    if @position_of(index) == position { index == result }
+  }
 
   @partner(position)
 }
@@ -57,6 +60,34 @@ pub proof fn available_index_has_a_rank(shuffle: Shuffle, index: Count) {
   require index < shuffle.size and not shuffle.is_dealt(index)
   claim 0 <= shuffle.rank_of(index) < shuffle.remaining()
   claim shuffle.available_at(shuffle.rank_of(index)) == index
+}
+
+// If each available index has one of its own in the other shuffle, that has at least as many.
+pub proof fn remaining_is_no_more(shuffle: Shuffle, other: Shuffle, match_of: fn(Int) -> Int) {
+  require every index: Count {
+    if index < shuffle.size and not shuffle.is_dealt(index) {
+      0 <= match_of(index) < other.size and not other.is_dealt(match_of(index))
+    }
+  }
+
+  require every a: Count {
+    every b: Count {
+      if a < b < shuffle.size { match_of(a) != match_of(b) }
+    }
+  }
+
+  claim shuffle.remaining() <= other.remaining()
+
+  pigeonhole_in_range(
+    range_list(shuffle.dealt, shuffle.size),
+    position => other.position_of(match_of(shuffle.position_of(position))),
+    other.dealt,
+    other.size,
+  )
+}
+
+pub spec fn Shuffle.position_of(self, index: Int) -> Int {
+  if 0 <= index < @size { @partner(index) } else { index }
 }
 
 // Lengthens the row. The new indexes are available.
