@@ -161,10 +161,7 @@ fn from_saved<n>(saved: [SavedPiece<n>]) -> List<Block<n>>? {
 fn held_to_saved<n>(held: Set<[Int; n]>) -> List<SavedPiece<n>> {
   claim is_held_as(held, result)
 
-  cells = held.keys()
-  saved = cells.map(cell => SavedPiece { sides: Block.of_cell(cell).sides })
-  prove every i, cell in cells { is_just(saved[i], cell) }
-  saved
+  held.keys().map(cell => SavedPiece { sides: Block.of_cell(cell).sides })
 }
 
 fn held_from_saved<n>(saved: [SavedPiece<n>]) -> Set<[Int; n]>? {

@@ -308,10 +308,6 @@ pub spec fn Numbering.index(self, value: Int) -> Int {
 pub proof fn Numbering.indexes_differ(self, a: Int, b: Int) {
   about @index(a), @index(b)
   claim if @has(a) and @has(b) and @index(a) == @index(b) { a == b }
-
-  if @has(a) and @has(b) {
-    prove @is_numbered(a, @index(a)) and @is_numbered(b, @index(b))
-  }
 }
 
 // Returns the index that the value with this index had, or else -1.
