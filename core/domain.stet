@@ -51,7 +51,7 @@ pub fn Domain.exclude(edit self, ranges: [Range]) -> Numbering? {
 
   @excluded = Gaps(@excluded.ranges() + (copy ranges))
   if not @numbering.meets(ranges) { return none }
-  rest = @numbering.without(ranges)
+  rest = @numbering.without(@excluded)
   replace(edit @numbering, rest)
 }
 

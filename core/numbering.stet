@@ -2,6 +2,7 @@
 // index when more are added, so a shuffle of the indexes stays valid.
 
 import sorted { SortedMap }
+import ./gaps { Gaps }
 import ./range { Range }
 import ./shuffle { Count }
 
@@ -96,15 +97,37 @@ pub fn Numbering.meets(self, ranges: [Range]) -> Bool {
   false
 }
 
-// Numbers afresh the values that are in none of the ranges.
-pub fn Numbering.without(self, ranges: [Range]) -> Numbering {
-  claim every value: Int {
-    result.has(value) == (@has(value) and not covers(ranges, value))
+// Numbers afresh the values that aren't in the gaps.
+pub fn Numbering.without(self, gaps: Gaps) -> Numbering {
+  claim every value: Int { result.has(value) == (@has(value) and not gaps.has(value)) }
+
+  no_holes = Numbering.new()
+  var rest = Numbering.new()
+  for at, run in @runs {
+    invariant every value: Int {
+      rest.has(value) == (not gaps.has(value) and any i in 0..at { @runs[i].values.has(value) })
+    }
+
+    rest.add_all(gaps.kept(run.values), no_holes)
   }
 
-  var rest = Numbering.new()
-  rest.add(@runs.map(run => run.values), ranges)
   rest
+}
+
+fn Numbering.add_all(edit self, ranges: [Range], holes: Numbering) {
+  claim every value: Int {
+    @has(value) == ((old self).has(value) or (covers(ranges, value) and not holes.has(value)))
+  }
+
+  for at, range in ranges {
+    invariant every value: Int {
+      @has(value)
+        == ((old self).has(value)
+          or (not holes.has(value) and any i in 0..at { ranges[i].has(value) }))
+    }
+
+    @add_range(range, holes)
+  }
 }
 
 fn union(ranges: [Range]) -> Numbering {
