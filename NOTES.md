@@ -29,4 +29,5 @@ None.
 - Excluding never fails and can't be undone. It may reach outside the domain, and no later add brings in or counts what it covers.
 - A dealt value that's excluded stays dealt, and counts in the size and toward a grid's limit, until it's put back. Then it leaves the domain.
 - Each exclusion lists all the dealt values that it covers, in ascending order, even those that an earlier one listed.
-- Repeating an exclusion, or a part of one of its ranges or blocks, changes neither the save nor what's dealt next.
+- Repeating an exclusion, or a part of one of its ranges or blocks, changes neither the save nor what's dealt next. A grid does store a block that only several earlier ones cover between them.
+- A deck or grid that has never excluded is saved as it was before there were exclusions. Earlier versions refuse the save of one that has.

@@ -10,14 +10,20 @@ fn main() {
   seed = Random.bytes(8).load_le64(0)  // A fixed seed repeats the same order.
 
   // A range includes both of its ends.
-  var rows = Deck(seed, [Range(1, 1_000_000_000_000)], holes: [Range(500, 599)])
+  var rows = Deck(seed, [Range(1, 1_000_000_000_000)])
   rows.claim(42)
   row = rows.draw() else return  // This is none when every value has been dealt.
   rows.put_back(row)
-  rows.add([Range(1_000_000_000_000, 1_000_000_000_200)])  // 200 of these are new.
 
-  resumed = Deck.restore(rows.save())
-  Console.print("{resumed.remaining()}")  // 1000000000099
+  // These rows were deleted. One of them is in the sample, and leaves when it's put back.
+  exclusion = rows.exclude([Range(40, 139)])
+  Console.print("{exclusion.removed} {exclusion.dealt}")  // 99 [42]
+  for deleted in exclusion.dealt { rows.put_back(deleted) }
+
+  // The table has grown by 200 rows. The deleted ones stay out.
+  var resumed = Deck.restore(rows.save())
+  resumed.add([Range(1, 1_000_000_000_200)])
+  Console.print("{resumed.remaining()}")  // 1000000000100
 
   // A block has a range for each axis, and a cell is an array of coordinates.
   side = Range(0, 999_999)
@@ -39,22 +45,30 @@ A `Deck` deals Ints, and a `Grid<n>` deals cells of type `[Int; n]`. They have t
 | `Deck(seed, ranges, holes: […])` | Makes a deck of what's in any range and in no hole. They may overlap. |
 | `draw()` | Deals a random available value, or returns none. |
 | `claim(value)` | Deals that value. It fails with `:outside` or `:already_dealt`. |
-| `put_back(value)` | Returns a dealt value. It fails with `:outside` or `:not_dealt`. |
-| `add(ranges, holes: […])` | Adds the values that aren't in the domain yet, and returns how many there were. **That includes values of earlier holes,** unless you name those again. |
+| `put_back(value)` | Returns a dealt value, which leaves the domain if it's excluded. It fails with `:outside` or `:not_dealt`. |
+| `add(ranges, holes: […])` | Adds the values that aren't in the domain yet, and returns how many there were. **That includes values of earlier holes,** unless you name those again. It never adds an excluded value. |
+| `exclude(ranges)` | Excludes their values for good, even those that aren't in the domain yet, and never fails. Available ones leave the domain, and dealt ones stay dealt until they're put back. It returns an `Exclusion`, with how many it `removed`, and all the `dealt` values that it covers in ascending order. |
+| `is_excluded(value)` | Says whether any exclusion has covered it, whatever its status. |
 | `status(value)` | Says whether it's `:available`, `:dealt` or `:outside` the domain. |
 | `remaining()`, `size()` | Count the available values, and all of the domain's, in an i128. |
 | `save()`, `Deck.restore(saved)`, `Grid<n>.restore(saved)` | Turn the whole state into checksummed bytes, and back. Restoring fails with `:damaged` or `:invalid`. |
 
-A call that fails changes nothing. A deck can hold every Int. A grid can hold 2^127 - 1 cells, and making or growing one past that fails with `TooLarge`. Either can be a field of your own type that `is Bytes`, though that has no checksum.
+A call that fails changes nothing. A deck can hold every Int. A grid can hold 2^127 - 1 cells, which counts an excluded one only while it's dealt, and making or growing one past that fails with `TooLarge`. Either can be a field of your own type that `is Bytes`, though that has no checksum.
 
 A copy or a restored save deals just what the original would. So keep one in use, and save it before you act on a value that must never come up again. The generator uses 64 bits of the seed and can be predicted from its output, so don't deal secrets with it.
 
-Every earlier version's saves still restore, but an earlier version can't read a grid that this one saved. If your program has recorded a grid in its saved/ folder, `stet check` asks you to confirm the new form once:
+Every earlier version's saves still restore, with nothing excluded. A deck or grid that has never excluded is saved as the last version saved it, and earlier versions refuse one that has. If your program has recorded a deck or a grid in its saved/ folder, `stet check` asks you to confirm the new form once. That takes several minutes for a grid. Leave out the words for a kind that you don't save, and add `:same` for each type of yours that holds a deck:
 
 ```sh
-stet accept src/main.stet saved:same from_deps/local_unused/core/layout.Layout:same \
-  from_deps/local_unused/core/block.Block=from_deps/local_unused/core/packing.SavedPiece
+core=from_deps/local_unused/core
+stet accept src/main.stet saved:same src/main.Survey:same \
+  $core/deck.Deck:same $core/domain.Domain:same \
+  $core/numbering.Numbering=$core/domain.Domain $core/range.Range=$core/domain.SavedRange \
+  $core/grid.Grid:same $core/grid_domain.GridDomain:same \
+  $core/layout.Layout=$core/grid_domain.GridDomain
 ```
+
+Coming from the first version, a grid may also need `$core/block.Block=$core/packing.SavedPiece`.
 
 ## Costs
 Each value has an index, and a sparse Fisher-Yates shuffle deals the indexes. It stores only those that are out of place: about 100 bytes of memory for each dealt value, which are reused once it's put back. The domain is kept as pieces that share no value. A hole in a range adds at most one piece. `add` visits each piece that it overlaps.
@@ -100,29 +114,60 @@ These were measured on the same machine. The time and the peak memory are for ma
 | 20 axes, added 4 times with another slice on each axis (each time takes 20 times more) | 0.1 s to make | 21 MB | 1.2 MB |
 | 2 axes, with 2,000 rows and 2,000 columns filled one at a time, in mixed order | 6 s | 230 MB | 15 MB |
 
+### Exclusions
+An exclusion costs nothing by how many values it covers, and draws stay quick however much is excluded. Repeating one, or a part of one of its ranges or blocks, leaves the save as it was. **Each call that takes something out goes through all that's dealt and all of the pieces,** so pass many ranges or blocks at once where you can.
+
+The decks here have a trillion values, and the grids of 2 axes are a million by a million. The time is for the exclusions. The peak memory and the save include the draws.
+
+| Work | Time | Memory | Save |
+|-|-|-|-|
+| Two million rows in one range | under 1 ms | 2 MB | 88 bytes |
+| Two million rows that are all apart | 0.25 s, and 0.4 s for each later call | 320 MB | 40 MB |
+| 100,000 ranges in one call, after a million draws | 0.5 s | 210 MB | 13 MB |
+| 1,000 calls of one value each, after 10,000 draws | 2 s | 5 MB | 120 KB |
+| The same with a grid's cells | 5 s | 6 MB | 180 KB |
+| 10 calls of one value or cell each, after a million draws | 4 to 5 s | 210 MB | 11 MB |
+| 100,000 cells in one call | 0.9 s | 130 MB | 9 MB |
+
+An excluded slice covers all that the grid reaches at the time, on every axis but one. **Those cost by their number,** together or one to a call, and when the grid then grows past their ends. The first four of these come after a thousand draws, and include extending every axis, a save and a restore.
+
+| Grid | Time | Memory | Save |
+|-|-|-|-|
+| 8 axes of 100, with 6 slices each, one to a call | 50 ms | 2 MB | 23 KB |
+| 2 axes, with 2,000 slices each, one to a call | 2.5 s | 4 MB | 120 KB |
+| The same, in one call | 20 ms | 4 MB | 120 KB |
+| The one of 8 axes, if each slice ends somewhere else, and it grows past them all | 0.2 s | 22 MB | 460 KB |
+| 2 axes, grown 1,000 times, with a row and a column excluded by every Int each time | 2.3 s | 3 MB | 110 KB |
+| The same 400 times, if they only reach as far as the grid (twice as many take 7 times as long) | 6 s | 2 MB | 46 KB |
+
+**Other exclusions that cross multiply,** as holes do. 500 rows and 500 columns that each stop one cell short take 0.3 s, 80 MB and a save of 5 MB in one call, and 54 s one to a call.
+
 ## What's proved
 These hold for a `Deck`, and for a `Grid` of one, two or three dimensions. The prover takes each number of dimensions separately, so for another, put a claim on your own function that calls the grid.
-- A new one has just the values that are in its ranges and in none of its holes, and all are available. Its generator is the one that its seed gives, and `claim`, `put_back` and `add` leave that alone.
-- A draw or a claim only deals an available value, and a dealt value stays dealt until it's put back. Neither they nor `put_back` change any other value, or `size()`.
+- A new one has just the values that are in its ranges and in none of its holes. All are available, and nothing is excluded. Its generator is the one that its seed gives, and `claim`, `put_back`, `add` and `exclude` leave that alone.
+- A draw or a claim only deals an available value, and a dealt value stays dealt until it's put back. Neither they nor `put_back` change any other value, or `size()`, except that an excluded value leaves the domain when it's put back. Then `size()` falls by one, and `remaining()` stays.
 - A draw gives none just when nothing is available. A claim succeeds just when its value is available, and `put_back` just when its value is dealt. A refusal gives the right reason, and a call that fails changes nothing.
-- `add` makes just its new values available, and changes no other. `size()` and `remaining()` both grow by the number that it returns.
+- `add` makes just its new values that aren't excluded available, and changes no other. `size()` and `remaining()` both grow by the number that it returns.
+- `exclude` takes just the available values that it covers out of the domain, and changes no other value's status. `size()` and `remaining()` both fall by the number that it reports, and it lists just the dealt values that it covers, once each and in ascending order. It can't fail.
+- A value is excluded just if an exclusion has covered it, and no other call changes that. An excluded value is never available.
 - The remaining count is exact: the available values match the numbers below it one to one.
 - A draw picks one of those numbers and deals its match. So every available value is equally likely if that pick is even, which is only tested.
-- The ranges, or the blocks and their gaps, and the shuffle that go into a save are accepted when they're read back, and give every value the status and the number that it had. Turning them and the generator into bytes and back is only tested.
-- No index, sum or conversion in the package's own code can fail, in `add` and `restore` too, whatever bytes are restored. That leaves out counters that would have to outgrow memory. A deck's `status`, `draw`, `claim` and `put_back` can't panic at all.
+- The ranges, or the blocks and their gaps, the exclusions and the shuffle that go into a save are accepted when they're read back. They give every value the status and the number that it had, and exclude the same ones. Turning them and the generator into bytes and back is only tested.
+- No index, sum or conversion in the package's own code can fail, in `add`, `exclude` and `restore` too, whatever bytes are restored. That leaves out counters that would have to outgrow memory. A deck's `status`, `is_excluded`, `draw`, `claim` and `put_back` can't panic at all.
 
 The proofs are about calls that return, and take the claims of Stet's libraries as given. They don't rule out running out of memory, a deck reaching its sorted map's limit of 2^48 separate ranges, or a grid's recursion running out of stack.
 
 ## What's only tested
-- That picks are even, by chi-squared tests on whole orders, and on small and huge ranges and grids, and a small one with slices.
+- That picks are even, by chi-squared tests on whole orders, and on small and huge ranges and grids, a small one with slices, and small ones with exclusions.
 - That each of a seed's low 64 bits changes what's dealt.
-- That a restored deck or grid is the one that was saved, and carries on as it does, and that the first version's saves are still read and deal alike, inside a caller's own type too.
-- That a grid fails with `TooLarge` only when it's past its limit.
+- That a restored deck or grid is the one that was saved, and carries on as it does, and that earlier versions' saves are still read and deal alike, inside a caller's own type and its lists too.
+- That a grid fails with `TooLarge` only when it's past its limit, which leaves out excluded cells unless they're dealt.
 - Grids of more than three dimensions. Those of one to four are compared with a model that lists every cell, around zero and at both ends of Int.
 - How many pieces a grid keeps, for blocks or holes in layers or inside each other, and for a block that grows.
-- That slices don't multiply, by the size of the save as a grid is made, used, grown and filled.
+- That slices don't multiply, by the size of the save as a grid is made, used, grown and filled. The same goes for excluded slices.
+- That repeating an exclusion leaves the save as it was.
 - That what's saved depends on what's dealt, and not on the size of the domain. Memory itself was only measured by hand.
 
 ## What's checked at run time
-- Every restore checks the checksum, and that the state is sound.
-- Making or adding to a grid with no dimensions is refused by a `require`.
+- Every restore checks the checksum, and that the state is sound, so that no excluded value can be drawn from it.
+- Making, adding to or excluding from a grid with no dimensions is refused by a `require`.

@@ -1,6 +1,7 @@
 // Deals numbers from enormous ranges in uniformly random order, without repeats.
 //
-//     var rows = Deck(seed, [Range(1, 1_000_000_000_000)], holes: [Range(500, 599)])
+//     var rows = Deck(seed, [Range(1, 1_000_000_000_000)])
+//     rows.exclude([Range(500, 599)])
 //     row = rows.draw() else return
 
 pub module
