@@ -57,18 +57,18 @@ A call that fails changes nothing. A deck can hold every Int. A grid can hold 2^
 
 A copy or a restored save deals just what the original would. So keep one in use, and save it before you act on a value that must never come up again. The generator uses 64 bits of the seed and can be predicted from its output, so don't deal secrets with it.
 
-Every earlier version's saves still restore, with nothing excluded. A deck or grid that has never excluded is saved as the last version saved it, and earlier versions refuse one that has. If your program has recorded a deck or a grid in its saved/ folder, `stet check` asks you to confirm the new form once. That takes several minutes for a grid. Leave out the words for a kind that you don't save, and add `:same` for each type of yours that holds a deck:
+Every earlier version's saves still restore, with nothing excluded. A deck or grid that has never excluded is saved as the last version saved it, and earlier versions refuse one that has. If your program has recorded a deck or a grid in its saved/ folder, `stet check` asks you to confirm the new form once. Its comparison can take several minutes. In place of `Survey`, name each type of yours that holds one, and leave out the words for a kind that you don't save:
 
 ```sh
 core=from_deps/local_unused/core
-stet accept src/main.stet saved:same src/main.Survey:same \
+stet accept src/main.stet src/main.Survey:same \
   $core/deck.Deck:same $core/domain.Domain:same \
   $core/numbering.Numbering=$core/domain.Domain $core/range.Range=$core/domain.SavedRange \
   $core/grid.Grid:same $core/grid_domain.GridDomain:same \
   $core/layout.Layout=$core/grid_domain.GridDomain
 ```
 
-Coming from the first version, a grid may also need `$core/block.Block=$core/packing.SavedPiece`.
+Coming from the first version, it may ask for more words, and prints them.
 
 ## Costs
 Each value has an index, and a sparse Fisher-Yates shuffle deals the indexes. It stores only those that are out of place: about 100 bytes of memory for each dealt value, which are reused once it's put back. The domain is kept as pieces that share no value. A hole in a range adds at most one piece. `add` visits each piece that it overlaps.
