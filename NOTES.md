@@ -4,7 +4,7 @@
 None.
 
 ## Rules that must always hold
-1. I am never dealt a value twice, unless I returned it.
+1. Within one round, I am never dealt a value twice, unless I returned it.
 2. I am only dealt values of my domain, and never one from a hole.
 3. Every available value is equally likely to come next.
 4. The remaining count is exact, and the size less the remaining count is how many values I hold.
@@ -14,6 +14,7 @@ None.
 8. Leaving out or excluding values of each axis costs me memory by how many I name, and not by their product.
 9. Once I've excluded a value, it's never available again, whatever I do next with that deck or its later saves.
 10. Excluding changes no other value, and never brings back a dealt one.
+11. When a round starts, nothing is dealt, and every available value is equally likely to come first.
 
 ## Other rules that a user would notice
 - A range can't be empty, since swapped ends would silently let a hole's values be dealt. An empty domain is an empty list of ranges.
@@ -27,7 +28,10 @@ None.
 - A grid that an earlier version saved deals what it would have dealt there, until its next `add` or `exclude`. It keeps the pieces that it had, so it doesn't get smaller.
 - A long series of adds that cross each other may multiply, and so may exclusions that cross and aren't slices.
 - Excluding never fails and can't be undone. It may reach outside the domain, and no later add brings in or counts what it covers.
-- A dealt value that's excluded stays dealt, and counts in the size and toward a grid's limit, until it's put back. Then it leaves the domain.
+- A dealt value that's excluded stays dealt, and counts in the size and toward a grid's limit, until it's put back or a round starts. Then it leaves the domain.
 - Each exclusion lists all the dealt values that it covers, in ascending order, even those that an earlier one listed.
 - Repeating an exclusion, or a part of one of its ranges or blocks, changes neither the save nor what's dealt next. A grid does store a block that only several earlier ones cover between them.
 - A deck or grid that has never excluded is saved as it was before there were exclusions. Earlier versions refuse the save of one that has.
+- Starting a round never fails. It takes back every dealt value, and returns how many. That counts the excluded ones, which leave the domain, so the size falls by their number.
+- A new round keeps the added ranges, the holes and the exclusions. Its generator carries on, so its order doesn't depend on the last round's, and with nothing dealt it changes nothing.
+- Starting a round takes time by what was dealt, and not by the size of the domain. Earlier rounds take no room in memory or in the save.
