@@ -141,6 +141,30 @@ pub fn Deck.put_back(edit self, value: Int) fails Refusal {
   @shuffle.put_back(index)
 }
 
+// Takes back every value that was drawn or claimed, and returns how many there were. The domain can
+// then be dealt again, in a new order. As with `put_back`, excluded values leave the domain.
+pub fn Deck.start_round(edit self) -> ignorable Count {
+  claim never panics
+  claim result == (old self).size() - (old self).remaining()
+  claim @remaining() == @size() and identical(@rng, old @rng) and @excludes_same_as(old self)
+  claim every value: Int {
+    if (old self).status(value) == :outside or @is_excluded(value) {
+      @status(value) == :outside
+    } else {
+      @status(value) == :available
+    }
+  }
+
+  // The ranks are those of the domain's numbering, so nothing is left of the last round's order.
+  claim identical(@domain.numbering, old @domain.numbering)
+  claim every index: Count { @shuffle.rank_of(index) == index }
+
+  dealt = @size() - @remaining()
+  @shuffle.put_all_back()
+  @domain.release_all()
+  dealt
+}
+
 // Adds the values that are in any of `ranges` and in none of `holes`, and returns how many of them
 // were new. Values that are already in the domain stay as they are, even if they're in `holes`.
 // Earlier holes aren't remembered, so pass those again to keep them out. Excluded values stay out.

@@ -63,6 +63,8 @@ pub fn Domain.hold(edit self, value: Int) {
 
 pub fn Domain.release(edit self, value: Int) { @held.swap_remove(value) }
 
+pub fn Domain.release_all(edit self) { @held = Set() }
+
 // Returns the held values that are in any of the ranges, in ascending order.
 pub fn Domain.held_in(self, ranges: [Range]) -> List<Int> {
   claim every value: Int {

@@ -123,6 +123,14 @@ pub fn Shuffle.put_back(edit self, index: Count) {
   move_to_edge(edit @partners, index, @dealt)
 }
 
+pub fn Shuffle.put_all_back(edit self) {
+  claim @size == old @size and @dealt == 0
+  claim every index: Count { @position_of(index) == index }
+
+  @dealt = 0
+  @partners = Map()  // Clearing it would keep the memory of the most pairs that it ever had.
+}
+
 // Swaps an index with the one at `edge`, the position that's about to join the other part of the
 // row. Then both `index` and `edge` belong at their own positions, so at most one pair is left.
 fn move_to_edge(edit partners: Map<Count, Count>, index: Count, edge: Count) {

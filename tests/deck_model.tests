@@ -13,6 +13,7 @@ type Step =
   | put_back(Value)
   | add(Domain)
   | exclude(List<Ends>)
+  | start_round
   | save_and_restore
 
 type Model { available: Set<Int> = Set(), dealt: Set<Int> = Set(), excluded: Set<Int> = Set() }
@@ -51,6 +52,13 @@ fn Model.deal(edit self, value: Int) {
   @dealt.add(value)
 }
 
+fn Model.start_round(edit self) -> Int {
+  taken_back = @dealt.size
+  @available.add_all(@dealt.difference(@excluded))
+  @dealt.clear()
+  taken_back
+}
+
 fn is_between(ends: [Ends], value: Int) -> Bool {
   ends.any(((a, b)) => a <= value <= b or b <= value <= a)
 }
@@ -86,6 +94,7 @@ fn take_step(edit deck: Deck, edit model: Model, step: Step) {
       expect deck.add(to_ranges(domain.ranges), to_ranges(domain.holes)) == model.add(domain)
     }
     :exclude(ends) => expect deck.exclude(to_ranges(ends)) == model.exclude(ends)
+    :start_round => expect deck.start_round() == model.start_round()
     :save_and_restore => {
       var original = copy deck
       deck = Deck.restore(deck.save())
