@@ -17,6 +17,12 @@ pub fn exclude_cells(edit line: Grid<1>, edit plane: Grid<2>, edit space: Grid<3
   space.exclude([Block.of_cell([at; 3])])
 }
 
+pub fn start_rounds(edit line: Grid<1>, edit plane: Grid<2>, edit space: Grid<3>) {
+  line.start_round()
+  plane.start_round()
+  space.start_round()
+}
+
 pub proof fn grid_laws_hold(line: Grid<1>, plane: Grid<2>, space: Grid<3>, at: Int, rank: Count) {
   claim line.is_same(line) and plane.is_same(plane) and space.is_same(space)
 

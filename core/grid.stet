@@ -144,6 +144,30 @@ pub fn Grid.put_back<n>(edit self, cell: [Int; n]) fails Refusal {
   @shuffle.put_back(index)
 }
 
+// Takes back every cell that was drawn or claimed, and returns how many there were. The domain can
+// then be dealt again, in a new order. As with `put_back`, excluded cells leave the domain.
+pub fn Grid.start_round<n>(edit self) -> ignorable Count {
+  claim never panics
+  claim result == (old self).size() - (old self).remaining()
+  claim @remaining() == @size() and identical(@rng, old @rng) and @excludes_same_as(old self)
+  claim every cell: [Int; n] {
+    if (old self).status(cell) == :outside or @is_excluded(cell) {
+      @status(cell) == :outside
+    } else {
+      @status(cell) == :available
+    }
+  }
+
+  // The ranks are those of the domain's layout, so nothing is left of the last round's order.
+  claim identical(@domain.layout, old @domain.layout)
+  claim every index: Count { @shuffle.rank_of(index) == index }
+
+  dealt = @size() - @remaining()
+  @shuffle.put_all_back()
+  @domain.release_all()
+  dealt
+}
+
 // Adds the cells that are in any of `blocks` and in none of `holes`, and returns how many of them
 // were new. Cells that are already in the domain stay as they are, even if they're in `holes`.
 // Earlier holes aren't remembered, so pass those again to keep them out. Excluded cells stay out.

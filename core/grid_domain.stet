@@ -70,6 +70,8 @@ pub fn GridDomain.hold<n>(edit self, cell: [Int; n]) {
 
 pub fn GridDomain.release<n>(edit self, cell: [Int; n]) { @held.swap_remove(cell) }
 
+pub fn GridDomain.release_all<n>(edit self) { @held = Set() }
+
 // Returns the held cells that are in any of the blocks, in ascending order.
 pub fn GridDomain.held_in<n>(self, blocks: [Block<n>]) -> List<[Int; n]> {
   require n > 0

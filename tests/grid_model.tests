@@ -20,6 +20,7 @@ type Step<n> =
   | add(Domain<n>)
   | exclude(List<Corners<n>>)
   | exclude_slice(Strip)
+  | start_round
   | save_and_restore
 
 fn add_to<n>(edit model: Model<n>, domain: Domain<n>, excluded: Cells<n>, world: World<n>) -> Int {
@@ -79,6 +80,14 @@ fn put_back<n>(edit grid: Grid<n>, edit model: Model<n>, excluded: Cells<n>, cel
   }
 }
 
+fn start_round<n>(edit grid: Grid<n>, edit model: Model<n>, excluded: Cells<n>) {
+  dealt = model.keys().filter(cell => model[cell] == :dealt)
+  expect grid.start_round() == dealt.size
+  for cell in dealt {
+    model[cell] = if excluded.has(cell) { :outside } else { :available }
+  }
+}
+
 fn draw<n>(edit grid: Grid<n>, edit model: Model<n>) {
   if grid.draw() is some(cell) {
     expect model.get(cell) == :available
@@ -110,6 +119,7 @@ fn take_step<n>(
     :exclude_slice(strip) => {
       exclude(edit grid, edit model, edit excluded, [strip.corners<n>()], world)
     }
+    :start_round => start_round(edit grid, edit model, excluded)
     :save_and_restore => {
       var original = copy grid
       grid = Grid<n>.restore(grid.save())
