@@ -25,6 +25,10 @@ fn main() {
   resumed.add([Range(1, 1_000_000_000_200)])
   Console.print("{resumed.remaining()}")  // 1000000000100
 
+  // A new round takes back all that's dealt, and deals the rows in a new order.
+  for _ in 0..3 { _ = resumed.draw() }
+  Console.print("{resumed.start_round()}")  // 3
+
   // A block has a range for each axis, and a cell is an array of coordinates.
   side = Range(0, 999_999)
   var plots = Grid(seed, [Block([side, side])], holes: [Block([Range(10, 19), side])])
@@ -46,8 +50,9 @@ A `Deck` deals Ints, and a `Grid<n>` deals cells of type `[Int; n]`. They have t
 | `draw()` | Deals a random available value, or returns none. |
 | `claim(value)` | Deals that value. It fails with `:outside` or `:already_dealt`. |
 | `put_back(value)` | Returns a dealt value, which leaves the domain if it's excluded. It fails with `:outside` or `:not_dealt`. |
+| `start_round()` | Takes back every dealt value, returns how many there were, and never fails. The whole domain can then be dealt again, in a new order and with no new seed. Added ranges, holes and exclusions stay. **A dealt value that's excluded is counted, and leaves the domain,** as with `put_back`. |
 | `add(ranges, holes: […])` | Adds the values that aren't in the domain yet, and returns how many there were. **That includes values of earlier holes,** unless you name those again. It never adds an excluded value. |
-| `exclude(ranges)` | Excludes their values for good, even those that aren't in the domain yet, and never fails. Available ones leave the domain, and dealt ones stay dealt until they're put back. It returns an `Exclusion`, with how many it `removed`, and all the `dealt` values that it covers in ascending order. |
+| `exclude(ranges)` | Excludes their values for good, even those that aren't in the domain yet, and never fails. Available ones leave the domain, and dealt ones stay dealt until they're put back or a round starts. It returns an `Exclusion`, with how many it `removed`, and all the `dealt` values that it covers in ascending order. |
 | `is_excluded(value)` | Says whether any exclusion has covered it, whatever its status. |
 | `status(value)` | Says whether it's `:available`, `:dealt` or `:outside` the domain. |
 | `remaining()`, `size()` | Count the available values, and all of the domain's, in an i128. |
@@ -71,7 +76,7 @@ stet accept src/main.stet src/main.Survey:same \
 Coming from the first version, it may ask for more words, and prints them.
 
 ## Costs
-Each value has an index, and a sparse Fisher-Yates shuffle deals the indexes. It stores only those that are out of place: about 100 bytes of memory for each dealt value, which are reused once it's put back. The domain is kept as pieces that share no value. A hole in a range adds at most one piece. `add` visits each piece that it overlaps.
+Each value has an index, and a sparse Fisher-Yates shuffle deals the indexes. It stores only those that are out of place: about 100 bytes of memory for each dealt value, which are reused once it's put back, and freed when a round starts. The domain is kept as pieces that share no value. A hole in a range adds at most one piece. `add` visits each piece that it overlaps.
 
 test/scale.stet printed these times on one machine:
 
@@ -79,6 +84,8 @@ test/scale.stet printed these times on one machine:
 |-|-|
 | A million draws from a trillion values | 0.3 s |
 | Saving and restoring those | 0.3 s |
+| A new round after a million draws | 1 ms |
+| 10,000 rounds of 100 draws, in under 1 MB | 0.06 s |
 | Cutting 100,000 holes in a range | 0.02 s |
 | Cutting 100,000 cells out of a million by a million grid | 0.4 s |
 | Putting back 100,000 cells of that grid | 0.4 s |
@@ -144,9 +151,11 @@ An excluded slice covers all that the grid reaches at the time, on every axis bu
 
 ## What's proved
 These hold for a `Deck`, and for a `Grid` of one, two or three dimensions. The prover takes each number of dimensions separately, so for another, put a claim on your own function that calls the grid.
-- A new one has just the values that are in its ranges and in none of its holes. All are available, and nothing is excluded. Its generator is the one that its seed gives, and `claim`, `put_back`, `add` and `exclude` leave that alone.
-- A draw or a claim only deals an available value, and a dealt value stays dealt until it's put back. Neither they nor `put_back` change any other value, or `size()`, except that an excluded value leaves the domain when it's put back. Then `size()` falls by one, and `remaining()` stays.
+- A new one has just the values that are in its ranges and in none of its holes. All are available, and nothing is excluded. Its generator is the one that its seed gives, and `claim`, `put_back`, `start_round`, `add` and `exclude` leave that alone.
+- A draw or a claim only deals an available value, and a dealt value stays dealt until it's put back or a round starts. Neither they nor `put_back` change any other value, or `size()`, except that an excluded value leaves the domain when it's put back. Then `size()` falls by one, and `remaining()` stays.
 - A draw gives none just when nothing is available. A claim succeeds just when its value is available, and `put_back` just when its value is dealt. A refusal gives the right reason, and a call that fails changes nothing.
+- After `start_round` nothing is dealt, and `remaining()` equals `size()`. Just the values that were in the domain and aren't excluded are available. It returns how many were dealt, which is the old `size()` less the old `remaining()`, and it can't fail or panic.
+- A new round numbers the available values by the domain alone, whichever were dealt before and in whatever order. So its order doesn't depend on the last round's if the generator's picks are independent, which is only tested.
 - `add` makes just its new values that aren't excluded available, and changes no other. `size()` and `remaining()` both grow by the number that it returns.
 - `exclude` takes just the available values that it covers out of the domain, and changes no other value's status. `size()` and `remaining()` both fall by the number that it reports, and it lists just the dealt values that it covers, once each and in ascending order. It can't fail.
 - A value is excluded just if an exclusion has covered it, and no other call changes that. An excluded value is never available.
@@ -159,6 +168,8 @@ The proofs are about calls that return, and take the claims of Stet's libraries 
 
 ## What's only tested
 - That picks are even, by chi-squared tests on whole orders, and on small and huge ranges and grids, a small one with slices, and small ones with exclusions.
+- That every value is equally likely to come first in a new round, that its order doesn't depend on the last round's, and that a seed repeats both. Chi-squared tests count the pairs of orders of three values, and the first values of one deck's rounds.
+- That a new round is quick, and leaves the save that putting each value back would. That memory doesn't pile up was measured by hand: twenty rounds of a million draws peak at 100 MB, as one does.
 - That each of a seed's low 64 bits changes what's dealt.
 - That a restored deck or grid is the one that was saved, and carries on as it does, and that earlier versions' saves are still read and deal alike, inside a caller's own type and its lists too.
 - That a grid fails with `TooLarge` only when it's past its limit, which leaves out excluded cells unless they're dealt.

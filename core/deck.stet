@@ -190,9 +190,9 @@ pub fn Deck.add(edit self, ranges: [Range], holes: [Range] = []) -> ignorable Co
 }
 
 // Takes the available values of `ranges` out of the domain, and keeps every later `add` from
-// bringing in any of their values. A dealt one stays dealt until it's put back. The ranges may
-// overlap, be in any order and reach outside the domain. A call takes time by how many values are
-// dealt, so pass many ranges at once where you can.
+// bringing in any of their values. A dealt one stays dealt until it's put back or a round starts.
+// The ranges may overlap, be in any order and reach outside the domain. A call takes time by how
+// many values are dealt, so pass many ranges at once where you can.
 pub fn Deck.exclude(edit self, ranges: [Range]) -> ignorable Exclusion<Int> {
   claim every value: Int {
     @is_excluded(value) == ((old self).is_excluded(value) or covers(ranges, value))

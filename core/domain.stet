@@ -1,7 +1,7 @@
 // A deck's values, and those that it has excluded for good.
 //
 // An excluded value has no index, so nothing can draw it. One that was dealt at the time is `held`
-// beside the numbering until it's put back.
+// beside the numbering until it's put back or a round starts.
 
 import ./gaps { Gaps }
 import ./numbering { Numbering, covers }

@@ -200,9 +200,9 @@ pub fn Grid.add<n>(edit self, blocks: [Block<n>], holes: [Block<n>] = []) -> ign
 }
 
 // Takes the available cells of `blocks` out of the domain, and keeps every later `add` from
-// bringing in any of their cells. A dealt one stays dealt until it's put back. The blocks may
-// overlap, be in any order and reach outside the domain. A call takes time by how many cells are
-// dealt, so pass many blocks at once where you can.
+// bringing in any of their cells. A dealt one stays dealt until it's put back or a round starts.
+// The blocks may overlap, be in any order and reach outside the domain. A call takes time by how
+// many cells are dealt, so pass many blocks at once where you can.
 pub fn Grid.exclude<n>(edit self, blocks: [Block<n>]) -> ignorable Exclusion<[Int; n]> {
   require n > 0
   claim every cell: [Int; n] {

@@ -9,7 +9,7 @@ import ./sections
 pub type GridDomain<n> {
   pub readonly layout: Layout<n>,
   pub readonly excluded: BlockSet<n>,
-  // The excluded cells that were dealt at the time, and haven't been put back.
+  // The excluded cells that were dealt at the time, and still are.
   pub readonly held: Set<[Int; n]>,
 }
   claim every cell: [Int; n] { not (@layout.has(cell) and covers(@excluded.blocks, cell)) }
