@@ -84,8 +84,8 @@ test/scale.stet printed these times on one machine:
 |-|-|
 | A million draws from a trillion values | 0.3 s |
 | Saving and restoring those | 0.3 s |
-| A new round after a million draws | 1 ms |
-| 10,000 rounds of 100 draws, in under 1 MB | 0.06 s |
+| A new round after a million draws | under 1 ms |
+| 10,000 rounds of 100 draws | 0.06 s |
 | Cutting 100,000 holes in a range | 0.02 s |
 | Cutting 100,000 cells out of a million by a million grid | 0.4 s |
 | Putting back 100,000 cells of that grid | 0.4 s |
@@ -169,7 +169,7 @@ The proofs are about calls that return, and take the claims of Stet's libraries 
 ## What's only tested
 - That picks are even, by chi-squared tests on whole orders, and on small and huge ranges and grids, a small one with slices, and small ones with exclusions.
 - That every value is equally likely to come first in a new round, that its order doesn't depend on the last round's, and that a seed repeats both. Chi-squared tests count the pairs of orders of three values, and the first values of one deck's rounds.
-- That a new round is quick, and leaves the save that putting each value back would. That memory doesn't pile up was measured by hand: twenty rounds of a million draws peak at 100 MB, as one does.
+- That a new round is quick, and leaves the save that putting each value back would. That memory doesn't pile up was measured by hand: 10,000 rounds of 100 draws peak under 1 MB, and twenty rounds of a million draws peak at 100 MB, as one does.
 - That each of a seed's low 64 bits changes what's dealt.
 - That a restored deck or grid is the one that was saved, and carries on as it does, and that earlier versions' saves are still read and deal alike, inside a caller's own type and its lists too.
 - That a grid fails with `TooLarge` only when it's past its limit, which leaves out excluded cells unless they're dealt.
