@@ -151,20 +151,22 @@ An excluded slice covers all that the grid reaches at the time, on every axis bu
 
 ## What's proved
 These hold for a `Deck`, and for a `Grid` of one, two or three dimensions. The prover takes each number of dimensions separately, so for another, put a claim on your own function that calls the grid.
-- A new one has just the values that are in its ranges and in none of its holes. All are available, and nothing is excluded. Its generator is the one that its seed gives, and `claim`, `put_back`, `start_round`, `add` and `exclude` leave that alone.
-- A draw or a claim only deals an available value, and a dealt value stays dealt until it's put back or a round starts. Neither they nor `put_back` change any other value, or `size()`, except that an excluded value leaves the domain when it's put back. Then `size()` falls by one, and `remaining()` stays.
-- A draw gives none just when nothing is available. A claim succeeds just when its value is available, and `put_back` just when its value is dealt. A refusal gives the right reason, and a call that fails changes nothing.
-- After `start_round` nothing is dealt, and `remaining()` equals `size()`. Just the values that were in the domain and aren't excluded are available. It returns how many were dealt, which is the old `size()` less the old `remaining()`, and it can't fail or panic.
-- A new round numbers the available values by the domain alone, whichever were dealt before and in whatever order. So its order doesn't depend on the last round's if the generator's picks are independent, which is only tested.
-- `add` makes just its new values that aren't excluded available, and changes no other. `size()` and `remaining()` both grow by the number that it returns.
-- `exclude` takes just the available values that it covers out of the domain, and changes no other value's status. `size()` and `remaining()` both fall by the number that it reports, and it lists just the dealt values that it covers, once each and in ascending order. It can't fail.
-- A value is excluded just if an exclusion has covered it, and no other call changes that. An excluded value is never available.
-- The remaining count is exact: the available values match the numbers below it one to one.
-- A draw picks one of those numbers and deals its match. So every available value is equally likely if that pick is even, which is only tested.
-- The ranges, or the blocks and their gaps, the exclusions and the shuffle that go into a save are accepted when they're read back. They give every value the status and the number that it had, and exclude the same ones. Turning them and the generator into bytes and back is only tested.
-- No index, sum or conversion in the package's own code can fail, in `add`, `exclude` and `restore` too, whatever bytes are restored. That leaves out counters that would have to outgrow memory. A deck's `status`, `is_excluded`, `draw`, `claim` and `put_back` can't panic at all.
+- **A new one** has just the values that are in its ranges and in none of its holes. All are available, and nothing is excluded.
+- **No repeats.** A draw or a claim only deals an available value, which stays dealt until it's put back or a round starts. Neither changes any other value, or `size()`.
+- **`put_back`** makes its value available, and changes no other. An excluded value leaves the domain instead, so `size()` falls by one and `remaining()` stays.
+- **Refusals.** A draw gives none just when nothing is available. A claim succeeds just when its value is available, and `put_back` just when its value is dealt. A refusal gives the right reason, and a call that fails changes nothing.
+- **`start_round`** returns how many values were dealt. Afterwards none is, `remaining()` equals `size()`, and every value of the domain is available, except that the excluded ones have left it. The shuffle is reset, and keeps nothing of the last round's order.
+- **`add`** makes just its new values that aren't excluded available, and changes no other. `size()` and `remaining()` both grow by the number that it returns.
+- **`exclude`** takes just the available values that it covers out of the domain, and changes no other value's status. `size()` and `remaining()` both fall by the number that it reports. It lists just the dealt values that it covers, once each and in ascending order, and it can't fail.
+- **Exclusions last.** A value is excluded just if an exclusion has covered it, and is then never available.
+- **The remaining count is exact.**
+- **Fairness, in part.** Each available value has its own number below `remaining()`, and a draw picks one number and deals that value. The generator starts from your seed, and `claim`, `put_back`, `start_round`, `add` and `exclude` leave it alone. That the picks come from it, and are even and independent, is only tested.
+- **Saving, in part.** The domain, the exclusions and the shuffle can be rebuilt from the lists that go into a save, and every value keeps its status and its number. Writing those lists and the generator as bytes, and reading them back, is only tested.
+- **Panics.** `start_round` can't panic, and nor can a deck's `status`, `is_excluded`, `draw`, `claim` and `put_back`. In the other calls, no index, sum or conversion of the package's own can fail, whatever bytes are restored, apart from a few sums that are checked at run time.
 
-The proofs are about calls that return, and take the claims of Stet's libraries as given. They don't rule out running out of memory, a deck reaching its sorted map's limit of 2^48 separate ranges, or a grid's recursion running out of stack.
+The proofs take the claims of Stet's libraries as given, and leave out these:
+- **Time and memory.** Nothing is proved about what a call costs, or that it ends. It could run out of memory, a grid could run out of stack, and a deck can't have over 2^48 separate ranges. REVIEWS.md has grids that cost far more than the section above says.
+- **When a grid is too large.** The rules for a new grid and for its `add` are about calls that succeed. That those only fail past the limit is only tested.
 
 ## What's only tested
 - That picks are even, by chi-squared tests on whole orders, and on small and huge ranges and grids, a small one with slices, and small ones with exclusions.
@@ -181,4 +183,5 @@ The proofs are about calls that return, and take the claims of Stet's libraries 
 
 ## What's checked at run time
 - Every restore checks the checksum, and that the state is sound, so that no excluded value can be drawn from it.
+- A few sums of counts and positions, such as a cell's place in its block, are checked for overflow.
 - Making, adding to or excluding from a grid with no dimensions is refused by a `require`.
