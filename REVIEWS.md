@@ -67,3 +67,65 @@ README.md or NOTES.md allows each of these, but they could hurt a user.
 - **A deck inside a caller's own saved type has no checksum.** I drew 20 of 1 to 100, and flipped each of the 1,064 bits in turn. 83 of the flips were read without complaint, and made a dealt value available again.
 - **A slice of just one of a grid's blocks isn't a slice.** Make a grid of two blocks of 8 axes, from 1 to 100 and from 1,001 to 1,100. Exclude 10, 20, … 60 on each axis, covering 1 to 100 on the others. I stopped that at 3 GB, after 20 s. Without the second block it's instant.
 - **Many small calls take time by the square of their number, even with nothing dealt.** Excluding 40,000 scattered rows from a deck, one to a call, takes 82 s. Growing a square grid by a row and a column 4,000 times takes 32 s.
+
+## 2027-01-07, a second review, at 7ccbb12
+The code is as it was in the review above, so its three bugs are still open. I found no wrong value or count, no bias, no panic and no lost state. I found three more bugs, each of which takes minutes where seconds would do. The times are from `stet build`, with up to four runs at once on four cores.
+
+### What I tried
+- README.md's `stet accept` command, in programs that had saved a deck and a grid with the first version and with the last one before exclusions, and in one that saves a deck beside its own `Range`s. All three then read their old bytes and dealt alike. It took up to 5 minutes, and the first version asked for one more word, as README.md warns.
+- Fairness, by chi-squared tests: first draws over neighboring seeds, domains of about 2^63, 2^64 and up to 2^127 values, and the next two draws after 12 mixed histories of claims, returns, adds, exclusions and restores.
+- A million claims at strides of up to 2^40, 20 million draws and returns, a whole deck of 10 million, a window that moves a million times, and the demo.
+- Saves that are doubled, padded or of another kind. All were refused, except that an empty `Grid<2>` restores as an empty `Grid<3>`, which is harmless.
+- Some 60 shapes and orders of calls, in 1 to 16 axes. I timed lookups, the save and the restore apart from the making, and varied how many blocks go in a call.
+- I didn't try a JavaScript or WebAssembly build, or sharing a deck between tasks.
+
+### Bugs
+**4. Filling slices a few to a call takes minutes.**
+
+```stet
+side = Range(1, 1_000_000)
+var rows = List.filled_by(100_000, i => Block([Range(10 * i + 5, 10 * i + 5), side]))
+var grid = Grid(1, [Block([side, side])], holes: rows), rng = random.new(1)
+rng.shuffle(edit rows)
+for batch in rows.chunks(10) { grid.add(batch) }
+```
+
+- **Right:** under a second. The same rows take 0.7 s one to a call, and 0.3 s all in one call, with a save of the same size. A deck takes 0.09 s for the same batches. Nothing crosses, and README.md lists filling "some or all" of the slices as cheap.
+- **Seen:** 300 s. 20,000 rows take 11 s, and 40,000 take 47 s. Two to a call is worse: 20,000 take 21 s, against 0.1 s one to a call.
+
+**5. Growing a plain grid of three or more axes can take time by the cube of the number of adds.** It has no holes and no exclusions, and nothing is dealt.
+
+```stet
+var grid = Grid<3>(1, [])
+for i in 0..730 { grid.add([Block([Range(-i, i); 3])]) }
+```
+
+- **Right:** about a second at most. Adding just the six new faces at each step takes 14 ms in all, and gives the same size and a save of the same 99 KB. No blocks cross, and describing the whole domain again is how README.md's example grows one.
+- **Seen:** 237 s, and 26 s for half as many adds. With 8 axes, 200 adds take 89 s, against 21 ms by faces. If those 8 axes only grow at their high ends, 200 adds take 18 s, and 100 take 2 s. The review above saw only the square, in two axes.
+- One call can be slow too. After 2,000 steps by faces in 8 axes, which take 0.3 s, adding the whole block returns 0 after 51 s.
+
+**6. A grid that's made in 3 s takes 3 minutes to restore.** It's a cube without one plane on each axis. Some cells of those planes are added, and then the rest.
+
+```stet
+cube = Block([Range(1, 1_000_000); 3])
+var rng = random.new(1), planes = [cube; 3], cells = List<Block<3>>()
+for axis in 0..3 { planes[axis].sides[axis] = Range(10, 10) }
+for i in 0..300_000 {
+  var cell = [0; 3]
+  for axis in 0..3 { cell[axis] = 1 + rng.below(1_000_000) }
+  cell[i % 3] = 10
+  cells.push(Block.of_cell(cell))
+}
+
+var grid = Grid(1, [cube], holes: planes)
+grid.add(cells)
+grid.add([cube])
+grid = Grid<3>.restore(grid.save())
+```
+
+- **Right:** a few seconds. The two adds take 2.9 s, and the save is 29 MB. If the cells are holes anywhere in the cube, and are filled in the same way, the save is 52 MB and restores in 4.6 s.
+- **Seen:** the restore takes 182 s, and 20 s with 100,000 cells. Nothing is slow until then, and a program would pay it each time that it starts.
+
+### For the owner to decide
+README.md allows this, since "`add` visits each piece that it overlaps", but it could hurt a user.
+- **A domain that's one range or one block may keep a piece for every add.** So growing it as README.md's example does takes time by the square of the adds, in a deck too. Adding `Range(-i, i)` to a deck 40,000 times takes 85 s, and saves that one range in 479 KB. A table of 1,000 columns that grows by a row 20,000 times takes 43 s.
