@@ -186,3 +186,29 @@ fn flipped(take saved: List<u8>, bit: Int) -> List<u8> {
   saved[bit / 8] ^= u8(1) << (bit % 8)
   saved
 }
+
+// These grids were saved after fifty draws, by the last version that listed each row's gaps in
+// full. Beside each save are its counts, and the next hundred cells that that version dealt.
+const cube_saved: [u8] = embed "earlier/cube_100.saved"
+const cube_dealt: [u8] = embed "earlier/cube_100.txt"
+const triangle_saved: [u8] = embed "earlier/triangle_100.saved"
+const triangle_dealt: [u8] = embed "earlier/triangle_100.txt"
+const long_triangle_saved: [u8] = embed "earlier/triangle_200.saved"
+const long_triangle_dealt: [u8] = embed "earlier/triangle_200.txt"
+
+fn expect_deals_as_it_did<n>(saved: [u8], dealt: [u8]) {
+  var grid = Grid<n>.restore(saved)
+  if each(false, true) { grid = Grid<n>.restore(grid.save()) }
+  var found = "{grid.size()} {grid.remaining()}\n"
+  for _ in 0..100 { found.add("{grid.draw() else panic("the grid ran out")}\n") }
+  expect found == dealt.utf8()
+}
+
+test "a cube that an earlier version grew deals what it would have" {
+  expect_deals_as_it_did<3>(cube_saved, cube_dealt)
+}
+
+test "so does a triangle that it added a row at a time, without every third column" {
+  expect_deals_as_it_did<2>(triangle_saved, triangle_dealt)
+  expect_deals_as_it_did<2>(long_triangle_saved, long_triangle_dealt)
+}
