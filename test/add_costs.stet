@@ -1,0 +1,51 @@
+// Runs long series of adds at full size, and checks their counts, their times and their saves.
+
+import unused { Block, Grid, Range }
+
+const every_int = Range { first: Int.min_value(), last: Int.max_value() }
+
+fn check(is_true: Bool, rule: Str) {
+  if not is_true { panic("it should be true that {rule}") }
+}
+
+fn timed<E>(title: Str, limit: Duration, work: fn() fails E) fails E {
+  start = Clock.monotonic()
+  work()
+  taken = Clock.monotonic() - start
+  Console.print("{taken.ms()} ms: {title}")
+  check(taken < limit, "it takes under {limit}")
+}
+
+// Returns the first rows of a triangle, which each run from column 0 to the diagonal.
+fn triangle(rows: Int) -> List<Block<2>> {
+  List.filled_by(rows, i => Block([Range(i, i), Range(0, i)]))
+}
+
+fn every_third_column() -> List<Block<2>> {
+  List.filled_by(6_666, i => Block([every_int, Range(3 * i, 3 * i)]))
+}
+
+fn triangle_without_columns(title: Str, excluded: [Block<2>], holes: [Block<2>], left_out: Int) {
+  rows = triangle(20_000)
+  var grid = Grid<2>(1, []), saved = List<u8>()
+  timed(title, 5s, () => {
+    grid.exclude(excluded)
+    for row in rows { grid.add([row], holes) }
+    saved = grid.save()
+    grid = Grid<2>.restore(saved)
+  })
+
+  Console.print("  {saved.size} bytes saved")
+  check(saved.size < 2_000_000, "the columns aren't saved once for each row")
+  check(grid.size() == 133_333_335, "the count is exact")
+  check(grid.status([19_999, 19_998]) == :available, "the last column isn't left out")
+  check(grid.status([19_999, 19_995]) == :outside, "the one that's three before it is")
+  check(grid.status([5, 6]) == :outside, "a row ends at the diagonal")
+  check(grid.add(rows.last_items(1)) == left_out, "only holes are filled")
+}
+
+fn main() {
+  columns = every_third_column()
+  triangle_without_columns("20,000 rows, after excluding 6,666 columns", columns, [], 0)
+  triangle_without_columns("20,000 rows, with 6,666 columns as holes", [], columns, 6_666)
+}
