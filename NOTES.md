@@ -11,7 +11,7 @@ None.
 5. Adding a range gives me only its new values, and doesn't bring back any that were dealt.
 6. A restored deck or grid is the one that I saved, whichever version saved it.
 7. Memory depends on what I've dealt and described, and not on how many values the domain has or an exclusion covers.
-8. Leaving out or excluding values of each axis costs me memory by how many I name, and not by their product.
+8. Leaving out or excluding values of each axis costs me memory by how many I name, and not by their product, or by their number times the rows that I add.
 9. Once I've excluded a value, it's never available again, whatever I do next with that deck or its later saves.
 10. Excluding changes no other value, and never brings back a dealt one.
 11. When a round starts, nothing is dealt, and every available value is equally likely to come first.
@@ -31,7 +31,7 @@ None.
 - A dealt value that's excluded stays dealt, and counts in the size and toward a grid's limit, until it's put back or a round starts. Then it leaves the domain.
 - Each exclusion lists all the dealt values that it covers, in ascending order, even those that an earlier one listed.
 - Repeating an exclusion, or a part of one of its ranges or blocks, changes neither the save nor what's dealt next. A grid does store a block that only several earlier ones cover between them.
-- A deck or grid that has never excluded is saved as it was before there were exclusions. Earlier versions refuse the save of one that has.
+- A deck or grid that has never excluded is saved as it was before there were exclusions. Earlier versions refuse the save of one that has. They also refuse that of a grid whose pieces each leave out over 32 stretches of an axis, if those are nearly the same and so are saved once.
 - Starting a round never fails. It takes back every dealt value, and returns how many. That counts the excluded ones, which leave the domain, so the size falls by their number.
 - A new round keeps the added ranges, the holes and the exclusions. Its generator carries on, so its order doesn't depend on the last round's, and with nothing dealt it changes nothing.
 - Starting a round takes time by what was dealt, and not by the size of the domain. Earlier rounds take no room in memory or in the save.

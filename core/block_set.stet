@@ -51,6 +51,10 @@ pub fn BlockSet.has<n>(self, cell: [Int; n]) -> Bool {
   @finder.any_contains(Block.of_cell(cell))
 }
 
+pub fn BlockSet.overlaps_more_than<n>(self, count: Size, block: Block<n>) -> Bool {
+  @finder.overlaps_more_than(count, block)
+}
+
 // Returns the blocks that overlap any of these, oldest first.
 pub fn BlockSet.near<n>(self, others: [Block<n>]) -> List<Block<n>> {
   claim every cell: [Int; n] {

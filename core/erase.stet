@@ -43,8 +43,8 @@ fn erase_in<n>(patch: Patch<n>, unwanted: BlockSet<n>) -> List<Lattice<n>> {
 
   var kept = List<Lattice<n>>()
   blocks = patch.outline.clip(unwanted.near([patch.outline.block]))
-  outline = without_holes(patch.outline, blocks) else return kept
-  others = BlockSet.of(outline.clip(blocks))
+  (outline, holes) = without_holes(patch.outline, blocks) else return kept
+  others = BlockSet.of(outline.clip(holes))
   for at, piece in patch.pieces {
     invariant every cell: [Int; n] {
       times_in(kept, cell)

@@ -87,6 +87,7 @@ pub fn Finder.overlapping_any<n>(self, blocks: [Block<n>]) -> List<Size> {
     }
   }
 
+  if blocks is [only] { return @overlapping(only).sorted() }
   var ids = Set<Size>()
   for at, block in blocks {
     invariant every id: Size {
@@ -99,6 +100,24 @@ pub fn Finder.overlapping_any<n>(self, blocks: [Block<n>]) -> List<Size> {
   }
 
   ids.keys().sorted()
+}
+
+// Whether over `count` of the blocks share a cell with this one. It looks at no more than it has
+// to.
+pub fn Finder.overlaps_more_than<n>(self, count: Size, block: Block<n>) -> Bool {
+  var left = count
+  @trees.any(tree => tree.uses_up(edit left, block))
+}
+
+fn Tree.uses_up<n>(self, edit left: Size, block: Block<n>) -> Bool {
+  if not @bounds.overlaps(block) { return false }
+  match @node {
+    :leaf(entries) => {
+      left = Size.of(left - entries.count(entry => entry.block.overlaps(block))) else return true
+      false
+    }
+    :branch(halves) => halves.any(half => half.uses_up(edit left, block))
+  }
 }
 
 // Whether one of the blocks has all of this one.

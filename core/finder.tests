@@ -18,6 +18,9 @@ test "a finder agrees with a scan of every block" (seed: Int) {
     query = random_block(edit rng)
     ids = List.filled_by(blocks.size, id => Size(id))
     expect finder.overlapping(query).sorted() == ids.filter(id => blocks[id].overlaps(query))
+    for count in 0..5 {
+      expect finder.overlaps_more_than(count, query) == (finder.overlapping(query).size > count)
+    }
   }
 }
 

@@ -54,7 +54,7 @@ fn Gaps.push(edit self, range: Range) {
 }
 
 pub fn Gaps.ranges(self) -> List<Range> {
-  claim @is_listed_as(result)
+  claim @is_listed_as(result) and are_separate(result)
 
   @gaps.map(gap => gap.values)
 }
@@ -75,6 +75,30 @@ pub fn Gaps.from_ranges(ranges: [Range]) -> Gaps? {
     }
 
     if listed.gaps.last() is some(top) and range.first <= i128(top.values.last) + 1 { return none }
+    listed.push(range)
+  }
+
+  listed
+}
+
+// The same, for ranges that are known to be so. It takes no more memory than they need.
+pub fn Gaps.of_separate(ranges: [Range]) -> Gaps {
+  proved require are_separate(ranges)
+  claim result.is_listed_as(ranges)
+  claim every original: Gaps {
+    if original.is_listed_as(ranges) { result == original }
+  }
+
+  var listed = Gaps.empty()
+  listed.gaps.reserve(ranges.size)
+  for at, range in ranges {
+    invariant listed.is_listed_as(ranges[..at])
+    invariant every original: Gaps {
+      if original.is_listed_as(ranges) {
+        every i in 0..at { listed.gaps[i] == original.gaps[i] }
+      }
+    }
+
     listed.push(range)
   }
 
@@ -109,6 +133,21 @@ fn Gaps.gap_at(self, value: Int) -> Range? {
   if gap.values.has(value) { gap.values } else { none }
 }
 
+// Returns the first gap that doesn't end below the value.
+pub fn Gaps.next_gap(self, value: Int) -> Range? {
+  claim is_next_gap(@list(), value, result)
+
+  @gaps.get(@count_below(value))?.values
+}
+
+// Returns the position of that gap, or the number of gaps if there is none.
+pub fn Gaps.next_position(self, value: Int) -> Size {
+  claim result <= @list().size
+  claim every i, gap in @list() { (i < result) == (gap.last < value) }
+
+  @count_below(value)
+}
+
 // Counts the gaps that end below the value.
 fn Gaps.count_below(self, value: Int) -> Size {
   claim result <= @gaps.size
@@ -121,30 +160,8 @@ fn total_before(gaps: [Gap], at: Int) -> Count {
   if 0 < at <= gaps.size { gaps[at - 1].total } else { 0 }
 }
 
-// Returns the range from its first kept value to its last, or none if it has no kept value.
-pub fn Gaps.trim(self, range: Range) -> Range? {
-  claim if result is some(kept) {
-    range.first <= kept.first
-      and kept.last <= range.last
-      and not @has(kept.first)
-      and not @has(kept.last)
-  }
-
-  claim every value: Int {
-    if range.has(value) and not @has(value) { result is some(kept) and kept.has(value) }
-  }
-
-  Range { first, last } = range
-  low = @gap_at(first)
-  if low is some(gap) and gap.last >= last { return none }
-  Range {
-    first: if low is some(gap) { gap.last + 1 } else { first },
-    last: if @gap_at(last) is some(gap) { gap.first - 1 } else { last },
-  }
-}
-
 // Returns the whole of each gap that reaches into the range.
-pub fn Gaps.reaching(self, range: Range) -> List<Range> {
+fn Gaps.reaching(self, range: Range) -> List<Range> {
   claim every value: Int {
     if range.has(value) { covers(result, value) == @has(value) }
   }
@@ -215,51 +232,6 @@ pub fn Gaps.kept(self, range: Range) -> List<Range> {
   runs
 }
 
-// Returns a value of the range that both keep, if there is one.
-pub fn Gaps.shared_value(self, other: Gaps, range: Range) -> Int? {
-  claim if result is some(value) {
-    range.has(value) and not @has(value) and not other.has(value)
-  }
-
-  claim if result is none {
-    every value: Int {
-      if range.has(value) { @has(value) or other.has(value) }
-    }
-  }
-
-  var next = range.first
-  loop {
-    invariant range.has(next)
-    invariant every value: Int {
-      if range.first <= value < next { @has(value) or other.has(value) }
-    }
-
-    decreases range.last - next
-
-    gap = @gap_at(next) else other.gap_at(next) else return next
-    if gap.last >= range.last { return none }
-    next = gap.last + 1
-  }
-}
-
-// Whether these gaps have every value of the range that the others have.
-pub fn Gaps.hides(self, other: Gaps, range: Range) -> Bool {
-  claim every value: Int {
-    if result and range.has(value) and other.has(value) { @has(value) }
-  }
-
-  if self == other { return true }
-  start = other.count_below(range.first)
-  for at in start..other.gaps.size {
-    hidden = other.gaps[at].values
-    if hidden.first > range.last { break }
-    gap = @gap_at(max(hidden.first, range.first)) else return false
-    if gap.last < min(hidden.last, range.last) { return false }
-  }
-
-  true
-}
-
 // Returns what a kept value becomes if the gaps are closed up, by moving down what's above them.
 pub fn Gaps.squeeze(self, value: Int) -> Int {
   claim never panics
@@ -275,6 +247,25 @@ pub fn Gaps.stretch(self, squeezed: Int) -> Int {
 
   below = @gaps.partition_point(gap => gap.values.last - gap.total < squeezed)
   Int(squeezed + total_before(@gaps, below))
+}
+
+pub spec fn Gaps.list(self) -> [Range] { @gaps.map(gap => gap.values) }
+
+// Whether they're in order, with a value between any two.
+pub spec fn are_separate(ranges: [Range]) -> Bool {
+  every j in 0..ranges.size {
+    every i in 0..j { ranges[i].last + 1 < ranges[j].first }
+  }
+}
+
+pub spec fn is_next_gap(ranges: [Range], value: Int, found: Range?) -> Bool {
+  if found is some(next) {
+    ranges.has(next)
+      and next.last >= value
+      and every range in ranges { range.last < value or range.first >= next.first }
+  } else {
+    every range in ranges { range.last < value }
+  }
 }
 
 pub spec fn Gaps.is_listed_as(self, ranges: [Range]) -> Bool {

@@ -18,7 +18,6 @@ test "gaps keep the values that are in no hole" (
   gaps = Gaps(ranges(world, holes))
   range = ranges(world, [corners])[0]
   kept = listed(world, corners, holes)
-  expect gaps.trim(range)?.first == kept.first() and gaps.trim(range)?.last == kept.last()
   for [value] in world.cells() {
     expect gaps.has(value) == world.is_in_any(holes, [value])
     expect gaps.kept(range).any(run => run.has(value)) == kept.has(value)
@@ -29,28 +28,6 @@ test "gaps keep the values that are in no hole" (
     expect gaps.squeeze(value) == gaps.squeeze(kept[0]) + at
     expect gaps.stretch(gaps.squeeze(value)) == value
   }
-}
-
-test "two sets of gaps share a value just when both keep one" (
-  world: World<1>,
-  a: Corners<1>,
-  b: List<Corners<1>>,
-  corners: Corners<1>,
-) {
-  range = ranges(world, [corners])[0]
-  expect Gaps(ranges(world, [a])).shared_value(Gaps(ranges(world, b)), range)
-    == listed(world, corners, b + [a]).first()
-}
-
-test "gaps hide others just when they keep nothing that those leave out" (
-  world: World<1>,
-  a: List<Corners<1>>,
-  b: List<Corners<1>>,
-  corners: Corners<1>,
-) {
-  range = ranges(world, [corners])[0]
-  expect Gaps(ranges(world, a)).hides(Gaps(ranges(world, b)), range)
-    == (listed(world, corners, a) == listed(world, corners, a + b))
 }
 
 test "gaps can leave out all of the Ints but the ends" {

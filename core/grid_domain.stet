@@ -4,6 +4,7 @@ import ./block { Block, covers }
 import ./block_set { BlockSet }
 import ./layout { Layout, TooLarge }
 import ./packing { SavedPiece, is_packed }
+import ./screen { Screen }
 import ./sections
 
 pub type GridDomain<n> {
@@ -11,9 +12,12 @@ pub type GridDomain<n> {
   pub readonly excluded: BlockSet<n>,
   // The excluded cells that were dealt at the time, and still are.
   pub readonly held: Set<[Int; n]>,
+  // What an add made of all the exclusions, kept for the next one.
+  screen: Screen<n>? = none,
 }
   claim every cell: [Int; n] { not (@layout.has(cell) and covers(@excluded.blocks, cell)) }
   claim every cell in @held { covers(@excluded.blocks, cell) }
+  claim if @screen is some(screen) { screen.stops_just(@excluded.blocks) }
 
 pub fn GridDomain.new<n>() -> GridDomain<n> {
   GridDomain { layout: Layout<n>.new(), excluded: BlockSet<n>.new(), held: Set() }
@@ -37,7 +41,22 @@ pub fn GridDomain.add<n>(edit self, blocks: [Block<n>], holes: [Block<n>]) fails
     }
   }
 
-  @layout.add(blocks, holes, @excluded.near(blocks), reserved: @held.size)
+  if @whole_screen(blocks) is some(screen) {
+    @layout.add(blocks, holes, screen, reserved: @held.size)
+    @screen = screen
+  } else {
+    @layout.add(blocks, holes, Screen.of_blocks(@excluded.near(blocks)), reserved: @held.size)
+  }
+}
+
+// Returns a screen of all the exclusions, if a block meets so many that making one takes little
+// longer than gathering those. Whether one is kept mustn't decide it, since a save doesn't have it.
+fn GridDomain.whole_screen<n>(self, blocks: [Block<n>]) -> Screen<n>? {
+  claim if result is some(screen) { screen.stops_just(@excluded.blocks) }
+
+  many = 32 + @excluded.blocks.size / 32
+  if not blocks.any(block => @excluded.overlaps_more_than(many, block)) { return none }
+  @screen else Screen.of_slices(@excluded.blocks, many)
 }
 
 // Excludes the blocks. If that takes any cell's index, the rest are numbered afresh, and it returns
@@ -57,6 +76,7 @@ pub fn GridDomain.exclude<n>(edit self, blocks: [Block<n>]) -> Layout<n>? {
   }
 
   fresh = BlockSet.of(@excluded.add(blocks))
+  if not fresh.blocks.is_empty() { @screen = none }
   if not @layout.meets(fresh) { return none }
   rest = @layout.without(fresh)
   replace(edit @layout, rest)

@@ -4,21 +4,23 @@
 
 import ./block { Block, covers }
 import ./carve
+import ./gap_tree { GapTree }
 import ./gaps { Gaps }
 import ./numbering
 import ./range { Range }
 import ./shuffle { Count }
 
 // The gaps of each axis. They may be long, so copies share them.
-pub data Sieve<n> { axes: Frozen<[Frozen<Gaps>; n]> }
+pub data Sieve<n> { axes: Frozen<[Frozen<GapTree>; n]> }
 
 pub fn Sieve.open<n>() -> Sieve<n> {
   claim result.is_open()
 
-  Sieve { axes: Frozen.of([Frozen.of(Gaps.empty()); n]) }
+  Sieve { axes: Frozen.of([Frozen.of(GapTree.empty()); n]) }
 }
 
-// Drops the gaps that none of the blocks reach.
+// Drops the gaps that none of the blocks reach, unless a long list would be left. Long lists share
+// their memory, so trimming one would only take time.
 pub fn Sieve.touching<n>(self, blocks: [Block<n>]) -> Sieve<n> {
   claim every cell: [Int; n] {
     if covers(blocks, cell) { result.passes(cell) == @passes(cell) }
@@ -26,7 +28,7 @@ pub fn Sieve.touching<n>(self, blocks: [Block<n>]) -> Sieve<n> {
 
   var axes = copy @axes.value
   for axis, gaps in @axes {
-    if gaps.is_empty() { continue }
+    if gaps.is_empty() or blocks.any(block => gaps.is_long_in(block.sides[axis])) { continue }
     touching = gaps.touching(blocks.map(block => block.sides[axis]))
 
     // Gaps that haven't changed stay shared.
@@ -68,6 +70,13 @@ pub fn Lattice.of<n>(block: Block<n>, take sieve: Sieve<n>) -> Lattice<n>? {
   }
 
   Lattice { block: try sieve.trim(block), sieve }
+}
+
+pub fn Lattice.everywhere<n>() -> Lattice<n> {
+  claim every cell: [Int; n] { result.has(cell) }
+
+  every_int = Range { first: Int.min_value(), last: Int.max_value() }
+  Lattice { block: Block([every_int; n]), sieve: Sieve<n>.open() }
 }
 
 // Swaps the sieve for an equal one, whose gaps are held elsewhere too.
@@ -136,7 +145,7 @@ pub fn Lattice.without<n>(self, axis: Size, ranges: [Range]) -> Lattice<n>? {
 
   if ranges.is_empty() { return self }
   var axes = copy @sieve.axes.value
-  axes[axis] = Frozen.of(Gaps(axes[axis].reaching(@block.sides[axis]) + (copy ranges)))
+  axes[axis] = Frozen.of(GapTree(axes[axis].reaching(@block.sides[axis]) + (copy ranges)))
   Lattice.of(@block, Sieve { axes: Frozen.of(axes) })
 }
 
@@ -340,6 +349,10 @@ spec fn Sieve.keeps_ends<n>(self, block: Block<n>) -> Bool {
 
 pub spec fn Lattice.has_value<n>(self, axis: Int, value: Int) -> Bool {
   0 <= axis < n and @block.sides[axis].has(value) and not @sieve.axes[axis].has(value)
+}
+
+pub spec fn Lattice.gaps<n>(self, axis: Int) -> [Range] {
+  if 0 <= axis < n { @sieve.axes[axis].list() } else { [] }
 }
 
 pub spec fn Lattice.encloses<n>(self, other: Lattice<n>) -> Bool {

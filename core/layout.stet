@@ -10,6 +10,7 @@ import ./finder { Entry, Finder }
 import ./lattice { Lattice, any_has, times_in }
 import ./overlap { are_apart, has_overlap }
 import ./packing { SavedPiece, is_packed, pack, unpack }
+import ./screen { Screen }
 import ./shelf { Shelf }
 import ./shuffle { Count }
 import ./sift { sift }
@@ -77,13 +78,13 @@ pub fn Layout.cell_at<n>(self, index: Count) -> [Int; n] {
   piece.cells.cell_at(index - piece.start)
 }
 
-// Gives the next indexes to the cells that are in `blocks`, aren't in `holes` or `excluded`, and
+// Gives the next indexes to the cells that are in `blocks`, aren't in `holes`, pass the screen and
 // have none yet. `reserved` counts other cells, which share the limit.
 pub fn Layout.add<n>(
   edit self,
   blocks: [Block<n>],
   holes: [Block<n>],
-  excluded: [Block<n>] = [],
+  screen: Screen<n> = Screen<n>.of_blocks([]),
   reserved: Size = 0,
 ) fails TooLarge {
   require n > 0
@@ -93,17 +94,18 @@ pub fn Layout.add<n>(
     every cell: [Int; n] {
       @has(cell)
         == ((old self).has(cell)
-          or (covers(blocks, cell) and not covers(holes, cell) and not covers(excluded, cell)))
+          or (covers(blocks, cell) and not covers(holes, cell) and screen.passes(cell)))
     }
   }
 
+  Screen { room, blocks: excluded } = screen
   former = if @oldest_part(blocks, excluded) is some(part) {
     former_slices(part, excluded)
   } else {
     []
   }
 
-  fresh = sift(blocks, (copy holes) + (copy excluded), @lattices_overlapping(blocks), former)
+  fresh = sift(blocks, (copy holes) + (copy excluded), @lattices_overlapping(blocks), former, room)
   @append(fresh, reserved)
 }
 

@@ -1,10 +1,12 @@
 // The form in which a grid's pieces are saved. It lists an axis's gaps once, however many pieces
-// have them.
+// have them, and a long list refers to the runs that it has in common with earlier ones.
 
 import ./block { Block }
-import ./gaps { Gaps }
+import ./gap_tree { GapTree }
 import ./lattice { Lattice, Sieve }
 import ./range { Range }
+import ./shelf { Shelf }
+import ./splices { Place, Splice, are_places, spell, splice, unsplice }
 
 // Without `gaps`, a piece has those of the one before it, and the first piece has none. So a list
 // of blocks, which is what the first version saved, reads as pieces with no gaps. A new `version`
@@ -12,7 +14,7 @@ import ./range { Range }
 pub data SavedPiece<n> { sides: [Range; n], gaps: [SavedGaps; n]? = none }
 
 // `as_in` has the position of an earlier piece with the same gaps on this axis.
-pub type SavedGaps = listed(List<Range>) | as_in(Size) | divider
+pub type SavedGaps = listed(List<Range>) | as_in(Size) | divider | spliced(List<Splice>)
 
 // Comes between the sections of a grid that has exclusions. Versions that don't know those refuse
 // it, so they can't deal what's excluded.
@@ -24,11 +26,11 @@ pub fn pack<n>(lattices: [Lattice<n>]) -> List<SavedPiece<n>> {
   claim is_packed(lattices, result)
 
   var saved = List<SavedPiece<n>>(), previous = Sieve<n>.open()
-  var first_uses = Map<(Size, Frozen<Gaps>), Size>()
+  var first_uses = Map<(Size, u64), Size>(), places = [Map<Range, Place>(); n]
   for at, lattice in lattices {
     invariant saved.size == at and every i in 0..at { is_packed_at(lattices, i, saved[i]) }
     invariant if at == 0 { previous.is_open() } else { previous == lattices[at - 1].sieve }
-    invariant are_uses(first_uses, lattices, at)
+    invariant every axis, seen in places { are_places(seen, axis, lattices[..at]) }
 
     if lattice.sieve == previous {
       saved.push(SavedPiece { sides: lattice.block.sides })
@@ -41,8 +43,14 @@ pub fn pack<n>(lattices: [Lattice<n>]) -> List<SavedPiece<n>> {
         is_packed_axis(lattice.sieve, done, lattices[..at], gaps[done])
       }
 
-      first_use = first_uses.get_or_insert((axis, own), at)
-      gaps[axis] = if first_use < at { :as_in(first_use) } else { :listed(own.ranges()) }
+      invariant every any_axis, seen in places { are_places(seen, any_axis, lattices[..at + 1]) }
+
+      first_use = first_uses.get_or_insert((axis, own.digest), at)
+      gaps[axis] = if first_use < at and lattices[first_use].sieve.axes[axis] == own {
+        :as_in(first_use)
+      } else {
+        pack_new_gaps(lattices[..at + 1], axis, edit places[axis])
+      }
     }
 
     saved.push(SavedPiece { sides: lattice.block.sides, gaps })
@@ -52,13 +60,30 @@ pub fn pack<n>(lattices: [Lattice<n>]) -> List<SavedPiece<n>> {
   saved
 }
 
+// Packs the gaps that the last piece has on the axis. Short lists are saved as they always were.
+fn pack_new_gaps<n>(pieces: [Lattice<n>], axis: Size, edit places: Map<Range, Place>) -> SavedGaps {
+  require axis < n, pieces.size > 0
+  proved require are_places(places, axis, pieces)
+  claim are_places(places, axis, pieces)
+  claim is_packed_axis(pieces[pieces.size - 1].sieve, axis, pieces[..pieces.size - 1], result)
+
+  gaps = pieces[pieces.size - 1].sieve.axes[axis]
+  if gaps.is_long() {
+    splices = splice(pieces, axis, edit places)
+    if 2 * splices.size < gaps.size { return :spliced(splices) }
+  }
+
+  :listed(gaps.ranges())
+}
+
 // Undoes `pack`. Returns none for a piece that it couldn't have written.
 pub fn unpack<n>(saved: [SavedPiece<n>]) -> List<Lattice<n>>? {
   claim every original: List<Lattice<n>> {
     if is_packed(original, saved) { result == original }
   }
 
-  var lattices = List<Lattice<n>>(), sieve = Sieve<n>.open()
+  // Each list is shared as soon as it's read, since together they may not fit in memory.
+  var lattices = List<Lattice<n>>(), sieve = Sieve<n>.open(), shelf = Shelf()
   for at, piece in saved {
     invariant lattices.size == at
     invariant if at == 0 { sieve.is_open() } else { sieve == lattices[at - 1].sieve }
@@ -68,7 +93,7 @@ pub fn unpack<n>(saved: [SavedPiece<n>]) -> List<Lattice<n>>? {
       }
     }
 
-    if piece.gaps is some(gaps) { sieve = try unpack_sieve(gaps, lattices) }
+    if piece.gaps is some(gaps) { sieve = try unpack_sieve(gaps, lattices, edit shelf) }
     lattice = try Lattice.of(Block { sides: piece.sides }, sieve)
     if lattice.block.sides != piece.sides { return none }
     lattices.push(lattice)
@@ -77,7 +102,7 @@ pub fn unpack<n>(saved: [SavedPiece<n>]) -> List<Lattice<n>>? {
   lattices
 }
 
-fn unpack_sieve<n>(saved: [SavedGaps; n], earlier: [Lattice<n>]) -> Sieve<n>? {
+fn unpack_sieve<n>(saved: [SavedGaps; n], earlier: [Lattice<n>], edit shelf: Shelf) -> Sieve<n>? {
   claim every original: Sieve<n> {
     if are_packed_axes(original, earlier, saved) { result == original }
   }
@@ -85,13 +110,18 @@ fn unpack_sieve<n>(saved: [SavedGaps; n], earlier: [Lattice<n>]) -> Sieve<n>? {
   var axes = copy Sieve<n>.open().axes.value
   for axis, gaps in saved {
     axes[axis] = match gaps {
-      :listed(ranges) => Frozen.of(try Gaps.from_ranges(ranges))
+      :listed(ranges) => try shelved(ranges, edit shelf)
+      :spliced(splices) => try shelved(try unsplice(splices, axis, earlier), edit shelf)
       :as_in(at) => (try earlier.get(at)).sieve.axes[axis]
       :divider => return none
     }
   }
 
   Sieve { axes: Frozen.of(axes) }
+}
+
+fn shelved(ranges: [Range], edit shelf: Shelf) -> Frozen<GapTree>? {
+  shelf.share_gaps(Frozen.of(try GapTree.from_ranges(ranges)))
 }
 
 pub spec fn is_packed<n>(lattices: [Lattice<n>], saved: [SavedPiece<n>]) -> Bool {
@@ -118,19 +148,9 @@ spec fn is_packed_axis<n>(
   saved: SavedGaps,
 ) -> Bool {
   0 <= axis < n and match saved {
-    :listed(ranges) => sieve.axes[axis].is_listed_as(ranges)
+    :listed(ranges) => sieve.axes[axis].list() == ranges
+    :spliced(splices) => spell(splices, axis, earlier, sieve.axes[axis].list())
     :as_in(at) => at < earlier.size and earlier[at].sieve.axes[axis] == sieve.axes[axis]
     :divider => false
-  }
-}
-
-// Each entry names one of the first few lattices that has those gaps on that axis.
-spec fn are_uses<n>(
-  found: Map<(Size, Frozen<Gaps>), Size>,
-  lattices: [Lattice<n>],
-  count: Int,
-) -> Bool {
-  every key, at in found {
-    at < count and at < lattices.size and key.0 < n and lattices[at].sieve.axes[key.0] == key.1
   }
 }

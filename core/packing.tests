@@ -36,3 +36,31 @@ test "a piece that couldn't have been written is refused" {
 
   expect unpack([piece]) is none
 }
+
+fn every_other(first: Int, count: Int) -> List<Range> {
+  List.filled_by(count, i => Range(first + 2 * i, first + 2 * i))
+}
+
+test "a long list refers to the runs that it has in common with earlier ones" {
+  saved = [
+    line(0, 99, :listed(every_other(1, 40))),
+    line(100, 199, :spliced([:gap(Range(-5, -4)), :run(0, 3, 37), :gap(Range(150, 150))])),
+  ]
+
+  lattices = unpack(saved) else panic("it's sound")
+  expect lattices[1].sieve.axes[0].ranges()
+    == [Range(-5, -4)] + every_other(7, 37) + [Range(150, 150)]
+  expect pack(lattices) == saved
+}
+
+test "runs that couldn't have been written are refused" {
+  splices = each<List<Splice>>(
+    [:run(1, 0, 1)],                     // It refers to itself.
+    [:run(0, 30, 11)],                   // It goes past the end of the list.
+    [:run(0, 0, 40), :run(0, 0, 40)],    // They're out of order.
+    [:run(0, 0, 1), :gap(Range(2, 2))],  // They touch.
+  )
+
+  expect unpack([line(0, 99, :listed(every_other(1, 40))), line(100, 199, :spliced(splices))])
+    is none
+}

@@ -1,12 +1,14 @@
-// Keeps one copy of each list of gaps, so that naming the same slices in many calls costs memory
-// only once. Comparing a copy with itself is also quick, however long it is.
+// Keeps one copy of each tree of gaps and of each of its subtrees, so that naming the same slices
+// in many calls costs memory only once, even if each call reaches different ones. Comparing a copy
+// with itself is also quick, however long it is.
 
-import ./gaps { Gaps }
+import ./gap_tree { GapTree }
 import ./lattice { Lattice, Sieve }
 
-pub type Shelf { known: Set<Frozen<Gaps>> }
+// The trees are listed by their digests. Of two that have the same one, the later is kept.
+pub type Shelf { known: Map<u64, Frozen<GapTree>> }
 
-pub fn Shelf.new() -> Shelf { Shelf { known: Set() } }
+pub fn Shelf.new() -> Shelf { Shelf { known: Map() } }
 
 // Returns the same lattices, made of the shelf's copies.
 pub fn Shelf.share<n>(edit self, lattices: [Lattice<n>]) -> List<Lattice<n>> {
@@ -28,13 +30,21 @@ fn Shelf.share_sieve<n>(edit self, sieve: Sieve<n>) -> Sieve<n> {
   claim result == sieve
 
   var axes = copy sieve.axes.value
-  for axis, gaps in sieve.axes {
-    if @known.position(gaps) is some(at) {
-      axes[axis] = @known.key_at(at)
-    } else {
-      @known.add(gaps)
-    }
+  for axis, gaps in sieve.axes { axes[axis] = @share_gaps(gaps) }
+  Sieve { axes: Frozen.of(axes) }
+}
+
+pub fn Shelf.share_gaps(edit self, gaps: Frozen<GapTree>) -> Frozen<GapTree> {
+  claim result == gaps
+  decreases gaps.size
+
+  if @known.get(gaps.digest) is some(known) and known == gaps { return known }
+  shared = if gaps.halves() is some((low, high)) {
+    Frozen.of(gaps.with_copies_of_halves(@share_gaps(low), @share_gaps(high)))
+  } else {
+    gaps
   }
 
-  Sieve { axes: Frozen.of(axes) }
+  @known[gaps.digest] = shared
+  shared
 }

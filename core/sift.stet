@@ -7,35 +7,47 @@
 import ./block { Block, bounds_of, covers }
 import ./carve
 import ./cut { choose_cut }
-import ./lattice { Lattice, Sieve, any_has, times_in }
+import ./lattice { Lattice, any_has, times_in }
 import ./patch { Patch, any_holds, patches_of }
-import ./slices { FormerSlice, broken_slices, cut_at_ends, without_slices }
+import ./slices { FormerSlice, broken_slices, cut_at_ends, without_holes, without_slices }
 
 // Returns lattices that don't overlap, and that together have just the cells that are in any of
-// `wanted`, in none of `holes` and in none of `taken`. Those should be in the order they were made.
-// `former` points out some of the holes, and only changes how the cells are divided up.
+// `wanted`, in `room`, in none of `holes` and in none of `taken`. Those should be in the order they
+// were made. `former` points out some of the holes, and only changes how the cells are divided up.
 pub fn sift<n>(
   wanted: [Block<n>],
   holes: [Block<n>],
   taken: [Lattice<n>],
   former: [FormerSlice<n>] = [],
+  room: Lattice<n> = Lattice<n>.everywhere(),
 ) -> List<Lattice<n>> {
   require n > 0
   claim every cell: [Int; n] {
-    times_in(result, cell)
-      == Int(covers(wanted, cell) and not covers(holes, cell) and not any_has(taken, cell))
+    times_in(result, cell) == Int(
+      room.has(cell)
+        and covers(wanted, cell)
+        and not covers(holes, cell)
+        and not any_has(taken, cell)
+    )
   }
 
   var found = List<Lattice<n>>()
-  bounds = bounds_of(wanted) else return found
-  whole = Lattice.of(bounds, Sieve<n>.open()) else return found
-  var jobs =
-    Job { region: whole, wanted, holes, taken: patches_of(taken), former }.share_out([whole])
+  whole = room.within(bounds_of(wanted) else return found) else return found
+
+  // There may be thousands of slices, so they become gaps before anything else goes through them.
+  (region, others) = without_holes(whole, holes) else return found
+  outgrown = former.filter(slice => whole.block.sliced_axis(slice.block) is none)
+  first = Job { region, wanted, holes: others, taken: patches_of(taken), former: outgrown }
+  var jobs = first.share_out([region])
   while jobs.pop() is some(job) {
     invariant every waiting in jobs { waiting.is_trimmed() }
     invariant every cell: [Int; n] {
-      times_in(found, cell) + times_due(jobs, cell)
-        == Int(covers(wanted, cell) and not covers(holes, cell) and not any_has(taken, cell))
+      times_in(found, cell) + times_due(jobs, cell) == Int(
+        room.has(cell)
+          and covers(wanted, cell)
+          and not covers(holes, cell)
+          and not any_has(taken, cell)
+      )
     }
 
     jobs.append(job.advance(edit found))

@@ -14,37 +14,50 @@ pub fn without_slices<n>(region: Lattice<n>, holes: [Block<n>], taken: [Patch<n>
     is_narrowed(region, result, cell, covers(holes, cell) or any_holds(taken, cell))
   }
 
-  rest = try without_holes(region, holes)
+  (rest, _) = try without_holes(region, holes)
 
   // Leaving out one piece can make a slice of the one that was added after it, or before it.
   pieces = likely_slices(rest, taken)
   without_pieces(try without_pieces(rest, pieces), pieces.reversed())
 }
 
-// The same, for holes alone.
-pub fn without_holes<n>(region: Lattice<n>, holes: [Block<n>]) -> Lattice<n>? {
-  claim every cell: [Int; n] { is_narrowed(region, result, cell, covers(holes, cell)) }
+// The same, for holes alone. It also returns the other holes that reach the region.
+pub fn without_holes<n>(region: Lattice<n>, holes: [Block<n>]) -> (Lattice<n>, List<Block<n>>)? {
+  claim every cell: [Int; n] {
+    (region.has(cell) and not covers(holes, cell))
+      == (result is some((rest, others)) and rest.has(cell) and not covers(others, cell))
+  }
 
-  var slices = [List<Range>(); n]
-  for hole in holes {
-    invariant every axis, ranges in slices {
-      every cell: [Int; n] {
-        if region.has(cell) and numbering.covers(ranges, cell[axis]) { covers(holes, cell) }
+  var slices = [List<Range>(); n], others = List<Block<n>>()
+  for at, hole in holes {
+    invariant every cell: [Int; n] {
+      if region.has(cell) {
+        covers(holes[..at], cell)
+          == (covers(others, cell)
+            or any axis in 0..n { numbering.covers(slices[axis], cell[axis]) })
       }
     }
 
-    axis = region.block.sliced_axis(hole) else continue
-    slices[axis].push(hole.sides[axis])
+    if not hole.overlaps(region.block) { continue }
+    if region.block.sliced_axis(hole) is some(axis) {
+      slices[axis].push(hole.sides[axis])
+    } else {
+      others.push(hole)
+    }
   }
 
   var rest = copy region
   for axis, ranges in slices {
-    invariant every cell: [Int; n] { is_narrowed(region, rest, cell, covers(holes, cell)) }
+    invariant every cell: [Int; n] {
+      rest.has(cell)
+        == (region.has(cell)
+          and every done in 0..axis { not numbering.covers(slices[done], cell[done]) })
+    }
 
     rest = try rest.without(axis, ranges)
   }
 
-  rest
+  (rest, others)
 }
 
 // Returns the earlier pieces whose bounds are those of a slice.

@@ -137,3 +137,19 @@ test "an earlier save restores with nothing excluded" {
   grid = Grid<2>.restore(saved)
   expect grid.exclude([row(3)]) == Exclusion { removed: 1, dealt: [[3, 1]] }
 }
+
+test "wide rows go around many columns, and around those that are excluded between adds" {
+  var grid = Grid<2>(1, [])
+  grid.exclude(List.filled_by(100, i => Block([every_int, Range(3 * i, 3 * i)])))
+  grid.exclude([Block.of_cell([1, 1])])
+  expect grid.add([Block([Range(0, 0), Range(0, 299)])]) == 200
+  expect grid.add([Block([Range(1, 1), Range(0, 299)])]) == 199
+
+  grid.exclude([Block([every_int, Range(2, 2)]), Block.of_cell([2, 4]), row(3)])
+  expect grid.add([Block([Range(2, 3), Range(0, 299)])]) == 198
+
+  // What an add keeps for the next one isn't saved, and makes no difference.
+  var restored = Grid<2>.restore(grid.save())
+  expect grid.add([cube<2>(0, 150)]) == restored.add([cube<2>(0, 150)])
+  expect grid.save() == restored.save()
+}

@@ -1,6 +1,6 @@
 // Generated lattices in a world that's small enough to list.
 
-import /core/gaps { Gaps }
+import /core/gap_tree { GapTree }
 import /core/lattice { Lattice, Sieve }
 import /core/range { Range }
 import ./small_blocks { Coordinate, Corners, World }
@@ -12,7 +12,7 @@ pub fn Pattern.lattice<n>(self, world: World<n>) -> Lattice<n>? {
   var axes = copy Sieve<n>.open().axes.value
   for axis, spot in world.spots {
     values = @left_out_of(axis).map(at => spot.center + at)
-    axes[axis] = Frozen.of(Gaps(values.map(value => Range { first: value, last: value })))
+    axes[axis] = Frozen.of(GapTree(values.map(value => Range { first: value, last: value })))
   }
 
   Lattice.of(world.blocks([@corners])[0], Sieve { axes: Frozen.of(axes) })
