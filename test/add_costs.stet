@@ -1,6 +1,6 @@
 // Runs long series of adds at full size, and checks their counts, their times and their saves.
 
-import unused { Block, Grid, Range }
+import unused { Block, Count, Grid, Range }
 
 const every_int = Range { first: Int.min_value(), last: Int.max_value() }
 
@@ -44,8 +44,25 @@ fn triangle_without_columns(title: Str, excluded: [Block<2>], holes: [Block<2>],
   check(grid.add(rows.last_items(1)) == left_out, "only holes are filled")
 }
 
+fn cube<n>(first: Int, last: Int) -> Block<n> { Block([Range(first, last); n]) }
+
+fn grown_cube<n>(adds: Int, size: Count) -> Grid<n> {
+  var grid = Grid(1, [cube<n>(0, 0)])
+  grid.claim([0; n])
+  timed("a cube of {n} axes, described again {adds} times", 2s, () => {
+    for i in 1..adds { grid.add([cube<n>(-i, i)]) }
+  })
+
+  check(grid.size() == size and grid.status([0; n]) == :dealt, "just the new cells are added")
+  grid
+}
+
 fn main() {
   columns = every_third_column()
   triangle_without_columns("20,000 rows, after excluding 6,666 columns", columns, [], 0)
   triangle_without_columns("20,000 rows, with 6,666 columns as holes", [], columns, 6_666)
+
+  var grown = grown_cube<3>(730, 3_105_745_579)
+  check(grown.add([cube<3>(-730, 730)]) == 12_789_602, "the next shell is new")
+  _ = grown_cube<8>(200, 642_366_916_348_420_476_801)
 }
