@@ -1,0 +1,84 @@
+// Draws series of adds of each kind that should be cheap, and compares their times with those of
+// other calls that make the same cells. A seed is printed with each, so that it can be run again.
+
+import random { Rng }
+import unused { Block, Grid, Range }
+
+const every_int = Range { first: Int.min_value(), last: Int.max_value() }
+const seeds = 8
+
+// What a busy machine may add to any time.
+const slack = 500ms
+
+fn check(is_true: Bool, rule: Str) {
+  if not is_true { panic("it should be true that {rule}") }
+}
+
+fn time_of<E>(work: fn() fails E) -> Duration fails E {
+  start = Clock.monotonic()
+  work()
+  Clock.monotonic() - start
+}
+
+fn compare(title: Str, taken: Duration, plain: Duration, factor: Int) {
+  Console.print("{taken.ms()} ms, against {plain.ms()} ms: {title}")
+  check(taken <= plain * factor + slack, "it takes about as long")
+}
+
+fn slice<n>(take block: Block<n>, axis: Int, values: Range) -> Block<n> {
+  block.sides[axis] = values
+  block
+}
+
+// Moves some of the block's faces out, in any order, and returns the cells that each one gains.
+fn grow<n>(edit rng: Rng, edit block: Block<n>) -> List<Block<n>> {
+  var faces = List<Block<n>>()
+  for _ in 0..2 * n {
+    axis = rng.below(n)
+    Range { first, last } = block.sides[axis]
+    step = 1 + rng.below(2)
+    gained = if rng.below(2) == 0 {
+      Range(first - step, first - 1)
+    } else {
+      Range(last + 1, last + step)
+    }
+
+    faces.push(slice(block, axis, gained))
+    block.sides[axis] = Range(min(first, gained.first), max(last, gained.last))
+  }
+
+  faces
+}
+
+// Describing a block again goes through its pieces a few times, however they wrap each other. Some
+// of these blocks have a few excluded slices, or cells.
+fn described_again<n>(seed: Int) {
+  var rng = random.new(seed), block = Block.of_cell([0; n]), grid = Grid(seed, [block])
+  for _ in 0..rng.below(2) * 5 {
+    at = rng.between(-200, 200)
+    grid.exclude([slice(Block([every_int; n]), rng.below(n), Range(at, at))])
+  }
+
+  for _ in 0..rng.below(2) * 3 { grid.exclude([Block.of_cell([rng.between(-200, 200); n])]) }
+
+  var by_faces = copy grid
+  plain = time_of(
+    () => for _ in 0..5_000 / n {
+      for face in grow(edit rng, edit block) { by_faces.add([face]) }
+    }
+  )
+
+  grid = copy by_faces
+  faces = grow(edit rng, edit block)
+  taken = time_of(() => grid.add([block]))
+  check(by_faces.add(faces) > 0 and grid.size() == by_faces.size(), "the same cells are new")
+  compare("a block of {n} axes that's described again, seed {seed}", taken, plain, 10)
+}
+
+fn main() {
+  for seed in 0..seeds {
+    described_again<2>(seed)
+    described_again<3>(seed)
+    described_again<8>(seed)
+  }
+}
