@@ -57,7 +57,21 @@ fn grown_cube<n>(adds: Int, size: Count) -> Grid<n> {
   grid
 }
 
+fn repeated_rows() {
+  rows = triangle(100_001)
+  var grid = Grid<2>(1, [])
+  timed("100,000 rows in one call", 2s, () => {
+    check(grid.add(rows[..100_000]) == 5_000_050_000, "they're all new")
+  })
+
+  grid.claim([7, 3])
+  timed("  the same again", 2s, () => check(grid.add(rows[..100_000]) == 0, "none is new"))
+  check(grid.remaining() == 5_000_049_999, "the dealt cell isn't brought back")
+  timed("  with one more row", 2s, () => check(grid.add(rows) == 100_001, "just that one is new"))
+}
+
 fn main() {
+  repeated_rows()
   columns = every_third_column()
   triangle_without_columns("20,000 rows, after excluding 6,666 columns", columns, [], 0)
   triangle_without_columns("20,000 rows, with 6,666 columns as holes", [], columns, 6_666)
