@@ -75,8 +75,41 @@ fn described_again<n>(seed: Int) {
   compare("a block of {n} axes that's described again, seed {seed}", taken, plain, 10)
 }
 
+// Returns layers of one axis that each reach further than the last, on some of their other sides.
+fn staircase<n>(edit rng: Rng) -> List<Block<n>> {
+  axis = rng.below(n)
+  thickness = 1 + rng.below(2)
+  var step = Block.of_cell([0; n]), speeds = [(0, 0); n], steps = List<Block<n>>()
+  for edit speed in speeds { speed = (rng.below(2), 1 + rng.below(2)) }
+  for at in 0..20_000 {
+    for other, (down, up) in speeds { step.sides[other] = Range(-at * down, at * up) }
+    steps.push(slice(step, axis, Range(at, at + thickness - 1)))
+  }
+
+  if rng.below(2) == 0 { rng.shuffle(edit steps) }
+  steps
+}
+
+// Finding that blocks have nothing new takes about as long as adding them did, whether their cells
+// are in the grid, are holes or are excluded.
+fn added_again<n>(seed: Int) {
+  var rng = random.new(seed), grid = Grid<n>(seed, []), excluding = copy grid
+  blocks = staircase<n>(edit rng)
+  plain = time_of(() => { grid.add(blocks) })
+  excluding.exclude(blocks)
+  taken = time_of(() => {
+    check(grid.add(blocks) == 0, "the grid has them")
+    check(Grid(seed, blocks, holes: blocks).size() == 0, "they're holes")
+    check(excluding.add(blocks) == 0, "they're excluded")
+  })
+
+  compare("blocks of {n} axes that have nothing new, seed {seed}", taken, plain, 30)
+}
+
 fn main() {
   for seed in 0..seeds {
+    added_again<2>(seed)
+    added_again<3>(seed)
     described_again<2>(seed)
     described_again<3>(seed)
     described_again<8>(seed)
