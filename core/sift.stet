@@ -122,6 +122,9 @@ fn Job.within<n>(self, part: Lattice<n>) -> Job<n>? {
 }
 
 // Turns the region's slices into its gaps. Returns none if nothing is left.
+//
+// Each pass may make new slices. In a staircase that's one step at a time, so a large job only gets
+// a few passes' worth of work, and what's left is carved out.
 fn Job.without_slices<n>(take self) -> Job<n>? {
   require n > 0
   proved require @is_trimmed()
@@ -131,13 +134,21 @@ fn Job.without_slices<n>(take self) -> Job<n>? {
   }
 
   var job = self
-  loop {
+  var work_left = 2_000 + (n + 1) * i128(job.block_count())
+  while work_left > 0 {
     invariant every cell: [Int; n] { job.has(cell) == (old self).has(cell) }
 
     region = try without_slices(job.region, job.holes, job.taken)
     if region == job.region { return job }
     job = try job.within(region)
+    work_left -= job.block_count()
   }
+
+  job
+}
+
+fn Job.block_count<n>(self) -> Int {
+  @wanted.size + @holes.size + @taken.sum(patch => patch.pieces.size)
 }
 
 fn Job.turn_patches_into_holes<n>(edit self) {
