@@ -2,6 +2,7 @@
 
 part proofs/block
 
+import arrays
 import ./range { Range }
 import ./shuffle { Count }
 
@@ -31,6 +32,9 @@ internal fn Block.corner<n>(self) -> [Int; n] {
   for axis, side in @sides { cell[axis] = side.first }
   cell
 }
+
+// Returns the cell that's highest on every axis.
+internal fn Block.far_corner<n>(self) -> [Int; n] { arrays.map(@sides, side => side.last) }
 
 // Returns the number of cells, or none if that's too many for a Count.
 internal fn Block.size<n>(self) -> Count? {

@@ -2,18 +2,24 @@
 
 import ./block { Block, covers }
 import ./cut { choose_cut, margin_cut }
-import ./range { Range }
+import ./lattice { Lattice, Sieve }
+import ./peel { peel }
 
 // Returns blocks that don't overlap, and that together have just the cells that are in any of
-// `wanted` and in none of `holes`.
-pub fn carve<n>(wanted: [Block<n>], holes: [Block<n>]) -> List<Block<n>> {
+// `wanted` and in none of `holes`. That only goes for the cells that pass the sieve.
+pub fn carve<n>(
+  wanted: [Block<n>],
+  holes: [Block<n>],
+  sieve: Sieve<n> = Sieve<n>.open(),
+) -> List<Block<n>> {
   claim every cell: [Int; n] {
-    times_in(result, cell) == Int(covers(wanted, cell) and not covers(holes, cell))
+    if sieve.passes(cell) {
+      times_in(result, cell) == Int(covers(wanted, cell) and not covers(holes, cell))
+    }
   }
 
-  everywhere = Block { sides: [Range { first: Int.min_value(), last: Int.max_value() }; n] }
   var pieces = List<Block<n>>()
-  carve_region(everywhere, wanted, holes, edit pieces)
+  carve_region(Lattice<n>.everywhere().block, wanted, holes, sieve, edit pieces)
   pieces
 }
 
@@ -22,11 +28,14 @@ fn carve_region<n>(
   whole: Block<n>,
   all_wanted: [Block<n>],
   all_holes: [Block<n>],
+  sieve: Sieve<n>,
   edit pieces: List<Block<n>>,
 ) {
   claim every cell: [Int; n] {
-    times_in(pieces, cell) - times_in(old pieces, cell)
-      == Int(whole.has(cell) and covers(all_wanted, cell) and not covers(all_holes, cell))
+    if sieve.passes(cell) {
+      times_in(pieces, cell) - times_in(old pieces, cell)
+        == Int(whole.has(cell) and covers(all_wanted, cell) and not covers(all_holes, cell))
+    }
   }
 
   var region = copy whole
@@ -37,13 +46,23 @@ fn carve_region<n>(
     invariant every block in wanted { block.overlaps(region) }
     invariant every hole in holes { hole.overlaps(region) }
     invariant every cell: [Int; n] {
-      times_in(pieces, cell)
-          - times_in(old pieces, cell)
-          + Int(region.has(cell) and covers(wanted, cell) and not covers(holes, cell))
-        == Int(whole.has(cell) and covers(all_wanted, cell) and not covers(all_holes, cell))
+      if sieve.passes(cell) {
+        times_in(pieces, cell)
+            - times_in(old pieces, cell)
+            + Int(region.has(cell) and covers(wanted, cell) and not covers(holes, cell))
+          == Int(whole.has(cell) and covers(all_wanted, cell) and not covers(all_holes, cell))
+      }
     }
 
     if wanted.is_empty() or holes.any(hole => hole.contains(region)) { return }
+    core = peel(region, holes, sieve) else return
+    if core != region {
+      region = core
+      wanted.retain(block => block.overlaps(region))
+      holes.retain(hole => hole.overlaps(region))
+      continue
+    }
+
     found = if wanted.any(block => block.contains(region)) {
       wanted = [region]  // The other blocks' edges no longer matter here.
       choose_cut(region, holes)
@@ -59,7 +78,7 @@ fn carve_region<n>(
     // A clean cut may take off just one block, so the heavier side is left to the loop.
     // allow(may-not-terminate): the lighter side has at most half of the blocks, or three quarters
     // of an axis's edges, so the depth is at most about n times the logarithm of their number.
-    carve_region(lighter, wanted, holes, edit pieces)
+    carve_region(lighter, wanted, holes, sieve, edit pieces)
     region = heavier
     wanted.retain(block => block.overlaps(region))
     holes.retain(hole => hole.overlaps(region))

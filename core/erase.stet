@@ -65,7 +65,7 @@ fn carve_out<n>(lattice: Lattice<n>, unwanted: BlockSet<n>, edit kept: List<Latt
 
   holes = lattice.clip(unwanted.near([lattice.block]))
   if holes.is_empty() { return kept.push(lattice) }
-  blocks = carve.carve([lattice.block], holes)
+  blocks = carve.carve([lattice.block], holes, lattice.sieve)
   for at, block in blocks {
     invariant every cell: [Int; n] {
       times_in(kept, cell) - times_in(old kept, cell)

@@ -48,7 +48,10 @@ fn Sieve.trim<n>(self, block: Block<n>) -> Block<n>? {
   claim if @keeps_ends(block) { result == block }
 
   var trimmed = copy block
-  for axis, side in block.sides { trimmed.sides[axis] = try @axes[axis].trim(side) }
+  for axis, side in block.sides {
+    if not @axes[axis].is_empty() { trimmed.sides[axis] = try @axes[axis].trim(side) }
+  }
+
   trimmed
 }
 

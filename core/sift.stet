@@ -201,7 +201,7 @@ fn Job.finish<n>(self, edit found: List<Lattice<n>>) {
     times_in(found, cell) == times_in(old found, cell) + Int(@has(cell))
   }
 
-  blocks = @region.clip(carve.carve(@wanted, @holes))
+  blocks = @region.clip(carve.carve(@wanted, @holes, @region.sieve))
   sieve = @region.sieve.touching(blocks)
   for at, block in blocks {
     invariant every cell: [Int; n] {
