@@ -1,5 +1,6 @@
 // Runs long series of adds at full size, and checks their counts, their times and their saves.
 
+import random
 import unused { Block, Count, Grid, Range }
 
 const every_int = Range { first: Int.min_value(), last: Int.max_value() }
@@ -70,7 +71,25 @@ fn repeated_rows() {
   timed("  with one more row", 2s, () => check(grid.add(rows) == 100_001, "just that one is new"))
 }
 
+fn filled_rows(per_call: Int) {
+  side = Range(1, 1_000_000)
+  var rows = List.filled_by(100_000, i => Block([Range(10 * i + 5, 10 * i + 5), side]))
+  var grid = Grid(1, [Block([side, side])], holes: rows), rng = random.new(1)
+  check(grid.size() == 900_000_000_000, "a tenth of the rows are missing")
+  rng.shuffle(edit rows)
+  timed(
+    "filling 100,000 rows, {per_call} to a call",
+    2s,
+    () => for batch in rows.chunks(per_call) {
+      check(grid.add(batch) == per_call * 1_000_000, "each row is new")
+    },
+  )
+
+  check(grid.size() == 1_000_000_000_000, "every row is filled once")
+}
+
 fn main() {
+  for per_call in [1, 2, 10, 1_000, 100_000] { filled_rows(per_call) }
   repeated_rows()
   columns = every_third_column()
   triangle_without_columns("20,000 rows, after excluding 6,666 columns", columns, [], 0)
