@@ -106,8 +106,39 @@ fn added_again<n>(seed: Int) {
   compare("blocks of {n} axes that have nothing new, seed {seed}", taken, plain, 30)
 }
 
+// Blocks that are far apart take about as long together as they do alone, whatever lies between
+// them. These fill slices, or parts of them, or take in their neighbors too.
+fn filled_in_batches<n>(seed: Int) {
+  var rng = random.new(seed)
+  whole = Block([Range(1, 1_000_000); n])
+  axis = rng.below(n)
+  var holes = List.filled_by(50_000, i => slice(whole, axis, Range(20 * i + 9, 20 * i + 9)))
+  rng.shuffle(edit holes)
+  margin = [0, 1, 700][rng.below(3)]
+  is_partial = rng.below(2) == 0
+  var blocks = copy holes[..if margin > 1 { 600 } else { 5_000 }]
+  for edit block in blocks {
+    at = block.sides[axis].first
+    block.sides[axis] = Range(at - margin, at + margin)
+    if is_partial { block.sides[(axis + 1) % n] = Range(1 + rng.below(9), 500) }
+  }
+
+  for i in 0..rng.below(2) * 20 {
+    holes.push(slice(whole, (axis + 1) % n, Range(9 * i, 9 * i)))
+  }
+
+  var together = Grid(seed, [whole], holes), alone = copy together
+  per_call = 2 + rng.below(3) * rng.below(6)
+  plain = time_of(() => for block in blocks { alone.add([block]) })
+  taken = time_of(() => for batch in blocks.chunks(per_call) { together.add(batch) })
+  check(together.size() == alone.size(), "the same cells are new")
+  compare("filling slices of {n} axes, {per_call} to a call, seed {seed}", taken, plain, 5)
+}
+
 fn main() {
   for seed in 0..seeds {
+    filled_in_batches<2>(seed)
+    filled_in_batches<3>(seed)
     added_again<2>(seed)
     added_again<3>(seed)
     described_again<2>(seed)
