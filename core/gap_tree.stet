@@ -139,9 +139,9 @@ pub fn GapTree.is_empty(self) -> Bool {
 // Whether there are more gaps than one leaf holds.
 pub fn GapTree.is_long(self) -> Bool { @size > leaf_capacity }
 
-// The same, for just the gaps that end in the range.
-pub fn GapTree.is_long_in(self, range: Range) -> Bool {
-  @is_long() and @count_below(range.last) - @count_below(range.first) > leaf_capacity
+// Whether that's so of just the gaps that end in the range, leaving out `ignored` of them.
+pub fn GapTree.is_long_in(self, range: Range, ignored: Size = 0) -> Bool {
+  @is_long() and @count_below(range.last) - @count_below(range.first) > leaf_capacity + ignored
 }
 
 pub fn GapTree.has(self, value: Int) -> Bool {

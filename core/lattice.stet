@@ -152,6 +152,20 @@ pub fn Lattice.without<n>(self, axis: Size, ranges: [Range]) -> Lattice<n>? {
   Lattice.of(@block, Sieve { axes: Frozen.of(axes) })
 }
 
+// Drops the gaps of the axis that none of the ranges reach.
+pub fn Lattice.touching<n>(self, axis: Size, ranges: [Range]) -> Lattice<n>? {
+  require axis < n
+  claim every cell: [Int; n] {
+    if numbering.covers(ranges, cell[axis]) {
+      (result is some(opened) and opened.has(cell)) == @has(cell)
+    }
+  }
+
+  var axes = copy @sieve.axes.value
+  axes[axis] = Frozen.of(axes[axis].touching(ranges))
+  Lattice.of(@block, Sieve { axes: Frozen.of(axes) })
+}
+
 // Returns the cells whose coordinate on the axis is below `at`, and then the rest.
 pub fn Lattice.split<n>(self, axis: Size, at: Int) -> List<Lattice<n>> {
   require axis < n, @block.sides[axis].first < at <= @block.sides[axis].last

@@ -4,6 +4,8 @@
 import ./block { Block }
 import ./gaps { Gaps }
 import ./lattice { Lattice, any_has, times_in }
+import ./numbering
+import ./range { Range }
 
 pub type Patch<n> { pub readonly outline: Lattice<n>, pub readonly pieces: List<Lattice<n>> }
   claim every piece in @pieces { @outline.encloses(piece) }
@@ -59,6 +61,17 @@ pub fn Patch.near<n>(self, region: Lattice<n>) -> List<Patch<n>> {
 
   near.retain(patch => patch.outline.shared_cell(region) is not none)
   near
+}
+
+// Drops the gaps of the axis that none of the ranges reach. Returns what's left as one patch.
+pub fn Patch.touching<n>(self, axis: Size, ranges: [Range]) -> List<Patch<n>> {
+  require axis < n
+  claim every cell: [Int; n] {
+    if numbering.covers(ranges, cell[axis]) { any_holds(result, cell) == @has(cell) }
+  }
+
+  outline = @outline.touching(axis, ranges) else return []
+  patches_of(@pieces.filter_map(piece => outline.within(piece.block)))
 }
 
 pub fn Patch.blocks<n>(self) -> List<Block<n>> { @pieces.map(piece => piece.block) }

@@ -7,6 +7,7 @@
 import ./block { Block, bounds_of, covers }
 import ./carve
 import ./cut { choose_cut }
+import ./gaps { Gaps }
 import ./lattice { Lattice, any_has, times_in }
 import ./patch { Patch, any_holds, patches_of }
 import ./slices { FormerSlice, broken_slices, cut_at_ends, without_holes, without_slices }
@@ -37,8 +38,9 @@ pub fn sift<n>(
   // There may be thousands of slices, so they become gaps before anything else goes through them.
   (region, others) = without_holes(whole, holes) else return found
   outgrown = former.filter(slice => whole.block.sliced_axis(slice.block) is none)
-  first = Job { region, wanted, holes: others, taken: patches_of(taken), former: outgrown }
-  var jobs = first.share_out([region])
+  var first = Job { region, wanted, holes: others, taken: patches_of(taken), former: outgrown }
+  for axis in 0..n { first = first.without_spaces(axis) else return found }
+  var jobs = first.share_out([first.region])
   while jobs.pop() is some(job) {
     invariant every waiting in jobs { waiting.is_trimmed() }
     invariant every cell: [Int; n] {
@@ -63,6 +65,39 @@ type Job<n> {
   holes: List<Block<n>>,
   taken: List<Patch<n>>,
   former: List<FormerSlice<n>>,
+}
+
+// Blocks that are far apart may have thousands of gaps between them, which each later step would go
+// through. If so, this makes each space between them one gap. Returns none if nothing is left.
+fn Job.without_spaces<n>(take self, axis: Size) -> Job<n>? {
+  require axis < n
+  claim every cell: [Int; n] {
+    (result is some(job) and job.has(cell)) == (old self).has(cell)
+  }
+
+  if not @has_many_gaps(@region, axis)
+      and not @taken.any(patch => @has_many_gaps(patch.outline, axis)) {
+    return self
+  }
+
+  sides = @wanted.map(block => block.sides[axis])
+  spaces = Gaps(sides).kept(@region.block.sides[axis])
+  if spaces.is_empty() { return self }
+  region = try (try @region.touching(axis, sides)).without(axis, spaces)
+  taken = @taken.flat_map(patch => if @has_many_gaps(patch.outline, axis) {
+    patch.touching(axis, sides)
+  } else {
+    [patch]
+  })
+
+  Job { ..self, region, taken }
+}
+
+// Whether the lattice has many more gaps in the region than there are wanted blocks.
+fn Job.has_many_gaps<n>(self, lattice: Lattice<n>, axis: Size) -> Bool {
+  require axis < n
+
+  lattice.sieve.axes[axis].is_long_in(@region.block.sides[axis], ignored: @wanted.size)
 }
 
 // Finishes the job, or returns smaller ones that stand for the same cells.
