@@ -148,6 +148,21 @@ test "an add that fills one slice costs about what a new grid would" (shape: Sha
   expect_filling_each_adds_up<4>(shape)
 }
 
+fn expect_batches_add_up<n>(shape: Shape) {
+  var slices = shape.holes<n>().slices.map(slice => within_cube(slice))
+  var rng = random.new(shape.seed)
+  var alone = Grid(1, [cube<n>()], slices), together = copy alone
+  rng.shuffle(edit slices)
+  for slice in slices { alone.add([slice]) }
+  for batch in slices.chunks(2 + rng.below(slices.size)) { together.add(batch) }
+  expect together.size() == alone.size() and together.save().size <= 2 * alone.save().size
+}
+
+test "slices that cross cost no more to fill a few to a call than one to a call" (shape: Shape) {
+  expect_batches_add_up<2>(shape)
+  expect_batches_add_up<4>(shape)
+}
+
 // An excluded slice is stored as a block too, and not only as a gap.
 fn excluded_bytes<n>(slices: [Block<n>]) -> Int { (slice_bytes + 20 * n) * slices.size }
 
