@@ -14,7 +14,7 @@ import ./screen { Screen }
 import ./shelf { Shelf }
 import ./shuffle { Count }
 import ./sift { sift }
-import ./slices { former_slices }
+import ./slices { former_slices, uncrossed }
 
 // The cells of a lattice have consecutive indexes, from `start` on.
 type Piece<n> { cells: Lattice<n>, start: Count }
@@ -105,7 +105,21 @@ pub fn Layout.add<n>(
     []
   }
 
-  fresh = sift(blocks, (copy holes) + (copy excluded), @lattices_overlapping(blocks), former, room)
+  var fresh = List<Lattice<n>>(), unwanted = (copy holes) + (copy excluded)
+  groups = uncrossed(blocks)
+  for at, group in groups {
+    invariant every cell: [Int; n] {
+      is_done = any i in 0..at { covers(groups[i], cell) }
+      is_left_out = covers(holes, cell) or covers(excluded, cell)
+      covers(unwanted, cell) == (is_left_out or is_done)
+        and times_in(fresh, cell)
+          == Int(is_done and room.has(cell) and not is_left_out and not @has(cell))
+    }
+
+    fresh.append(sift(group, unwanted, @lattices_overlapping(group), former, room))
+    unwanted.extend(group)
+  }
+
   @append(fresh, reserved)
 }
 

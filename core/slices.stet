@@ -154,6 +154,20 @@ fn layers<n>(region: Block<n>, taken: [Patch<n>]) -> List<Block<n>> {
   found.values()
 }
 
+// Blocks that are slices of different axes would be cut into tiles where they cross. This groups
+// them by their axis, with the other blocks last, so that each group can be gaps in the next.
+pub fn uncrossed<n>(blocks: [Block<n>]) -> List<List<Block<n>>> {
+  claim every cell: [Int; n] {
+    covers(blocks, cell) == any group in result { covers(group, cell) }
+  }
+
+  bounds = bounds_of(blocks) else return []
+  if blocks.any(block => block.contains(bounds)) { return [copy blocks] }
+  var groups = List.filled(n + 1, List<Block<n>>())
+  for block in blocks { groups[bounds.sliced_axis(block) else n].push(block) }
+  if groups[..n].count(group => not group.is_empty()) > 1 { groups } else { [copy blocks] }
+}
+
 // An excluded block that may have been a slice on this axis, until the grid grew past its ends.
 pub data FormerSlice<n> { block: Block<n>, axis: Size }
 
