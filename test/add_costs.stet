@@ -88,7 +88,24 @@ fn filled_rows(per_call: Int) {
   check(grid.size() == 1_000_000_000_000, "every row is filled once")
 }
 
+fn filled_rows_and_columns(per_call: Int) {
+  side = Range(1, 1_000_000)
+  var slices = List<Block<2>>(), rng = random.new(1)
+  for at in 100..=50_000 by 100 {
+    slices.extend([Block([Range(at, at), side]), Block([side, Range(at, at)])])
+  }
+
+  var grid = Grid(1, [Block([side, side])], holes: slices)
+  rng.shuffle(edit slices)
+  timed("filling 500 rows and 500 columns, {per_call} to a call", 2s, () => {
+    for batch in slices.chunks(per_call) { grid.add(batch) }
+  })
+
+  check(grid.size() == 1_000_000_000_000, "every cell is filled once")
+}
+
 fn main() {
+  for per_call in [1, 2, 10, 1_000] { filled_rows_and_columns(per_call) }
   for per_call in [1, 2, 10, 1_000, 100_000] { filled_rows(per_call) }
   repeated_rows()
   columns = every_third_column()
