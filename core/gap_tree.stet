@@ -386,7 +386,30 @@ pub spec fn GapTree.squeezed(self, value: Int) -> Int {
   }
 }
 
+// A value only moves down, and no further than to where the first gap begins.
+proof fn GapTree.squeeze_stays_near(self, value: Int) {
+  about @squeezed(value)
+  claim min(value, @list().first()?.first else value) <= @squeezed(value) <= value
+
+  decreases @size
+
+  if @node is :branch(Branch { border, low, high, .. }) {
+    low.squeeze_stays_near(value)
+    high.squeeze_stays_near(value)
+    low.squeeze_stays_near(border)
+  }
+}
+
 pub proof fn GapTree.squeeze_keeps_order(self, a: Int, b: Int) {
   about @squeezed(a), @squeezed(b)
   claim if not @has(a) and not @has(b) { (a < b) == (@squeezed(a) < @squeezed(b)) }
+
+  decreases @size
+
+  if @node is :branch(Branch { border, low, high, .. }) {
+    low.squeeze_keeps_order(a, b)
+    high.squeeze_keeps_order(a, b)
+    low.squeeze_keeps_order(a, border)
+    low.squeeze_keeps_order(b, border)
+  }
 }

@@ -274,6 +274,10 @@ pub spec fn Gaps.is_listed_as(self, ranges: [Range]) -> Bool {
 
 pub spec fn Gaps.squeezed(self, value: Int) -> Int {
   opaque
+
+  claim result <= value
+  claim result >= min(value, @list().first()?.first else value)
+
   below = @gaps.find_where(gap => gap.values.last >= value) else @gaps.size
   if below == 0 { value } else { value - @gaps[below - 1].total }
 }

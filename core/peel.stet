@@ -28,6 +28,9 @@ pub fn peel<n>(region: Block<n>, holes: [Block<n>], sieve: Sieve<n>) -> Block<n>
   faces = core.clip(holes)
   var by_corner = Map<[Int; n], Size>(), by_far_corner = Map<[Int; n], Size>()
   for at, face in faces {
+    invariant every _, known in by_corner { known < at }
+    invariant every _, known in by_far_corner { known < at }
+
     by_corner[face.corner()] = at
     by_far_corner[face.far_corner()] = at
   }

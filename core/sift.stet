@@ -169,7 +169,7 @@ fn Job.without_slices<n>(take self) -> Job<n>? {
   }
 
   var job = self
-  var work_left = 2_000 + (n + 1) * i128(job.block_count())
+  var work_left = 2_000 + (n + 1) * job.block_count()
   while work_left > 0 {
     invariant every cell: [Int; n] { job.has(cell) == (old self).has(cell) }
 
@@ -182,8 +182,10 @@ fn Job.without_slices<n>(take self) -> Job<n>? {
   job
 }
 
-fn Job.block_count<n>(self) -> Int {
-  @wanted.size + @holes.size + @taken.sum(patch => patch.pieces.size)
+fn Job.block_count<n>(self) -> i128 {
+  var count = i128(@wanted.size) + @holes.size
+  for patch in @taken { count += patch.pieces.size }
+  count
 }
 
 fn Job.turn_patches_into_holes<n>(edit self) {
