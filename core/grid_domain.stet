@@ -1,6 +1,6 @@
 // A grid's cells, and those that it has excluded for good. It works as a deck's domain does.
 
-import ./block { Block, covers }
+import ./block { Block, bounds_of, covers }
 import ./block_set { BlockSet }
 import ./layout { Layout, TooLarge }
 import ./packing { SavedPiece, is_packed }
@@ -12,12 +12,15 @@ pub type GridDomain<n> {
   pub readonly excluded: BlockSet<n>,
   // The excluded cells that were dealt at the time, and still are.
   pub readonly held: Set<[Int; n]>,
-  // What an add made of all the exclusions, kept for the next one.
-  screen: Screen<n>? = none,
+  // The screen of the last add that had a whole one, which the next may use too.
+  kept: WholeScreen<n>? = none,
 }
   claim every cell: [Int; n] { not (@layout.has(cell) and covers(@excluded.blocks, cell)) }
   claim every cell in @held { covers(@excluded.blocks, cell) }
-  claim if @screen is some(screen) { screen.stops_just(@excluded.blocks) }
+  claim if @kept is some(kept) { kept.is_for(@excluded.blocks) }
+
+// A screen of all the exclusions, and of these holes.
+type WholeScreen<n> { holes: Frozen<List<Block<n>>>, screen: Screen<n> }
 
 pub fn GridDomain.new<n>() -> GridDomain<n> {
   GridDomain { layout: Layout<n>.new(), excluded: BlockSet<n>.new(), held: Set() }
@@ -41,22 +44,35 @@ pub fn GridDomain.add<n>(edit self, blocks: [Block<n>], holes: [Block<n>]) fails
     }
   }
 
-  if @whole_screen(blocks) is some(screen) {
-    @layout.add(blocks, holes, screen, reserved: @held.size)
-    @screen = screen
+  if @whole_screen(blocks, holes) is some(whole) {
+    other_holes = if whole.holes.is_empty() { holes } else { holes[..0] }
+    @layout.add(blocks, other_holes, whole.screen, reserved: @held.size)
+    @kept = whole
   } else {
     @layout.add(blocks, holes, Screen.of_blocks(@excluded.near(blocks)), reserved: @held.size)
   }
 }
 
-// Returns a screen of all the exclusions, if a block meets so many that making one takes little
-// longer than gathering those. Whether one is kept mustn't decide it, since a save doesn't have it.
-fn GridDomain.whole_screen<n>(self, blocks: [Block<n>]) -> Screen<n>? {
-  claim if result is some(screen) { screen.stops_just(@excluded.blocks) }
+// Returns a whole screen, if the blocks meet so much of it that making one takes little longer than
+// gathering that. Whether one is kept mustn't decide it, since a save doesn't have it.
+fn GridDomain.whole_screen<n>(self, blocks: [Block<n>], holes: [Block<n>]) -> WholeScreen<n>? {
+  claim if result is some(whole) {
+    whole.is_for(@excluded.blocks) and (whole.holes.is_empty() or whole.holes.value == holes)
+  }
 
-  many = 32 + @excluded.blocks.size / 32
-  if not blocks.any(block => @excluded.overlaps_more_than(many, block)) { return none }
-  @screen else Screen.of_slices(@excluded.blocks, many)
+  many = 32 + (@excluded.blocks.size + holes.size) / 32
+  bounds = try bounds_of(blocks)
+
+  // Many holes in a grid that has cells have probably been named before, and will be again.
+  has_many_holes = @layout.size > 0 and holes.count(hole => hole.overlaps(bounds)) > many
+  if not has_many_holes and not blocks.any(block => @excluded.overlaps_more_than(many, block)) {
+    return none
+  }
+
+  named = if has_many_holes { holes } else { holes[..0] }
+  if @kept is some(kept) and kept.holes.value == named { return kept }
+  screen = try Screen.of_slices(@excluded.blocks + (copy named), many)
+  WholeScreen { holes: Frozen.of(copy named), screen }
 }
 
 // Excludes the blocks. If that takes any cell's index, the rest are numbered afresh, and it returns
@@ -76,7 +92,7 @@ pub fn GridDomain.exclude<n>(edit self, blocks: [Block<n>]) -> Layout<n>? {
   }
 
   fresh = BlockSet.of(@excluded.add(blocks))
-  if not fresh.blocks.is_empty() { @screen = none }
+  if not fresh.blocks.is_empty() { @kept = none }
   if not @layout.meets(fresh) { return none }
   rest = @layout.without(fresh)
   replace(edit @layout, rest)
@@ -207,6 +223,10 @@ fn held_from_saved<n>(saved: [SavedPiece<n>]) -> Set<[Int; n]>? {
 fn is_just<n>(piece: SavedPiece<n>, cell: [Int; n]) -> Bool {
   piece.gaps is none
     and every axis, side in piece.sides { side.first == cell[axis] and side.last == cell[axis] }
+}
+
+spec fn WholeScreen.is_for<n>(self, excluded: [Block<n>]) -> Bool {
+  @screen.stops_just(excluded + @holes.value)
 }
 
 spec fn GridDomain.is_saved_as<n>(self, saved: [SavedPiece<n>]) -> Bool {

@@ -1,4 +1,4 @@
-// A grid's exclusions, in the form that an add takes them.
+// What an add has to leave out.
 //
 // Slices that cover every Int are gaps of whatever is added. Where there are thousands, gathering
 // them takes nearly all of an add's time, so a screen has them ready.

@@ -132,3 +132,19 @@ test "the limit on a grid's size counts what's left after its slices" {
   expect grid.add([everything<2>()], [negative_rows]) fails TooLarge {}
   expect grid.save() == saved
 }
+
+test "many holes only limit the adds that name them" {
+  columns = List.filled_by(100, i => slice(everything<2>(), 1, 3 * i))
+  rows = List.filled_by(7, i => slice(cube<2>(0, 299), 0, i))
+  var grid = Grid<2>(1, [])
+  for row in rows[..3] { expect grid.add([row], columns) == 200 }
+  expect grid.add([rows[3]], columns[..60]) == 240
+  grid.exclude([slice(everything<2>(), 1, 1)])
+  expect grid.add([rows[4]], columns[..60]) == 239
+
+  // What an add keeps for the next one isn't saved, and makes no difference.
+  var restored = Grid<2>.restore(grid.save())
+  expect grid.add([rows[5]], columns[..60]) == 239 and restored.add([rows[5]], columns[..60]) == 239
+  expect grid.save() == restored.save()
+  expect grid.add([rows[6]]) == 299 and grid.add([rows[0]]) == 100
+}
