@@ -104,6 +104,34 @@ fn filled_rows_and_columns(per_call: Int) {
   check(grid.size() == 1_000_000_000_000, "every cell is filled once")
 }
 
+// Excludes 10, 20 and so on up to 60 on each of eight axes, and then grows the grid. Slice k has
+// `side(k, other)` on each other axis.
+fn outgrown_slices(side: fn(Int, Int) -> Range) -> Grid<8> {
+  slices = List.filled_by(48, i => {
+    var slice = cube<8>(1, 100)
+    for axis in 0..8 { slice.sides[axis] = side(i + 1, axis) }
+    slice.sides[i / 6] = Range(10 * (i % 6 + 1), 10 * (i % 6 + 1))
+    slice
+  })
+
+  var grid = Grid(1, [cube<8>(1, 100)])
+  grid.exclude(slices)
+  grid.add([cube<8>(1, 160)])
+  grid
+}
+
+fn excluded_slices() {
+  timed("growing past 48 slices that cover every Int", 100ms, () => {
+    grid = outgrown_slices((_, _) => every_int)
+    check(grid.size() == 316_348_490_636_206_336, "the count is exact")
+    check(grid.save().size < 20_000, "they don't multiply")
+  })
+
+  // README.md says that these multiply, so they have no limit.
+  grid = outgrown_slices((k, axis) => Range { first: 1, last: 100 + 7 * k * (axis + 2) % 53 })
+  check(grid.size() == 406_576_105_893_514_608, "it's exact with unrelated ends too")
+}
+
 fn main() {
   for per_call in [1, 2, 10, 1_000] { filled_rows_and_columns(per_call) }
   for per_call in [1, 2, 10, 1_000, 100_000] { filled_rows(per_call) }
@@ -115,4 +143,5 @@ fn main() {
   var grown = grown_cube<3>(730, 3_105_745_579)
   check(grown.add([cube<3>(-730, 730)]) == 12_789_602, "the next shell is new")
   _ = grown_cube<8>(200, 642_366_916_348_420_476_801)
+  excluded_slices()
 }

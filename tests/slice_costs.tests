@@ -206,3 +206,32 @@ test "so they do when the grid grows past their ends" (shape: Shape) {
   expect_outgrown_slices_add_up<2>(shape)
   expect_outgrown_slices_add_up<6>(shape)
 }
+
+// The grid grows on some of its sides after each slice, so no two need end in the same place.
+fn expect_slices_of_the_time_add_up<n>(shape: Shape) {
+  var rng = random.new(shape.seed), block = cube<n>(), grid = Grid(1, [block])
+  var slices = shape.holes<n>().slices.map(slice => within_cube(slice))
+  rng.shuffle(edit slices)
+  for slice in slices {
+    var extended = copy slice
+    for axis, side in slice.sides {
+      if side == cube<n>().sides[axis] { extended.sides[axis] = block.sides[axis] }
+    }
+
+    grid.exclude([extended])
+    for edit side in block.sides {
+      side = Range(side.first - rng.below(2), side.last + rng.below(2))
+    }
+
+    grid.add([block])
+  }
+
+  grid.add([Block([Range(-3 * reach, 3 * reach); n])])
+  expect grid.save().size <= 1_000 * n + 4 * excluded_bytes(slices)
+}
+
+test "so they do when each ends where the grid did at the time" (shape: Shape) {
+  set_time_limit(120s)
+  expect_slices_of_the_time_add_up<2>(shape)
+  expect_slices_of_the_time_add_up<4>(shape)
+}
