@@ -4,7 +4,7 @@ import ./block { Block, bounds_of, covers }
 import ./block_set { BlockSet }
 import ./layout { Layout, TooLarge }
 import ./packing { SavedPiece, is_packed }
-import ./screen { Screen }
+import ./screen { Screen, few_of }
 import ./sections
 
 pub type GridDomain<n> {
@@ -60,18 +60,18 @@ fn GridDomain.whole_screen<n>(self, blocks: [Block<n>], holes: [Block<n>]) -> Wh
     whole.is_for(@excluded.blocks) and (whole.holes.is_empty() or whole.holes.value == holes)
   }
 
-  many = 32 + (@excluded.blocks.size + holes.size) / 32
+  few = few_of(@excluded.blocks.size + holes.size)
   bounds = try bounds_of(blocks)
 
   // Many holes in a grid that has cells have probably been named before, and will be again.
-  has_many_holes = @layout.size > 0 and holes.count(hole => hole.overlaps(bounds)) > many
-  if not has_many_holes and not blocks.any(block => @excluded.overlaps_more_than(many, block)) {
+  has_many_holes = @layout.size > 0 and holes.count(hole => hole.overlaps(bounds)) > few
+  if not has_many_holes and not blocks.any(block => @excluded.overlaps_more_than(few, block)) {
     return none
   }
 
   named = if has_many_holes { holes } else { holes[..0] }
   if @kept is some(kept) and kept.holes.value == named { return kept }
-  screen = try Screen.of_slices(@excluded.blocks + (copy named), many)
+  screen = try Screen.of_slices(@excluded.blocks + (copy named))
   WholeScreen { holes: Frozen.of(copy named), screen }
 }
 

@@ -16,18 +16,21 @@ pub fn Screen.of_blocks<n>(take blocks: List<Block<n>>) -> Screen<n> {
   Screen { room: Lattice<n>.everywhere(), blocks }
 }
 
-// Returns none if the slices leave nothing, or if over `most_others` of the blocks aren't slices.
-pub fn Screen.of_slices<n>(blocks: [Block<n>], most_others: Size) -> Screen<n>? {
+// Returns none if the slices leave nothing, or if more than a few of the blocks aren't slices.
+pub fn Screen.of_slices<n>(blocks: [Block<n>]) -> Screen<n>? {
   claim if result is some(screen) { screen.stops_just(blocks) }
 
   everywhere = Lattice<n>.everywhere()
-  if blocks.count(block => everywhere.block.sliced_axis(block) is none) > most_others {
+  if blocks.count(block => everywhere.block.sliced_axis(block) is none) > few_of(blocks.size) {
     return none
   }
 
   (room, others) = try without_holes(everywhere, blocks)
   Screen { room, blocks: others }
 }
+
+// An add that meets no more than this many of some blocks gathers those, and screens no others.
+pub fn few_of(count: Size) -> Size { 32 + count / 32 }
 
 pub spec fn Screen.passes<n>(self, cell: [Int; n]) -> Bool {
   @room.has(cell) and not covers(@blocks, cell)

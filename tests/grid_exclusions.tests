@@ -153,3 +153,15 @@ test "wide rows go around many columns, and around those that are excluded betwe
   expect grid.add([cube<2>(0, 150)]) == restored.add([cube<2>(0, 150)])
   expect grid.save() == restored.save()
 }
+
+test "the holes of an earlier add make no difference to how a restored grid grows" {
+  var grid = Grid<2>(1, [])
+  grid.exclude(List.filled_by(200, i => Block([every_int, Range(3 * i, 3 * i)])))
+  grid.exclude(List.filled_by(50, i => Block.of_cell([-1, 3 * i + 1])))
+  grid.add([Block([Range(0, 0), Range(0, 599)])], List.filled_by(1_000, i => row(-2 - i)))
+
+  var restored = Grid<2>.restore(grid.save())
+  shorter = Block([Range(1, 1), Range(0, 299)])
+  expect grid.add([shorter]) == 200 and restored.add([shorter]) == 200
+  expect grid.save() == restored.save()
+}
