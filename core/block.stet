@@ -2,7 +2,6 @@
 
 part proofs/block
 
-import arrays
 import ./range { Range }
 import ./shuffle { Count }
 
@@ -34,7 +33,11 @@ internal fn Block.corner<n>(self) -> [Int; n] {
 }
 
 // Returns the cell that's highest on every axis.
-internal fn Block.far_corner<n>(self) -> [Int; n] { arrays.map(@sides, side => side.last) }
+internal fn Block.far_corner<n>(self) -> [Int; n] {
+  var cell = [0; n]
+  for axis, side in @sides { cell[axis] = side.last }
+  cell
+}
 
 // Returns the number of cells, or none if that's too many for a Count.
 internal fn Block.size<n>(self) -> Count? {
