@@ -1,4 +1,5 @@
 # Reviews
+Bugs 1 and 6 below, and what was left for the owner to decide, are now limits that README.md gives. Bugs 2 to 5 are fixed.
 
 ## 2027-01-07, at 1c13408
 I found no wrong value, count or refusal, no panic and no lost state. I found three bugs in what a grid costs. The times are from `stet build`, on one machine.
