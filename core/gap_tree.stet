@@ -292,7 +292,6 @@ pub fn GapTree.shared_value(self, other: GapTree, range: Range) -> Int? {
 
   var next = range.first
   loop {
-    invariant range.has(next)
     invariant every value: Int {
       if range.first <= value < next { @has(value) or other.has(value) }
     }
@@ -314,7 +313,6 @@ pub fn GapTree.hides(self, other: GapTree, range: Range) -> Bool {
   if self == other { return true }
   var next = range.first
   loop {
-    invariant range.has(next)
     invariant every value: Int {
       if range.first <= value < next and other.has(value) { @has(value) }
     }

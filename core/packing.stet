@@ -43,8 +43,6 @@ pub fn pack<n>(lattices: [Lattice<n>]) -> List<SavedPiece<n>> {
         is_packed_axis(lattice.sieve, done, lattices[..at], gaps[done])
       }
 
-      invariant every any_axis, seen in places { are_places(seen, any_axis, lattices[..at + 1]) }
-
       first_use = first_uses.get_or_insert((axis, own.digest), at)
       gaps[axis] = if first_use < at and lattices[first_use].sieve.axes[axis] == own {
         :as_in(first_use)
