@@ -1,4 +1,5 @@
 // Runs long series of adds at full size, and checks their counts, their times and their saves.
+// test/add_costs.sh builds it and runs it.
 
 import random
 import unused { Block, Count, Grid, Range }
