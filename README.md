@@ -111,7 +111,7 @@ These were measured on the same machine. The time and the peak memory are for ma
 | The one of 8 axes, with its 48 slices filled one at a time | 3 ms | 3 MB | 4 KB |
 | The same, around 3 large holes | 0.8 s | 9 MB | 220 KB |
 
-bench/add_costs.stet runs these series of adds, and test/add_costs.sh holds an optimized build of it to limits on their times. The memory was measured by hand, with a save and a restore.
+bench/add_costs.stet runs these series of adds, and test/add_costs.sh holds an optimized build of it to limits on their processor time. The memory was measured by hand, with a save and a restore.
 
 | Adds | Time | Memory | Save |
 |-|-|-|-|

@@ -3,6 +3,7 @@
 
 import random
 import unused { Block, Count, Grid, Range }
+import ./stopwatch { time_of }
 
 const every_int = Range { first: Int.min_value(), last: Int.max_value() }
 
@@ -11,9 +12,7 @@ fn check(is_true: Bool, rule: Str) {
 }
 
 fn timed<E>(title: Str, limit: Duration, work: fn() fails E) fails E {
-  start = Clock.monotonic()
-  work()
-  taken = Clock.monotonic() - start
+  taken = time_of(work)
   Console.print("{taken.ms()} ms: {title}")
   check(taken < limit, "it takes under {limit}")
 }

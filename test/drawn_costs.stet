@@ -3,6 +3,7 @@
 
 import random { Rng }
 import unused { Block, Grid, Range }
+import /bench/stopwatch { time_of }
 
 const every_int = Range { first: Int.min_value(), last: Int.max_value() }
 const seeds = 8
@@ -12,12 +13,6 @@ const slack = 500ms
 
 fn check(is_true: Bool, rule: Str) {
   if not is_true { panic("it should be true that {rule}") }
-}
-
-fn time_of<E>(work: fn() fails E) -> Duration fails E {
-  start = Clock.monotonic()
-  work()
-  Clock.monotonic() - start
 }
 
 fn compare(title: Str, taken: Duration, plain: Duration, factor: Int) {
