@@ -4,8 +4,7 @@
 import random
 import unused { Block, Count, Grid, Range }
 import ./stopwatch { time_of }
-
-const every_int = Range { first: Int.min_value(), last: Int.max_value() }
+import /tests/shapes { cube, every_int }
 
 fn check(is_true: Bool, rule: Str) {
   if not is_true { panic("it should be true that {rule}") }
@@ -44,8 +43,6 @@ fn triangle_without_columns(title: Str, excluded: [Block<2>], holes: [Block<2>],
   check(grid.status([5, 6]) == :outside, "a row ends at the diagonal")
   check(grid.add(rows.last_items(1)) == left_out, "only holes are filled")
 }
-
-fn cube<n>(first: Int, last: Int) -> Block<n> { Block([Range(first, last); n]) }
 
 fn grown_cube<n>(adds: Int, size: Count) -> Grid<n> {
   var grid = Grid(1, [cube<n>(0, 0)])

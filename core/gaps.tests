@@ -1,14 +1,4 @@
-import /tests/small_blocks { Corners, World }
-
-fn ranges(world: World<1>, all: [Corners<1>]) -> List<Range> {
-  world.blocks(all).map(block => block.sides[0])
-}
-
-// Lists the values of the range that are in none of the holes.
-fn listed(world: World<1>, range: Corners<1>, holes: [Corners<1>]) -> List<Int> {
-  cells = world.cells().filter(cell => world.is_in_any([range], cell))
-  cells.filter(cell => not world.is_in_any(holes, cell)).map(cell => cell[0])
-}
+import /tests/small_blocks { Corners, World, listed, ranges }
 
 test "gaps keep the values that are in no hole" (
   world: World<1>,

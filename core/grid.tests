@@ -2,6 +2,7 @@ import random
 import ./packing { SavedPiece }
 import ./range { Range }
 import ./shuffle { SavedShuffle }
+import /tests/shapes { square }
 
 // Has a grid's saved form, and none of its rules.
 data Forged is Bytes { layout: List<Block<2>>, shuffle: SavedShuffle, rng: Rng }
@@ -10,8 +11,6 @@ fn forge(blocks: [Block<2>], size: Count) -> List<u8> {
   shuffle = SavedShuffle { size, dealt: 0, pairs: [] }
   saving.save(Forged { layout: blocks, shuffle, rng: random.new(1) })
 }
-
-fn square(first: Int, last: Int) -> Block<2> { Block([Range(first, last), Range(first, last)]) }
 
 test "a state that breaks a rule is refused, even with a good checksum" {
   expect Grid<2>.restore(forge([square(0, 1), square(2, 3)], 8)).remaining() == 8

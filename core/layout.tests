@@ -2,16 +2,12 @@
 
 import random { Rng }
 import ./range { Range }
+import /tests/shapes { arena, reach }
 
 type BlockCount = Int where 1 <= it <= 30
 
-// Twice this still leaves a cube small enough for a grid of eight dimensions.
-const reach = 1_000
-
-fn cube<n>() -> Block<n> { Block([Range(-reach, reach); n]) }
-
 fn random_block<n>(edit rng: Rng) -> Block<n> {
-  var block = cube<n>()
+  var block = arena<n>()
   for edit side in block.sides {
     a = rng.between(-reach, reach)
     b = rng.between(-reach, reach)
@@ -45,11 +41,11 @@ fn piece_count<n>(blocks: [Block<n>], holes: [Block<n>]) -> Int {
 fn expect_layers_stay_whole<n>(edit rng: Rng, count: BlockCount) {
   layers = random_layers<n>(edit rng, count)
   expect piece_count(layers, []) <= count
-  expect piece_count([cube<n>()], layers) <= 2 * n * count
+  expect piece_count([arena<n>()], layers) <= 2 * n * count
 }
 
 fn expect_inner_blocks_are_free<n>(edit rng: Rng, count: BlockCount) {
-  var blocks: List<Block<n>> = [cube<n>()]
+  var blocks: List<Block<n>> = [arena<n>()]
   for _ in 0..count { blocks.push(random_block<n>(edit rng)) }
   rng.shuffle(edit blocks)
   expect piece_count(blocks, []) == 1
@@ -99,7 +95,7 @@ test "a block that grows takes a piece for each face that moves" (seed: Int, ste
 
 fn expect_layers_are_taken_out_whole<n>(edit rng: Rng, count: BlockCount) {
   var layout = Layout<n>.new()
-  layout.add([cube<n>()], [])
+  layout.add([arena<n>()], [])
   layers = random_layers<n>(edit rng, count)
   rest = layout.without(BlockSet.of(layers))
   expect rest.pieces.size <= 2 * n * count

@@ -4,8 +4,8 @@
 import random { Rng }
 import unused { Block, Grid, Range }
 import /bench/stopwatch { time_of }
+import /tests/shapes { every_int, with_side }
 
-const every_int = Range { first: Int.min_value(), last: Int.max_value() }
 const seeds = 8
 
 // What a busy machine may add to any time.
@@ -18,11 +18,6 @@ fn check(is_true: Bool, rule: Str) {
 fn compare(title: Str, taken: Duration, plain: Duration, factor: Int) {
   Console.print("{taken.ms()} ms, against {plain.ms()} ms: {title}")
   check(taken <= plain * factor + slack, "it takes about as long")
-}
-
-fn slice<n>(take block: Block<n>, axis: Int, values: Range) -> Block<n> {
-  block.sides[axis] = values
-  block
 }
 
 // Moves some of the block's faces out, in any order, and returns the cells that each one gains.
@@ -38,7 +33,7 @@ fn grow<n>(edit rng: Rng, edit block: Block<n>) -> List<Block<n>> {
       Range(last + 1, last + step)
     }
 
-    faces.push(slice(block, axis, gained))
+    faces.push(with_side(block, axis, gained))
     block.sides[axis] = Range(min(first, gained.first), max(last, gained.last))
   }
 
@@ -51,7 +46,7 @@ fn described_again<n>(seed: Int) {
   var rng = random.new(seed), block = Block.of_cell([0; n]), grid = Grid(seed, [block])
   for _ in 0..rng.below(2) * 5 {
     at = rng.between(-200, 200)
-    grid.exclude([slice(Block([every_int; n]), rng.below(n), Range(at, at))])
+    grid.exclude([with_side(Block([every_int; n]), rng.below(n), Range(at, at))])
   }
 
   for _ in 0..rng.below(2) * 3 { grid.exclude([Block.of_cell([rng.between(-200, 200); n])]) }
@@ -78,7 +73,7 @@ fn staircase<n>(edit rng: Rng) -> List<Block<n>> {
   for edit speed in speeds { speed = (rng.below(2), 1 + rng.below(2)) }
   for at in 0..20_000 {
     for other, (down, up) in speeds { step.sides[other] = Range(-at * down, at * up) }
-    steps.push(slice(step, axis, Range(at, at + thickness - 1)))
+    steps.push(with_side(step, axis, Range(at, at + thickness - 1)))
   }
 
   if rng.below(2) == 0 { rng.shuffle(edit steps) }
@@ -107,7 +102,7 @@ fn filled_in_batches<n>(seed: Int) {
   var rng = random.new(seed)
   whole = Block([Range(1, 1_000_000); n])
   axis = rng.below(n)
-  var holes = List.filled_by(50_000, i => slice(whole, axis, Range(20 * i + 9, 20 * i + 9)))
+  var holes = List.filled_by(50_000, i => with_side(whole, axis, Range(20 * i + 9, 20 * i + 9)))
   rng.shuffle(edit holes)
   margin = [0, 1, 700][rng.below(3)]
   is_partial = rng.below(2) == 0
@@ -119,7 +114,7 @@ fn filled_in_batches<n>(seed: Int) {
   }
 
   for i in 0..rng.below(2) * 20 {
-    holes.push(slice(whole, (axis + 1) % n, Range(9 * i, 9 * i)))
+    holes.push(with_side(whole, (axis + 1) % n, Range(9 * i, 9 * i)))
   }
 
   var together = Grid(seed, [whole], holes), alone = copy together

@@ -2,9 +2,9 @@
 
 import random { Rng }
 import unused { Block, Count, Deck, Grid, Range }
+import /tests/dealing { draw_cells, draw_values }
+import /tests/shapes { cube, everything, million, slices, trillion }
 
-const trillion = 1_000_000_000_000
-const million = 1_000_000
 const changes = 100_000
 
 fn check(is_true: Bool, rule: Str) {
@@ -105,22 +105,6 @@ fn crossing_strips() {
   exercise(edit grid)
 }
 
-fn cube<n>(first: Int, last: Int) -> Block<n> { Block([Range(first, last); n]) }
-
-// Returns a slice at each multiple of `step` up to `last`, on each axis.
-fn slices<n>(step: Int, last: Int) -> List<Block<n>> {
-  var holes = List<Block<n>>()
-  for axis in 0..n {
-    for at in step..=last by step {
-      var hole = cube<n>(Int.min_value(), Int.max_value())
-      hole.sides[axis] = Range(at, at)
-      holes.push(hole)
-    }
-  }
-
-  holes
-}
-
 // Times making a grid, a thousand draws, a save and a restore, and then the filling of its slices.
 fn sliced<n>(title: Str, whole: Block<n>, holes: [Block<n>], size: Count) {
   var grid = Grid<n>(7, [])
@@ -144,19 +128,34 @@ fn sliced<n>(title: Str, whole: Block<n>, holes: [Block<n>], size: Count) {
 }
 
 fn many_slices() {
-  sliced("8 axes with 6 slices each", cube<8>(1, 100), slices<8>(10, 60), 94.pow(8))
+  sliced("8 axes with 6 slices each", cube<8>(1, 100), slices(everything<8>(), 10, 60), 94.pow(8))
   sliced(
     "20 axes with a slice each",
     cube<20>(1, 10),
-    slices<20>(5, 5),
+    slices(everything<20>(), 5, 5),
     i128(9.pow(10)) * 9.pow(10),
   )
   plane = cube<2>(1, million)
-  sliced("2 axes with 2,000 slices each", plane, slices<2>(100, 200_000), 998_000.pow(2))
-  sliced("2 axes with 100,000 slices each", plane, slices<2>(10, million), 900_000.pow(2))
-  sliced("3 axes with 100 slices each", cube<3>(1, million), slices<3>(100, 10_000), 999_900.pow(3))
+  sliced(
+    "2 axes with 2,000 slices each",
+    plane,
+    slices(everything<2>(), 100, 200_000),
+    998_000.pow(2),
+  )
+  sliced(
+    "2 axes with 100,000 slices each",
+    plane,
+    slices(everything<2>(), 10, million),
+    900_000.pow(2),
+  )
+  sliced(
+    "3 axes with 100 slices each",
+    cube<3>(1, million),
+    slices(everything<3>(), 100, 10_000),
+    999_900.pow(3),
+  )
 
-  holes = slices<2>(100, 200_000)
+  holes = slices(everything<2>(), 100, 200_000)
   var grid = Grid(8, [plane], holes)
   timed("growing a grid 1,000 times, with its 4,000 slices named again", () => {
     for last in million + 1..=million + 1_000 {
@@ -171,7 +170,7 @@ fn many_slices() {
 }
 
 fn slices_among_many_holes() {
-  var rng = random.new(9), holes = slices<2>(100, 200_000), grid = Grid<2>(9, [])
+  var rng = random.new(9), holes = slices(everything<2>(), 100, 200_000), grid = Grid<2>(9, [])
   for _ in 0..changes {
     holes.push(Block.of_cell([1 + rng.below(million), 1 + rng.below(million)]))
   }
@@ -204,13 +203,9 @@ fn many_dimensions() {
   exercise(edit grid)
 }
 
-fn draws(edit deck: Deck, count: Int) -> List<Int> {
-  List.filled_by(count, _ => deck.draw() else panic("the deck ran out"))
-}
-
 fn large_exclusions() {
   var deck = Deck(10, [Range(1, trillion)])
-  rows = draws(edit deck, million)
+  rows = draw_values(edit deck, million)
   ranges = List.filled_by(changes, i => Range((i + 1) * million, (i + 1) * million + 999))
   timed("excluding 100,000 ranges after a million draws", () => {
     exclusion = deck.exclude(ranges)
@@ -226,7 +221,10 @@ fn large_exclusions() {
 
   timed("  saving and restoring", () => deck = Deck.restore(deck.save()))
   left = [1, 2, 3, 4, 5, 6, 7, 8, 9, 10].filter(row => not rows.has(row))
-  check(draws(edit deck, left.size).sorted() == left and deck.draw() is none, "just those are left")
+  check(
+    draw_values(edit deck, left.size).sorted() == left and deck.draw() is none,
+    "just those are left",
+  )
 }
 
 fn deleted_rows() {
@@ -244,7 +242,7 @@ fn small_exclusions(drawn: Int, calls: Int) {
   // With the same seed, it would pick the values that were drawn.
   var rng = random.new(-12), deck = Deck(12, [Range(1, trillion)])
   var grid = Grid(12, [cube<2>(1, million)])
-  _ = draws(edit deck, drawn)
+  _ = draw_values(edit deck, drawn)
   timed(
     "{calls} calls that each exclude a value, after {drawn} draws",
     () => for _ in 0..calls {
@@ -272,7 +270,7 @@ fn excluded_slices<n>(title: Str, last: Int, holes: [Block<n>]) {
   var grid = Grid(13, [cube<n>(1, last)]), mixed = copy holes, rng = random.new(13)
   rng.shuffle(edit mixed)
   timed(title, () => {
-    cells = List.filled_by(1_000, _ => grid.draw() else panic("the grid ran out"))
+    cells = draw_cells(edit grid, 1_000)
     for slice in mixed { grid.exclude([slice]) }
     for cell in cells { grid.put_back(cell) }
     grid.add([cube<n>(1, last + 1)])
@@ -291,7 +289,7 @@ fn many_excluded_cells() {
     check(grid.exclude(cells.map(cell => Block.of_cell(cell))).removed == changes, "each is taken")
   })
 
-  timed("  and then 4,000 slices", () => grid.exclude(slices<2>(100, 200_000)))
+  timed("  and then 4,000 slices", () => grid.exclude(slices(everything<2>(), 100, 200_000)))
   timed("  adding the whole grid again, with one more row", () => {
     check(grid.add([Block([Range(0, million), Range(1, million)])]) == 998_000, "a row is new")
   })
@@ -303,7 +301,7 @@ fn many_excluded_cells() {
 fn large_rounds() {
   var deck = Deck(15, [Range(Int.min_value(), Int.max_value())])
   for value in [Int.min_value(), Int.max_value()] { deck.claim(value) }
-  _ = draws(edit deck, million)
+  _ = draw_values(edit deck, million)
   taken = timed("a new round after a million draws from every Int", () => {
     check(deck.start_round() == million + 2, "every dealt value is taken back")
   })
@@ -328,7 +326,7 @@ fn many_rounds() {
   taken = timed(
     "10,000 rounds of 100 draws",
     () => for _ in 0..10_000 {
-      _ = draws(edit deck, 100)
+      _ = draw_values(edit deck, 100)
       check(deck.start_round() == 100, "a round takes back just its own draws")
     },
   )
@@ -361,8 +359,12 @@ fn main() {
   deleted_rows()
   small_exclusions(10_000, 1_000)
   small_exclusions(million, 3)
-  excluded_slices("excluding 6 slices on each of 8 axes", 100, slices<8>(10, 60))
-  excluded_slices("excluding 2,000 slices on each of 2 axes", million, slices<2>(100, 200_000))
+  excluded_slices("excluding 6 slices on each of 8 axes", 100, slices(everything<8>(), 10, 60))
+  excluded_slices(
+    "excluding 2,000 slices on each of 2 axes",
+    million,
+    slices(everything<2>(), 100, 200_000),
+  )
   many_excluded_cells()
   large_rounds()
   many_rounds()

@@ -1,17 +1,11 @@
 import unused { Deck, Range }
-
-const trillion = 1_000_000_000_000
-
-fn draw_all(edit deck: Deck) -> List<Int> {
-  var values = List<Int>()
-  while deck.draw() is some(value) { values.push(value) }
-  values
-}
+import ./dealing { draw_all_values }
+import ./shapes { trillion }
 
 test "overlapping ranges are dealt once each, without their holes" (seed: Int) {
   var deck = Deck(seed, [Range(4, 9), Range(-2, 5)], holes: [Range(0, 3), Range(8, 20)])
   expect deck.remaining() == 6
-  expect draw_all(edit deck).sorted() == [-2, -1, 4, 5, 6, 7]
+  expect draw_all_values(edit deck).sorted() == [-2, -1, 4, 5, 6, 7]
   expect deck.remaining() == 0 and deck.size() == 6
 }
 
@@ -22,7 +16,7 @@ test "an empty domain deals nothing" {
 
 test "a hole can take nearly all of a huge range" (seed: Int) {
   var deck = Deck(seed, [Range(0, trillion)], holes: [Range(1, trillion - 1)])
-  expect draw_all(edit deck).sorted() == [0, trillion]
+  expect draw_all_values(edit deck).sorted() == [0, trillion]
 }
 
 test "all of the Ints are counted exactly" {
@@ -34,10 +28,10 @@ test "all of the Ints are counted exactly" {
 
 test "an added range gives only its new values" (seed: Int) {
   var deck = Deck(seed, [Range(1, 5)])
-  _ = draw_all(edit deck)
+  _ = draw_all_values(edit deck)
   expect deck.add([Range(-1, 7)]) == 4
   expect deck.add([Range(-1, 7)]) == 0
-  expect draw_all(edit deck).sorted() == [-1, 0, 6, 7]
+  expect draw_all_values(edit deck).sorted() == [-1, 0, 6, 7]
 }
 
 test "an added range fills a hole, unless the hole is named again" {
@@ -52,16 +46,16 @@ test "the seed decides the order" {
   var deck = Deck(7, [Range(1, 20)])
   var twin = Deck(7, [Range(1, 20)])
   var other = Deck(8, [Range(1, 20)])
-  order = draw_all(edit deck)
-  expect order == draw_all(edit twin) and order != draw_all(edit other)
+  order = draw_all_values(edit deck)
+  expect order == draw_all_values(edit twin) and order != draw_all_values(edit other)
 }
 
 test "a claimed value isn't drawn until it's put back" (seed: Int) {
   var deck = Deck(seed, [Range(1, 4)])
   deck.claim(3)
-  expect draw_all(edit deck).sorted() == [1, 2, 4]
+  expect draw_all_values(edit deck).sorted() == [1, 2, 4]
   deck.put_back(3)
-  expect draw_all(edit deck) == [3]
+  expect draw_all_values(edit deck) == [3]
 }
 
 test "a refusal says why, and leaves the count alone" {

@@ -2,15 +2,8 @@ import bytes { Bytes }
 import codec
 import unused { Deck, Exclusion, Range }
 import ./statistics { is_even }
-
-const trillion = 1_000_000_000_000
-const every_int = Range { first: Int.min_value(), last: Int.max_value() }
-
-fn draw_all(edit deck: Deck) -> List<Int> {
-  var values = List<Int>()
-  while deck.draw() is some(value) { values.push(value) }
-  values
-}
+import ./dealing { draw_all_values }
+import ./shapes { every_int, trillion }
 
 // Calls `between` after each step, and returns the deck that's left.
 fn exclude_around_claims(seed: Int, between: fn(Deck) -> Deck) -> Deck {
@@ -46,7 +39,7 @@ test "available values leave at once, and a dealt one when it's put back" {
   var firsts = Map<Int, Int>()
   for seed in 0..1_000 {
     var deck = exclude_around_claims(seed, deck => if is_saved { resumed(deck) } else { copy deck })
-    order = draw_all(edit deck)
+    order = draw_all_values(edit deck)
     expect order.sorted() == [1, 6, 8, 9, 10]
     firsts.increment(order[0])
   }
@@ -82,7 +75,7 @@ test "excluding nearly all of a huge range is cheap, and so is drawing the rest"
   deck.claim(4)
   expect deck.exclude([Range(11, trillion)]).removed == trillion - 10
   expect deck.save().size < 150
-  expect draw_all(edit deck).sorted() == [1, 2, 3, 5, 6, 7, 8, 9, 10]
+  expect draw_all_values(edit deck).sorted() == [1, 2, 3, 5, 6, 7, 8, 9, 10]
 }
 
 test "repeating an exclusion, or a part of it, leaves the save as it was" (seed: Int) {
@@ -107,7 +100,7 @@ test "a copy keeps the exclusions, and so does a caller's own type" {
   survey = bytes.try_decode<Survey>(saved) else panic("it was just written")
   var other = each(copy deck, copy survey.tables[0])
   other.put_back(5)
-  expect other.add([Range(1, 9)]) == 1 and draw_all(edit other).sorted() == [1, 2, 3, 9]
+  expect other.add([Range(1, 9)]) == 1 and draw_all_values(edit other).sorted() == [1, 2, 3, 9]
 }
 
 // This was saved by the last version without exclusions.
@@ -119,7 +112,7 @@ test "an earlier save restores with nothing excluded" {
   saved = codec.from_hex(earlier_deck) else panic("it's hex")
   var deck = Deck.restore(saved)
   for value in 0..=7 { expect not deck.is_excluded(value) }
-  expect deck.status(2) == :dealt and draw_all(edit deck) == [5, 3, 6, 1]
+  expect deck.status(2) == :dealt and draw_all_values(edit deck) == [5, 3, 6, 1]
 
   deck = Deck.restore(saved)
   expect deck.add([Range(1, 6)]) == 1

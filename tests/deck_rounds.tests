@@ -1,20 +1,17 @@
 import unused { Deck, Range }
 import ./statistics { is_even }
-
-const every_int = Range { first: Int.min_value(), last: Int.max_value() }
-
-fn draws(edit deck: Deck, count: Int) -> List<Int> {
-  List.filled_by(count, _ => deck.draw() else panic("the deck ran out"))
-}
+import ./dealing { draw_values }
+import ./shapes { every_int }
 
 test "a new round takes back what was drawn and claimed" (seed: Int) {
   var deck = Deck(seed, [Range(1, 10)])
   deck.claim(3)
-  _ = draws(edit deck, 4)
+  _ = draw_values(edit deck, 4)
   expect deck.start_round() == 5
   expect deck.size() == 10 and deck.remaining() == 10 and deck.status(3) == :available
   expect deck.put_back(3) fails :not_dealt
-  expect draws(edit deck, 10).sorted() == [1, 2, 3, 4, 5, 6, 7, 8, 9, 10] and deck.draw() is none
+  expect draw_values(edit deck, 10).sorted() == [1, 2, 3, 4, 5, 6, 7, 8, 9, 10]
+    and deck.draw() is none
   expect deck.start_round() == 10
   expect deck.start_round() == 0
 }
@@ -22,7 +19,7 @@ test "a new round takes back what was drawn and claimed" (seed: Int) {
 test "added ranges stay in a new round, and holes stay holes" (seed: Int) {
   var deck = Deck(seed, [Range(1, 20)], holes: [Range(5, 9)])
   deck.add([Range(18, 25)])
-  values = draws(edit deck, 6)
+  values = draw_values(edit deck, 6)
   deck.put_back(values[2])
   expect deck.start_round() == 5 and deck.remaining() == 20
   expect deck.status(7) == :outside and deck.status(25) == :available
@@ -31,9 +28,9 @@ test "added ranges stay in a new round, and holes stay holes" (seed: Int) {
 
 fn two_orders(seed: Int) -> (List<Int>, List<Int>) {
   var deck = Deck(seed, [Range(1, 3)])
-  first = draws(edit deck, 3)
+  first = draw_values(edit deck, 3)
   deck.start_round()
-  (first, draws(edit deck, 3))
+  (first, draw_values(edit deck, 3))
 }
 
 test "every pair of orders is equally likely, and a seed repeats its own" {
@@ -53,7 +50,7 @@ test "over one deck's rounds, each available value comes first equally often" {
   deck.add([Range(20, 21)])
   for _ in 0..3_500 {
     deck.start_round()
-    order = draws(edit deck, 3)
+    order = draw_values(edit deck, 3)
     firsts.increment(order[0])
   }
 
@@ -69,7 +66,7 @@ test "an empty deck's new round is empty" {
 test "the last round takes no room in the save" {
   var deck = Deck(1, [every_int])
   for value in [Int.min_value(), Int.max_value()] { deck.claim(value) }
-  _ = draws(edit deck, 1_000)
+  _ = draw_values(edit deck, 1_000)
   expect deck.start_round() == 1_002
   expect deck.remaining() == 18_446_744_073_709_551_616 and deck.save().size < 200
 }
@@ -84,12 +81,12 @@ test "a new round takes back a dealt value that's excluded, and never deals it" 
   expect deck.status(5) == :outside and deck.is_excluded(5)
   expect deck.put_back(5) fails :outside
   expect deck.add([Range(1, 6)]) == 0
-  expect draws(edit deck, 4).sorted() == [1, 2, 3, 6] and deck.draw() is none
+  expect draw_values(edit deck, 4).sorted() == [1, 2, 3, 6] and deck.draw() is none
 }
 
 test "a new round leaves the save that putting each value back would" (seed: Int, count: u8) {
   var deck = Deck(seed, [Range(1, 300)])
-  values = draws(edit deck, count)
+  values = draw_values(edit deck, count)
   if each(false, true) { deck.exclude([Range(100, 199)]) }
   var by_hand = copy deck
   for value in values { by_hand.put_back(value) }

@@ -3,8 +3,7 @@
 
 import codec
 import unused { Block, Deck, Exclusion, Grid, Range }
-
-const every_int = Range { first: Int.min_value(), last: Int.max_value() }
+import ./shapes { cube, every_int, square }
 
 test "a range includes both of its ends" {
   five = Range(5, 5)
@@ -30,7 +29,7 @@ test "changing a copy leaves the original as it was" {
 }
 
 test "a block that two earlier exclusions cover removes nothing, and lists its dealt cell again" {
-  var grid = Grid(1, [Block([Range(1, 4); 2])])
+  var grid = Grid(1, [square(1, 4)])
   grid.claim([2, 2])
   columns = Range(1, 2)
   expect grid.exclude([Block([Range(1, 2), columns])]) == Exclusion { removed: 3, dealt: [[2, 2]] }
@@ -68,8 +67,8 @@ test "a seed fixes the order and the save of a triangle without every third colu
 
 test "a seed fixes the order of a cube that grows around an excluded plane" {
   var grid = Grid<3>(2027, [])
-  for i in 0..20 { grid.add([Block([Range(-i, i); 3])]) }
+  for i in 0..20 { grid.add([cube<3>(-i, i)]) }
   expect grid.exclude([Block([Range(0, 0), every_int, every_int])]).removed == 1_521
-  expect grid.add([Block([Range(-25, 25); 3])]) == 72_252 and grid.size() == 130_050
+  expect grid.add([cube<3>(-25, 25)]) == 72_252 and grid.size() == 130_050
   for cell in [[-21, -22, -7], [-11, -8, -10], [19, 15, 21]] { expect grid.draw() == cell }
 }

@@ -1,26 +1,21 @@
 import unused { Block, Grid, Range, TooLarge }
 import ./statistics { is_even }
-
-fn square(first: Int, last: Int) -> Block<2> { Block([Range(first, last), Range(first, last)]) }
-
-fn draw_all(edit grid: Grid<2>) -> List<[Int; 2]> {
-  var cells = List<[Int; 2]>()
-  while grid.draw() is some(cell) { cells.push(cell) }
-  cells
-}
+import ./dealing { draw_all_cells, draw_cells }
+import ./shapes { square }
 
 test "a hole can take nearly all of a huge grid" (seed: Int) {
   side = Range(0, 1 << 50)
   inner = Range(1, (1 << 50) - 1)
   var grid = Grid(seed, [Block([side, side])], holes: [Block([side, inner]), Block([inner, side])])
-  expect draw_all(edit grid).sorted() == [[0, 0], [0, 1 << 50], [1 << 50, 0], [1 << 50, 1 << 50]]
+  expect draw_all_cells(edit grid).sorted()
+    == [[0, 0], [0, 1 << 50], [1 << 50, 0], [1 << 50, 1 << 50]]
 }
 
 test "an added block gives only its new cells" (seed: Int) {
   var grid = Grid(seed, [square(0, 1)])
-  _ = draw_all(edit grid)
+  _ = draw_all_cells(edit grid)
   expect grid.add([square(1, 2)]) == 3
-  expect draw_all(edit grid).sorted() == [[1, 2], [2, 1], [2, 2]]
+  expect draw_all_cells(edit grid).sorted() == [[1, 2], [2, 1], [2, 2]]
 }
 
 test "a grid can have more cells than an Int can count" {
@@ -74,8 +69,7 @@ test "what a grid stores grows with its draws, and not with its size" {
   unused_size = grid.save().size
   expect unused_size < 400
 
-  var cells = List<[Int; 2]>()
-  for _ in 0..100 { cells.push(grid.draw() else panic("the grid ran out")) }
+  cells = draw_cells(edit grid, 100)
   expect grid.save().size < unused_size + 40 * cells.size
 
   for cell in cells { grid.put_back(cell) }

@@ -3,10 +3,8 @@ import codec
 import random
 import unused { Block, Exclusion, Grid, Range, TooLarge }
 import ./statistics { is_even }
-
-const every_int = Range { first: Int.min_value(), last: Int.max_value() }
-
-fn cube<n>(first: Int, last: Int) -> Block<n> { Block([Range(first, last); n]) }
+import ./dealing { draw_cells }
+import ./shapes { cube, every_int, slices }
 
 fn row(at: Int) -> Block<2> { Block([Range(at, at), every_int]) }
 
@@ -29,16 +27,8 @@ test "an exclusion lists dealt cells in order, and an add goes around it" {
 }
 
 // Returns 10, 20 and so on up to 60 on each of eight axes, in mixed order.
-fn slices(other_sides: Range) -> List<Block<8>> {
-  var all = List<Block<8>>(), rng = random.new(6)
-  for axis in 0..8 {
-    for at in 10..=60 by 10 {
-      var slice = Block([other_sides; 8])
-      slice.sides[axis] = Range(at, at)
-      all.push(slice)
-    }
-  }
-
+fn mixed_slices(other_sides: Range) -> List<Block<8>> {
+  var all = slices(Block([other_sides; 8]), 10, 60), rng = random.new(6)
   rng.shuffle(edit all)
   all
 }
@@ -46,8 +36,8 @@ fn slices(other_sides: Range) -> List<Block<8>> {
 test "slices that are excluded one to a call stay small, and so does extending the block" {
   (other_sides, added) = each((Range(1, 100), 100.pow(7)), (every_int, 64_847_759_419_264))
   var block = cube<8>(1, 100), grid = Grid(1, [block])
-  cells = List.filled_by(1_000, _ => grid.draw() else panic("the grid ran out"))
-  for slice in slices(other_sides) { grid.exclude([slice]) }
+  cells = draw_cells(edit grid, 1_000)
+  for slice in mixed_slices(other_sides) { grid.exclude([slice]) }
   expect grid.size() - grid.remaining() == 1_000 and grid.save().size < 30_000
   grid = Grid<8>.restore(grid.save())
   for cell in cells { grid.put_back(cell) }
@@ -59,7 +49,7 @@ test "slices that are excluded one to a call stay small, and so does extending t
 
 test "slices stay small when a block reaches past their ends, even in an empty grid" {
   var grid = each(Grid<8>(1, []), Grid(1, [cube<8>(1, 70)]))
-  grid.exclude(slices(Range(1, 100)))
+  grid.exclude(mixed_slices(Range(1, 100)))
   grid.add([cube<8>(0, 101)])
   expect grid.size() == 102.pow(8) - 100.pow(8) + 94.pow(8) and grid.save().size < 10_000
 }

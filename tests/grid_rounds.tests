@@ -1,25 +1,19 @@
 import unused { Block, Grid, Range, TooLarge }
 import ./statistics { is_even }
-
-const every_int = Range { first: Int.min_value(), last: Int.max_value() }
-
-fn square(first: Int, last: Int) -> Block<2> { Block([Range(first, last); 2]) }
-
-fn draws(edit grid: Grid<2>, count: Int) -> List<[Int; 2]> {
-  List.filled_by(count, _ => grid.draw() else panic("the grid ran out"))
-}
+import ./dealing { draw_cells }
+import ./shapes { every_int, square }
 
 test "a restored grid starts a round, and a save of that deals alike" (seed: Int) {
   var grid = Grid(seed, [square(1, 3)], holes: [Block.of_cell([2, 2])])
   grid.claim([1, 1])
-  _ = draws(edit grid, 3)
+  _ = draw_cells(edit grid, 3)
   grid = Grid<2>.restore(grid.save())
   expect grid.start_round() == 4 and grid.remaining() == 8
   expect grid.status([1, 1]) == :available and grid.status([2, 2]) == :outside
 
   var restored = Grid<2>.restore(grid.save())
-  order = draws(edit grid, 8)
-  expect draws(edit restored, 8) == order and restored.draw() is none
+  order = draw_cells(edit grid, 8)
+  expect draw_cells(edit restored, 8) == order and restored.draw() is none
   expect order.sorted() == [[1, 1], [1, 2], [1, 3], [2, 1], [2, 3], [3, 1], [3, 2], [3, 3]]
 }
 
@@ -27,9 +21,9 @@ test "every pair of orders is equally likely" {
   var tally = Map<(List<[Int; 2]>, List<[Int; 2]>), Int>()
   for seed in 0..3_600 {
     var grid = Grid(seed, [square(1, 2)], holes: [Block.of_cell([2, 2])])
-    first = draws(edit grid, 3)
+    first = draw_cells(edit grid, 3)
     grid.start_round()
-    tally.increment((first, draws(edit grid, 3)))
+    tally.increment((first, draw_cells(edit grid, 3)))
   }
 
   expect tally.size == 36 and is_even(tally.values())
@@ -42,7 +36,7 @@ test "an empty grid's new round is empty" {
 
 test "a new round leaves the save that putting each cell back would" (seed: Int, count: u8) {
   var grid = Grid(seed, [square(1, 20)])
-  cells = draws(edit grid, count)
+  cells = draw_cells(edit grid, count)
   if each(false, true) { grid.exclude([square(5, 14)]) }
   var by_hand = copy grid
   for cell in cells { by_hand.put_back(cell) }

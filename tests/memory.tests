@@ -1,8 +1,7 @@
 // A save lists each piece that a grid keeps, so its size stands in for the grid's memory.
 
 import unused { Block, Grid, Range }
-
-fn cube<n>(first: Int, last: Int) -> Block<n> { Block([Range(first, last); n]) }
+import ./shapes { cube, slices }
 
 test "blocks that lie inside another cost nothing" {
   nested = List.filled_by(20, i => cube<6>(-i, i))
@@ -29,15 +28,6 @@ test "a grid that grows on every axis costs no more than a block for each axis a
 
 test "leaving out six values of each of five axes takes less than a kilobyte" {
   whole = cube<5>(1, 100)
-  var holes = List<Block<5>>()
-  for axis in 0..5 {
-    for at in 10..=60 by 10 {
-      var hole = copy whole
-      hole.sides[axis] = Range(at, at)
-      holes.push(hole)
-    }
-  }
-
-  grid = Grid(1, [whole], holes)
+  grid = Grid(1, [whole], slices(whole, 10, 60))
   expect grid.size() == 94.pow(5) and grid.save().size < 1_000
 }

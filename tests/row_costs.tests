@@ -3,8 +3,8 @@
 
 import random { Rng }
 import unused { Block, Grid, Range }
+import ./shapes { every_int }
 
-const every_int = Range { first: Int.min_value(), last: Int.max_value() }
 const row_count = 120
 const width = 1_200
 

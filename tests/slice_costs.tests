@@ -3,18 +3,16 @@
 
 import random { Rng }
 import unused { Block, Grid, Range }
+import ./dealing { draw_cells }
+import ./shapes { arena, reach }
 
 type SlicesPerAxis = Int where 1 <= it <= 12
 type OtherHoles = Int where 0 <= it <= 3
 
 data Shape { seed: Int, slices_per_axis: SlicesPerAxis, other_holes: OtherHoles }
 
-const reach = 1_000
-
 // What a slice may take, in each place where it's stored.
 const slice_bytes = 25
-
-fn cube<n>() -> Block<n> { Block([Range(-reach, reach); n]) }
 
 // `holes` has the slices and the others, in any order.
 data Holes<n> { slices: List<Block<n>>, others: List<Block<n>>, holes: List<Block<n>> }
@@ -32,7 +30,7 @@ fn Shape.holes<n>(self) -> Holes<n> {
   Holes { slices, others, holes }
 }
 
-// It's a slice of any block that's up to twice as wide as the cube.
+// It's a slice of any block that's up to twice as wide as the arena.
 fn random_slice<n>(edit rng: Rng, axis: Int) -> Block<n> {
   widths = [Range(-2 * reach, 2 * reach), Range(Int.min_value(), Int.max_value())]
   var slice = Block([widths[rng.below(2)]; n])
@@ -42,7 +40,7 @@ fn random_slice<n>(edit rng: Rng, axis: Int) -> Block<n> {
 }
 
 fn random_block<n>(edit rng: Rng) -> Block<n> {
-  var block = cube<n>()
+  var block = arena<n>()
   for edit side in block.sides {
     first = rng.between(-reach, reach)
     side = Range(first, first + rng.below(reach))
@@ -53,12 +51,11 @@ fn random_block<n>(edit rng: Rng) -> Block<n> {
 
 fn expect_slices_add_up<n>(shape: Shape) {
   Holes { slices, others, holes } = shape.holes<n>()
-  var grid = Grid(shape.seed, [cube<n>()], holes)
-  budget = 2 * Grid(shape.seed, [cube<n>()], others).save().size + slice_bytes * slices.size
+  var grid = Grid(shape.seed, [arena<n>()], holes)
+  budget = 2 * Grid(shape.seed, [arena<n>()], others).save().size + slice_bytes * slices.size
   expect grid.save().size <= budget
 
-  var cells = List<[Int; n]>()
-  for _ in 0..10 { cells.push(grid.draw() else panic("the grid ran out")) }
+  cells = draw_cells(edit grid, 10)
   grid = Grid<n>.restore(grid.save())
   for cell in cells { grid.put_back(cell) }
   grid.claim(cells[0])
@@ -67,7 +64,7 @@ fn expect_slices_add_up<n>(shape: Shape) {
 
 fn expect_growth_adds_up<n>(shape: Shape) {
   Holes { slices, others, holes } = shape.holes<n>()
-  var block = cube<n>()
+  var block = arena<n>()
   var grid = Grid(1, [block], holes), unsliced = Grid(1, [block], others)
   for axis in 0..n {
     block.sides[axis] = Range(-reach - 100, reach + 100)
@@ -79,8 +76,8 @@ fn expect_growth_adds_up<n>(shape: Shape) {
 
 fn expect_filling_adds_up<n>(shape: Shape) {
   Holes { slices, others, holes } = shape.holes<n>()
-  var grid = Grid(1, [cube<n>()], holes), unsliced = Grid(1, [cube<n>()], others)
-  grid.add([cube<n>()], others)
+  var grid = Grid(1, [arena<n>()], holes), unsliced = Grid(1, [arena<n>()], others)
+  grid.add([arena<n>()], others)
   expect grid.size() == unsliced.size()
 
   // The slices of each axis are filled apart, and each of those parts goes around the other holes.
@@ -108,15 +105,15 @@ test "so they do when a block fills them" (shape: Shape) {
 fn expect_naming_fewer_adds_up<n>(shape: Shape) {
   var named = copy shape.holes<n>().slices, rng = random.new(shape.seed)
   rng.shuffle(edit named)
-  step_budget = Grid(1, [cube<n>()], named).save().size
-  var grid = Grid(1, [cube<n>()], named)
+  step_budget = Grid(1, [arena<n>()], named).save().size
+  var grid = Grid(1, [arena<n>()], named)
   while named.pop() is not none {
     before = grid.save().size
-    grid.add([cube<n>()], named)
+    grid.add([arena<n>()], named)
     expect grid.save().size <= before + 2 * step_budget
   }
 
-  expect grid.size() == Grid(1, [cube<n>()]).size()
+  expect grid.size() == Grid(1, [arena<n>()]).size()
 }
 
 test "an add that names one slice fewer costs about what a new grid would" (shape: Shape) {
@@ -124,23 +121,23 @@ test "an add that names one slice fewer costs about what a new grid would" (shap
   expect_naming_fewer_adds_up<4>(shape)
 }
 
-fn within_cube<n>(take block: Block<n>) -> Block<n> {
+fn within_arena<n>(take block: Block<n>) -> Block<n> {
   for edit side in block.sides { side = Range(max(side.first, -reach), min(side.last, reach)) }
   block
 }
 
 fn expect_filling_each_adds_up<n>(shape: Shape) {
   Holes { slices, others, holes } = shape.holes<n>()
-  var grid = Grid(1, [cube<n>()], holes), in_any_order = copy slices, rng = random.new(shape.seed)
+  var grid = Grid(1, [arena<n>()], holes), in_any_order = copy slices, rng = random.new(shape.seed)
   rng.shuffle(edit in_any_order)
   step_budget = grid.save().size
   for slice in in_any_order {
     before = grid.save().size
-    grid.add([within_cube(slice)], others)
+    grid.add([within_arena(slice)], others)
     expect grid.save().size <= before + 2 * step_budget
   }
 
-  expect grid.size() == Grid(1, [cube<n>()], others).size()
+  expect grid.size() == Grid(1, [arena<n>()], others).size()
 }
 
 test "an add that fills one slice costs about what a new grid would" (shape: Shape) {
@@ -149,9 +146,9 @@ test "an add that fills one slice costs about what a new grid would" (shape: Sha
 }
 
 fn expect_batches_add_up<n>(shape: Shape) {
-  var slices = shape.holes<n>().slices.map(slice => within_cube(slice))
+  var slices = shape.holes<n>().slices.map(slice => within_arena(slice))
   var rng = random.new(shape.seed)
-  var alone = Grid(1, [cube<n>()], slices), together = copy alone
+  var alone = Grid(1, [arena<n>()], slices), together = copy alone
   rng.shuffle(edit slices)
   for slice in slices { alone.add([slice]) }
   for batch in slices.chunks(2 + rng.below(slices.size)) { together.add(batch) }
@@ -168,12 +165,12 @@ fn excluded_bytes<n>(slices: [Block<n>]) -> Int { (slice_bytes + 20 * n) * slice
 
 fn expect_excluded_slices_add_up<n>(shape: Shape) {
   Holes { slices, others, holes } = shape.holes<n>()
-  var together = Grid(1, [cube<n>()]), one_by_one = copy together, unsliced = copy together
+  var together = Grid(1, [arena<n>()]), one_by_one = copy together, unsliced = copy together
   together.exclude(holes)
   for hole in holes { one_by_one.exclude([hole]) }
   for other in others { unsliced.exclude([other]) }
   for grid in [together, one_by_one] {
-    expect grid.size() == Grid(1, [cube<n>()], holes).size()
+    expect grid.size() == Grid(1, [arena<n>()], holes).size()
     expect grid.save().size <= 3 * unsliced.save().size + excluded_bytes(slices)
   }
 }
@@ -184,14 +181,14 @@ test "excluded slices cost by their number, together or one to a call" (shape: S
   expect_excluded_slices_add_up<4>(shape)
 }
 
-// Some slices end where the cube does, some at twice its width, and some never. The grid grows past
-// all of those ends, and fills slices that were only holes.
+// Some slices end where the arena does, some at twice its width, and some never. The grid grows
+// past all of those ends, and fills slices that were only holes.
 fn expect_outgrown_slices_add_up<n>(shape: Shape) {
   var rng = random.new(~shape.seed), grid = Grid<n>(1, [])
-  grid.add([cube<n>()], List.filled_by(n, axis => random_slice<n>(edit rng, axis)))
+  grid.add([arena<n>()], List.filled_by(n, axis => random_slice<n>(edit rng, axis)))
   slices = shape.holes<n>().slices
   for slice in slices {
-    grid.exclude([if rng.below(3) == 0 { within_cube(slice) } else { slice }])
+    grid.exclude([if rng.below(3) == 0 { within_arena(slice) } else { slice }])
   }
 
   grid.exclude([Block.of_cell([5 * reach / 2; n])])
@@ -209,13 +206,13 @@ test "so they do when the grid grows past their ends" (shape: Shape) {
 
 // The grid grows on some of its sides after each slice, so no two need end in the same place.
 fn expect_slices_of_the_time_add_up<n>(shape: Shape) {
-  var rng = random.new(shape.seed), block = cube<n>(), grid = Grid(1, [block])
-  var slices = shape.holes<n>().slices.map(slice => within_cube(slice))
+  var rng = random.new(shape.seed), block = arena<n>(), grid = Grid(1, [block])
+  var slices = shape.holes<n>().slices.map(slice => within_arena(slice))
   rng.shuffle(edit slices)
   for slice in slices {
     var extended = copy slice
     for axis, side in slice.sides {
-      if side == cube<n>().sides[axis] { extended.sides[axis] = block.sides[axis] }
+      if side == arena<n>().sides[axis] { extended.sides[axis] = block.sides[axis] }
     }
 
     grid.exclude([extended])

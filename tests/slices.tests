@@ -2,32 +2,13 @@
 
 import unused { Block, Grid, Range, TooLarge }
 import ./statistics { is_even }
-
-const million = 1_000_000
-
-fn cube<n>(first: Int, last: Int) -> Block<n> { Block([Range(first, last); n]) }
-
-fn everything<n>() -> Block<n> { cube<n>(Int.min_value(), Int.max_value()) }
-
-fn slice<n>(take block: Block<n>, axis: Int, at: Int) -> Block<n> {
-  block.sides[axis] = Range(at, at)
-  block
-}
-
-// Returns a slice of the block at each multiple of `step` up to `last`, on each axis.
-fn slices<n>(block: Block<n>, step: Int, last: Int) -> List<Block<n>> {
-  var holes = List<Block<n>>()
-  for axis in 0..n {
-    for at in step..=last by step { holes.push(slice(block, axis, at)) }
-  }
-
-  holes
-}
+import ./dealing { draw_cells }
+import ./shapes { cube, everything, million, slice, slices }
 
 // Draws a thousand cells, checks that the grid is then small and restores, and returns the cells.
 fn sample<n>(grid: Grid<n>) -> List<[Int; n]> {
-  var used = copy grid, cells = List<[Int; n]>()
-  for _ in 0..1_000 { cells.push(used.draw() else panic("the grid ran out")) }
+  var used = copy grid
+  cells = draw_cells(edit used, 1_000)
   expect Set.of(cells).size == 1_000 and used.save().size < 100_000
 
   var restored = Grid<n>.restore(used.save())

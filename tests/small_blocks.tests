@@ -66,6 +66,16 @@ pub fn World.is_in_any<n>(self, all: [Corners<n>], cell: [Int; n]) -> Bool {
   })
 }
 
+pub fn ranges(world: World<1>, all: [Corners<1>]) -> List<Range> {
+  world.blocks(all).map(block => block.sides[0])
+}
+
+// Lists the values of the range that are in none of the holes.
+pub fn listed(world: World<1>, range: Corners<1>, holes: [Corners<1>]) -> List<Int> {
+  cells = world.cells().filter(cell => world.is_in_any([range], cell))
+  cells.filter(cell => not world.is_in_any(holes, cell)).map(cell => cell[0])
+}
+
 // A hole that limits one axis alone.
 pub data Strip { axis: u8, a: Coordinate, b: Coordinate }
 
