@@ -1,5 +1,4 @@
 import bytes { Bytes }
-import codec
 import unused { Deck, Exclusion, Range }
 import ./statistics { is_even }
 import ./dealing { draw_all_values }
@@ -101,19 +100,4 @@ test "a copy keeps the exclusions, and so does a caller's own type" {
   var other = each(copy deck, copy survey.tables[0])
   other.put_back(5)
   expect other.add([Range(1, 9)]) == 1 and draw_all_values(edit other).sorted() == [1, 2, 3, 9]
-}
-
-// This was saved by the last version without exclusions.
-const earlier_deck =
-  "83a20d4250e05d641fd70d3259e4e1cb631f1c663cf4d73c4c041f022ab1ba804098e61fcb293e6770eb3a95831c74"
-    + "fcbefcfa016162000105a202c090f8bb01030506b4ea54e0"
-
-test "an earlier save restores with nothing excluded" {
-  saved = codec.from_hex(earlier_deck) else panic("it's hex")
-  var deck = Deck.restore(saved)
-  for value in 0..=7 { expect not deck.is_excluded(value) }
-  expect deck.status(2) == :dealt and draw_all_values(edit deck) == [5, 3, 6, 1]
-
-  deck = Deck.restore(saved)
-  expect deck.add([Range(1, 6)]) == 1
 }

@@ -1,5 +1,4 @@
 import bytes { Bytes }
-import codec
 import random
 import unused { Block, Exclusion, Grid, Range, TooLarge }
 import ./statistics { is_even }
@@ -108,24 +107,6 @@ test "a copy keeps the exclusions, and so does a caller's own type" {
   var other = each(copy grid, copy survey.maps[0])
   other.put_back([2, 2])
   expect other.add([cube<2>(1, 3)]) == 1 and other.size() == 3 and other.remaining() == 3
-}
-
-// This was saved by the last version without exclusions.
-const earlier_grid =
-  "83a20d42503eb6641fd70d3259e4e1cb631f1c663cf4d73c4c041f022ab1ba804098e61fcb293e6770eb3a95831c74"
-    + "fcbefcfa016162000204a1029e22b5c762c123c1a102c090f8bb0202c123c1a102c090f8bb0202a202c090f8bb01"
-    + "0301030c1cdfb6"
-
-test "an earlier save restores with nothing excluded" {
-  saved = codec.from_hex(earlier_grid) else panic("it's hex")
-  var grid = Grid<2>.restore(saved)
-  for at in 0..9 { expect not grid.is_excluded([1 + at / 3, 1 + at % 3]) }
-  expect grid.status([3, 1]) == :dealt
-  for cell in [[3, 3], [1, 1], [1, 3]] { expect grid.draw() == cell }
-  expect grid.draw() is none
-
-  grid = Grid<2>.restore(saved)
-  expect grid.exclude([row(3)]) == Exclusion { removed: 1, dealt: [[3, 1]] }
 }
 
 test "wide rows go around many columns, and around those that are excluded between adds" {

@@ -90,13 +90,13 @@ test "a block's slices cost by their number, and not by their product" (shape: S
   expect_slices_add_up<4>(shape)
 }
 
-test "so they do when the block grows, and they're named again" (shape: Shape) {
+test "slices cost by their number when the block grows, and they're named again" (shape: Shape) {
   expect_growth_adds_up<1>(shape)
   expect_growth_adds_up<2>(shape)
   expect_growth_adds_up<4>(shape)
 }
 
-test "so they do when a block fills them" (shape: Shape) {
+test "slices cost by their number when a block fills them" (shape: Shape) {
   expect_filling_adds_up<1>(shape)
   expect_filling_adds_up<2>(shape)
   expect_filling_adds_up<4>(shape)
@@ -198,7 +198,7 @@ fn expect_outgrown_slices_add_up<n>(shape: Shape) {
   expect grid.save().size <= 1_000 * n + 4 * n * excluded_bytes(slices)
 }
 
-test "so they do when the grid grows past their ends" (shape: Shape) {
+test "excluded slices cost by their number when the grid grows past their ends" (shape: Shape) {
   set_time_limit(120s)
   expect_outgrown_slices_add_up<2>(shape)
   expect_outgrown_slices_add_up<6>(shape)
@@ -227,7 +227,7 @@ fn expect_slices_of_the_time_add_up<n>(shape: Shape) {
   expect grid.save().size <= 1_000 * n + 4 * excluded_bytes(slices)
 }
 
-test "so they do when each ends where the grid did at the time" (shape: Shape) {
+test "excluded slices cost by their number if each ends where the grid then did" (shape: Shape) {
   set_time_limit(120s)
   expect_slices_of_the_time_add_up<2>(shape)
   expect_slices_of_the_time_add_up<4>(shape)
