@@ -78,7 +78,7 @@ Coming from a version that has exclusions, a deck needs no words, and a grid jus
 ## Costs
 Each value has an index, and a sparse Fisher-Yates shuffle deals the indexes. It stores only those that are out of place: about 100 bytes of memory for each dealt value, which are reused once it's put back, and freed when a round starts. The domain is kept as pieces that share no value. A hole in a range adds at most one piece. `add` visits each piece that it overlaps.
 
-test/scale.stet printed these times on one machine:
+bench/scale.stet and bench/round_costs.stet printed these times on one machine:
 
 | Work | Time |
 |-|-|

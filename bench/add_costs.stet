@@ -1,20 +1,9 @@
 // Runs long series of adds at full size, and checks their counts, their times and their saves.
-// test/add_costs.sh builds it and runs it.
 
 import random
 import unused { Block, Count, Grid, Range }
-import ./stopwatch { time_of }
+import ./checks { check, timed_under }
 import /tests/shapes { cube, every_int }
-
-fn check(is_true: Bool, rule: Str) {
-  if not is_true { panic("it should be true that {rule}") }
-}
-
-fn timed<E>(title: Str, limit: Duration, work: fn() fails E) fails E {
-  taken = time_of(work)
-  Console.print("{taken.ms()} ms: {title}")
-  check(taken < limit, "it takes under {limit}")
-}
 
 // Returns the first rows of a triangle, which each run from column 0 to the diagonal.
 fn triangle(rows: Int) -> List<Block<2>> {
@@ -28,7 +17,7 @@ fn every_third_column() -> List<Block<2>> {
 fn triangle_without_columns(title: Str, excluded: [Block<2>], holes: [Block<2>], left_out: Int) {
   rows = triangle(20_000)
   var grid = Grid<2>(1, []), saved = List<u8>()
-  timed(title, 5s, () => {
+  timed_under(title, 5s, () => {
     grid.exclude(excluded)
     for row in rows { grid.add([row], holes) }
     saved = grid.save()
@@ -47,7 +36,7 @@ fn triangle_without_columns(title: Str, excluded: [Block<2>], holes: [Block<2>],
 fn grown_cube<n>(adds: Int, size: Count) -> Grid<n> {
   var grid = Grid(1, [cube<n>(0, 0)])
   grid.claim([0; n])
-  timed("a cube of {n} axes, described again {adds} times", 2s, () => {
+  timed_under("a cube of {n} axes, described again {adds} times", 2s, () => {
     for i in 1..adds { grid.add([cube<n>(-i, i)]) }
   })
 
@@ -58,14 +47,18 @@ fn grown_cube<n>(adds: Int, size: Count) -> Grid<n> {
 fn repeated_rows() {
   rows = triangle(100_001)
   var grid = Grid<2>(1, [])
-  timed("100,000 rows in one call", 2s, () => {
+  timed_under("100,000 rows in one call", 2s, () => {
     check(grid.add(rows[..100_000]) == 5_000_050_000, "they're all new")
   })
 
   grid.claim([7, 3])
-  timed("  the same again", 2s, () => check(grid.add(rows[..100_000]) == 0, "none is new"))
+  timed_under("  the same again", 2s, () => check(grid.add(rows[..100_000]) == 0, "none is new"))
   check(grid.remaining() == 5_000_049_999, "the dealt cell isn't brought back")
-  timed("  with one more row", 2s, () => check(grid.add(rows) == 100_001, "just that one is new"))
+  timed_under(
+    "  with one more row",
+    2s,
+    () => check(grid.add(rows) == 100_001, "just that one is new"),
+  )
 }
 
 fn filled_rows(per_call: Int) {
@@ -74,7 +67,7 @@ fn filled_rows(per_call: Int) {
   var grid = Grid(1, [Block([side, side])], holes: rows), rng = random.new(1)
   check(grid.size() == 900_000_000_000, "a tenth of the rows are missing")
   rng.shuffle(edit rows)
-  timed(
+  timed_under(
     "filling 100,000 rows, {per_call} to a call",
     2s,
     () => for batch in rows.chunks(per_call) {
@@ -94,7 +87,7 @@ fn filled_rows_and_columns(per_call: Int) {
 
   var grid = Grid(1, [Block([side, side])], holes: slices)
   rng.shuffle(edit slices)
-  timed("filling 500 rows and 500 columns, {per_call} to a call", 2s, () => {
+  timed_under("filling 500 rows and 500 columns, {per_call} to a call", 2s, () => {
     for batch in slices.chunks(per_call) { grid.add(batch) }
   })
 
@@ -118,7 +111,7 @@ fn outgrown_slices(side: fn(Int, Int) -> Range) -> Grid<8> {
 }
 
 fn excluded_slices() {
-  timed("growing past 48 slices that cover every Int", 100ms, () => {
+  timed_under("growing past 48 slices that cover every Int", 100ms, () => {
     grid = outgrown_slices((_, _) => every_int)
     check(grid.size() == 316_348_490_636_206_336, "the count is exact")
     check(grid.save().size < 20_000, "they don't multiply")

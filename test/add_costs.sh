@@ -1,6 +1,6 @@
 #!/bin/sh
-# The limits in bench/add_costs.stet are for a build that a caller would ship. As a script of its
-# own it would get a development build, which takes two or three times as long.
+# The limits in bench/add_costs.stet are for a build that a caller would ship. A development
+# build takes two or three times as long.
 set -eu
 
 mkdir -p tmp

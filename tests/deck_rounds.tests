@@ -62,7 +62,7 @@ test "an empty deck's new round is empty" {
   expect deck.start_round() == 0 and deck.draw() is none
 }
 
-// test/scale.stet does this with a million draws.
+// bench/round_costs.stet does this with a million draws.
 test "the last round takes no room in the save" {
   var deck = Deck(1, [every_int])
   for value in [Int.min_value(), Int.max_value()] { deck.claim(value) }

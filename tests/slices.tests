@@ -1,4 +1,4 @@
-// Grids that leave out some values of each axis. test/scale.stet times the large ones.
+// Grids that leave out some values of each axis. bench/scale.stet times the large ones.
 
 import unused { Block, Grid, Range, TooLarge }
 import ./statistics { is_even }

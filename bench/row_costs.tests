@@ -3,7 +3,7 @@
 
 import random { Rng }
 import unused { Block, Grid, Range }
-import ./shapes { every_int }
+import /tests/shapes { every_int }
 
 const row_count = 120
 const width = 1_200

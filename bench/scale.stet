@@ -4,20 +4,9 @@ import random { Rng }
 import unused { Block, Count, Deck, Grid, Range }
 import /tests/dealing { draw_cells, draw_values }
 import /tests/shapes { cube, everything, million, slices, trillion }
+import ./checks { check, timed }
 
 const changes = 100_000
-
-fn check(is_true: Bool, rule: Str) {
-  if not is_true { panic("it should be true that {rule}") }
-}
-
-fn timed<E>(title: Str, work: fn() fails E) -> ignorable Duration fails E {
-  start = Clock.monotonic()
-  work()
-  taken = Clock.monotonic() - start
-  Console.print("{taken.ms()} ms: {title}")
-  taken
-}
 
 fn large_sample() {
   var deck = Deck(1, [Range(1, trillion)]), rows = List<Int>()
@@ -298,43 +287,6 @@ fn many_excluded_cells() {
   exercise(edit grid)
 }
 
-fn large_rounds() {
-  var deck = Deck(15, [Range(Int.min_value(), Int.max_value())])
-  for value in [Int.min_value(), Int.max_value()] { deck.claim(value) }
-  _ = draw_values(edit deck, million)
-  taken = timed("a new round after a million draws from every Int", () => {
-    check(deck.start_round() == million + 2, "every dealt value is taken back")
-  })
-
-  check(taken < 1s, "it takes under a second")
-  check(deck.remaining() == 18_446_744_073_709_551_616, "every Int remains")
-  check(deck.save().size < 200, "nothing is kept of the last round")
-
-  var grid = Grid(15, [cube<2>(1, million)])
-  for _ in 0..million { _ = grid.draw() }
-  grid.exclude([Block([Range(1, million / 2), Range(1, million)])])
-  timed("  the same for a grid, with half of it excluded since", () => {
-    check(grid.start_round() == million, "excluded cells are taken back too")
-  })
-
-  check(grid.remaining() == trillion / 2 and grid.size() == trillion / 2, "the other half remains")
-  check(grid.save().size < 300, "nothing is kept of the grid's last round")
-}
-
-fn many_rounds() {
-  var deck = Deck(16, [Range(1, trillion)])
-  taken = timed(
-    "10,000 rounds of 100 draws",
-    () => for _ in 0..10_000 {
-      _ = draw_values(edit deck, 100)
-      check(deck.start_round() == 100, "a round takes back just its own draws")
-    },
-  )
-
-  check(taken < 5s, "they take under 5 s")
-  check(deck.remaining() == trillion and deck.save().size < 200, "rounds don't pile up")
-}
-
 fn exercise<n>(edit grid: Grid<n>) {
   var cells = List<[Int; n]>()
   timed(
@@ -366,6 +318,4 @@ fn main() {
     slices(everything<2>(), 100, 200_000),
   )
   many_excluded_cells()
-  large_rounds()
-  many_rounds()
 }

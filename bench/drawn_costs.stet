@@ -3,17 +3,13 @@
 
 import random { Rng }
 import unused { Block, Grid, Range }
-import /bench/stopwatch { time_of }
+import ./checks { check, time_of }
 import /tests/shapes { every_int, with_side }
 
 const seeds = 8
 
 // What a busy machine may add to any time.
 const slack = 500ms
-
-fn check(is_true: Bool, rule: Str) {
-  if not is_true { panic("it should be true that {rule}") }
-}
 
 fn compare(title: Str, taken: Duration, plain: Duration, factor: Int) {
   Console.print("{taken.ms()} ms, against {plain.ms()} ms: {title}")

@@ -1,7 +1,7 @@
 // A save lists each piece that a grid keeps, so its size stands in for the grid's memory.
 
 import unused { Block, Grid, Range }
-import ./shapes { cube, slices }
+import /tests/shapes { cube, slices }
 
 test "blocks that lie inside another cost nothing" {
   nested = List.filled_by(20, i => cube<6>(-i, i))

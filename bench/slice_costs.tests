@@ -3,8 +3,8 @@
 
 import random { Rng }
 import unused { Block, Grid, Range }
-import ./dealing { draw_cells }
-import ./shapes { arena, reach }
+import /tests/dealing { draw_cells }
+import /tests/shapes { arena, reach }
 
 type SlicesPerAxis = Int where 1 <= it <= 12
 type OtherHoles = Int where 0 <= it <= 3

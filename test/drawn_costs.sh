@@ -1,0 +1,2 @@
+#!/bin/sh
+exec stet run bench/drawn_costs.stet

@@ -1,0 +1,2 @@
+#!/bin/sh
+exec stet run bench/round_costs.stet
