@@ -4,8 +4,8 @@ import bytes { Bytes }
 import random { Rng }
 import ./domain { Domain }
 import ./exclusion { Exclusion }
-import ./numbering { Numbering, covers }
-import ./range { Range }
+import ./numbering { Numbering }
+import ./range { Range, covers }
 import ./saving { Unreadable }
 import ./shuffle { Count, Shuffle, remaining_is_no_more }
 import ./status { Refusal, Status }

@@ -4,8 +4,8 @@
 // beside the numbering until it's put back or a round starts.
 
 import ./gaps { Gaps }
-import ./numbering { Numbering, covers }
-import ./range { Range }
+import ./numbering { Numbering }
+import ./range { Range, covers }
 import ./sections
 
 pub type Domain {

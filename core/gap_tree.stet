@@ -5,8 +5,7 @@
 // each of those once. A list has just one tree, so equal lists make equal trees.
 
 import ./gaps { Gaps, are_separate }
-import ./numbering { covers }
-import ./range { Range }
+import ./range { Range, covers }
 import ./shuffle { Count }
 
 const leaf_capacity = 32

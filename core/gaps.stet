@@ -1,7 +1,6 @@
 // The values that are left out of one axis. The others are said to be kept.
 
-import ./numbering { covers }
-import ./range { Range }
+import ./range { Range, covers }
 import ./shuffle { Count }
 
 // `total` counts the values of this gap and of those below it.

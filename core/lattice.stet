@@ -6,7 +6,6 @@ import ./block { Block, covers }
 import ./carve
 import ./gap_tree { GapTree }
 import ./gaps { Gaps }
-import ./numbering
 import ./range { Range }
 import ./shuffle { Count }
 
@@ -143,7 +142,7 @@ pub fn Lattice.without<n>(self, axis: Size, ranges: [Range]) -> Lattice<n>? {
   require axis < n
   claim every cell: [Int; n] {
     (result is some(rest) and rest.has(cell))
-      == (@has(cell) and not numbering.covers(ranges, cell[axis]))
+      == (@has(cell) and not range.covers(ranges, cell[axis]))
   }
 
   if ranges.is_empty() { return self }
@@ -156,7 +155,7 @@ pub fn Lattice.without<n>(self, axis: Size, ranges: [Range]) -> Lattice<n>? {
 pub fn Lattice.touching<n>(self, axis: Size, ranges: [Range]) -> Lattice<n>? {
   require axis < n
   claim every cell: [Int; n] {
-    if numbering.covers(ranges, cell[axis]) {
+    if range.covers(ranges, cell[axis]) {
       (result is some(opened) and opened.has(cell)) == @has(cell)
     }
   }
@@ -201,16 +200,16 @@ pub fn Lattice.split_by<n>(self, others: [Lattice<n>]) -> List<Lattice<n>> {
   parts
 }
 
-// Returns the coordinates that the cells have on the axis, of those in the range.
-pub fn Lattice.values<n>(self, axis: Size, range: Range) -> List<Range> {
+// Returns the coordinates that the cells have on the axis, of those in the window.
+pub fn Lattice.values<n>(self, axis: Size, window: Range) -> List<Range> {
   require axis < n
   claim every value: Int {
-    numbering.covers(result, value) == (range.has(value) and @has_value(axis, value))
+    range.covers(result, value) == (window.has(value) and @has_value(axis, value))
   }
 
   side = @block.sides[axis]
-  first = max(side.first, range.first)
-  last = min(side.last, range.last)
+  first = max(side.first, window.first)
+  last = min(side.last, window.last)
   if first <= last { @sieve.axes[axis].kept(Range { first, last }) } else { [] }
 }
 

@@ -3,7 +3,7 @@
 
 import sorted { SortedMap }
 import ./gaps { Gaps }
-import ./range { Range }
+import ./range { Range, covers }
 import ./shuffle { Count }
 
 // Consecutive values that have consecutive indexes, from `start` on.
@@ -282,10 +282,6 @@ pub Numbering is StandIn {
 }
 
 // The claims above are written in these terms.
-
-pub spec fn covers(ranges: [Range], value: Int) -> Bool {
-  any range in ranges { range.first <= value <= range.last }
-}
 
 pub spec fn Numbering.has(self, value: Int) -> Bool {
   any run in @runs { run.values.first <= value <= run.values.last }

@@ -4,7 +4,6 @@
 import ./block { Block }
 import ./gaps { Gaps }
 import ./lattice { Lattice, any_has, times_in }
-import ./numbering
 import ./range { Range }
 
 pub type Patch<n> { pub readonly outline: Lattice<n>, pub readonly pieces: List<Lattice<n>> }
@@ -67,7 +66,7 @@ pub fn Patch.near<n>(self, region: Lattice<n>) -> List<Patch<n>> {
 pub fn Patch.touching<n>(self, axis: Size, ranges: [Range]) -> List<Patch<n>> {
   require axis < n
   claim every cell: [Int; n] {
-    if numbering.covers(ranges, cell[axis]) { any_holds(result, cell) == @has(cell) }
+    if range.covers(ranges, cell[axis]) { any_holds(result, cell) == @has(cell) }
   }
 
   outline = @outline.touching(axis, ranges) else return []

@@ -27,3 +27,8 @@ internal fn Range.contains(self, other: Range) -> Bool {
 }
 
 pub fn Range.size(self) -> Count { i128(@last) - @first + 1 }
+
+// Whether any of the ranges has the value.
+pub spec fn covers(ranges: [Range], value: Int) -> Bool {
+  any range in ranges { range.first <= value <= range.last }
+}

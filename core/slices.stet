@@ -3,7 +3,6 @@
 import ./block { Block, bounds_of, covers }
 import ./cut { Cut, choose_cut }
 import ./lattice { Lattice, Sieve, any_has }
-import ./numbering
 import ./patch { Patch, any_holds }
 import ./range { Range }
 
@@ -33,8 +32,7 @@ pub fn without_holes<n>(region: Lattice<n>, holes: [Block<n>]) -> (Lattice<n>, L
     invariant every cell: [Int; n] {
       if region.has(cell) {
         covers(holes[..at], cell)
-          == (covers(others, cell)
-            or any axis in 0..n { numbering.covers(slices[axis], cell[axis]) })
+          == (covers(others, cell) or any axis in 0..n { range.covers(slices[axis], cell[axis]) })
       }
     }
 
@@ -51,7 +49,7 @@ pub fn without_holes<n>(region: Lattice<n>, holes: [Block<n>]) -> (Lattice<n>, L
     invariant every cell: [Int; n] {
       rest.has(cell)
         == (region.has(cell)
-          and every done in 0..axis { not numbering.covers(slices[done], cell[done]) })
+          and every done in 0..axis { not range.covers(slices[done], cell[done]) })
     }
 
     rest = try rest.without(axis, ranges)
@@ -101,7 +99,7 @@ fn without_pieces<n>(region: Lattice<n>, pieces: [Lattice<n>]) -> Lattice<n>? {
   for piece in pieces {
     invariant every cell: [Int; n] { is_narrowed(region, rest, cell, any_has(pieces, cell)) }
     invariant every cell: [Int; n] {
-      if rest.has(cell) and numbering.covers(run, cell[run_axis]) { any_has(pieces, cell) }
+      if rest.has(cell) and range.covers(run, cell[run_axis]) { any_has(pieces, cell) }
     }
 
     if piece.shared_cell(rest) is none { continue }
