@@ -20,18 +20,18 @@ pub fn erase<n>(lattices: [Lattice<n>], unwanted: BlockSet<n>) -> List<Lattice<n
   }
 
   // Many patches may get the same gaps, so each copy is dropped as soon as it's made.
-  var kept = List<Lattice<n>>(), shelf = Shelf()
+  var left = List<Lattice<n>>(), shelf = Shelf()
   patches = patches_of(lattices)
   for at, patch in patches {
     invariant every cell: [Int; n] {
-      times_in(kept, cell)
+      times_in(left, cell)
         == if covers(unwanted.blocks, cell) { 0 } else { times_held(patches[..at], cell) }
     }
 
-    kept.append(shelf.share(erase_in(patch, unwanted)))
+    left.append(shelf.share(erase_in(patch, unwanted)))
   }
 
-  kept
+  left
 }
 
 fn erase_in<n>(patch: Patch<n>, unwanted: BlockSet<n>) -> List<Lattice<n>> {
@@ -41,38 +41,38 @@ fn erase_in<n>(patch: Patch<n>, unwanted: BlockSet<n>) -> List<Lattice<n>> {
       == if covers(unwanted.blocks, cell) { 0 } else { times_in(patch.pieces, cell) }
   }
 
-  var kept = List<Lattice<n>>()
+  var left = List<Lattice<n>>()
   blocks = patch.outline.clip(unwanted.near([patch.outline.block]))
-  (outline, holes) = without_holes(patch.outline, blocks) else return kept
+  (outline, holes) = without_holes(patch.outline, blocks) else return left
   others = BlockSet.of(outline.clip(holes))
   for at, piece in patch.pieces {
     invariant every cell: [Int; n] {
-      times_in(kept, cell)
+      times_in(left, cell)
         == if covers(unwanted.blocks, cell) { 0 } else { times_in(patch.pieces[..at], cell) }
     }
 
-    carve_out(outline.within(piece.block) else continue, others, edit kept)
+    carve_out(outline.within(piece.block) else continue, others, edit left)
   }
 
-  kept
+  left
 }
 
-fn carve_out<n>(lattice: Lattice<n>, unwanted: BlockSet<n>, edit kept: List<Lattice<n>>) {
+fn carve_out<n>(lattice: Lattice<n>, unwanted: BlockSet<n>, edit left: List<Lattice<n>>) {
   claim every cell: [Int; n] {
-    times_in(kept, cell) - times_in(old kept, cell)
+    times_in(left, cell) - times_in(old left, cell)
       == Int(lattice.has(cell) and not covers(unwanted.blocks, cell))
   }
 
   holes = lattice.clip(unwanted.near([lattice.block]))
-  if holes.is_empty() { return kept.push(lattice) }
+  if holes.is_empty() { return left.push(lattice) }
   blocks = carve.carve([lattice.block], holes, lattice.sieve)
   for at, block in blocks {
     invariant every cell: [Int; n] {
-      times_in(kept, cell) - times_in(old kept, cell)
+      times_in(left, cell) - times_in(old left, cell)
         == if lattice.sieve.passes(cell) { carve.times_in(blocks[..at], cell) } else { 0 }
     }
 
-    kept.push(Lattice.of(block, lattice.sieve) else continue)
+    left.push(Lattice.of(block, lattice.sieve) else continue)
   }
 }
 

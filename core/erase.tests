@@ -16,10 +16,10 @@ test "each cell that's left is in one lattice, and no other is" (
   }
 
   unwanted = others + slices.filter_map(slice => slice?.corners<3>())
-  kept = erase(lattices, BlockSet.of(world.blocks(unwanted)))
+  left = erase(lattices, BlockSet.of(world.blocks(unwanted)))
   for cell in world.cells() {
     is_left = lattices.any(lattice => lattice.has(cell)) and not world.is_in_any(unwanted, cell)
-    expect kept.count(lattice => lattice.has(cell)) == Int(is_left)
+    expect left.count(lattice => lattice.has(cell)) == Int(is_left)
   }
 
   expect any_meets(lattices, BlockSet.of(world.blocks(unwanted))) == world.cells().any(cell => {
@@ -35,6 +35,6 @@ test "slices cut no lattice in two, and the lattices still share their gaps" {
     Block([side, Range(50, 51)]),
     Block([Range(80, 80), side]),
   ]
-  kept = erase(lattices, BlockSet.of(slices))
-  expect kept.size == lattices.size and kept.all(lattice => lattice.sieve == kept[0].sieve)
+  left = erase(lattices, BlockSet.of(slices))
+  expect left.size == lattices.size and left.all(lattice => lattice.sieve == left[0].sieve)
 }

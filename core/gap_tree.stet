@@ -47,7 +47,7 @@ pub fn GapTree.new(ranges: [Range]) -> GapTree {
   GapTree.from_ranges(ranges) else build(Gaps(ranges).ranges())
 }
 
-// Undoes `ranges`. Returns none unless they're in order, with a kept value between each two.
+// Undoes `ranges`. Returns none unless they're in order, with a free value between each two.
 pub fn GapTree.from_ranges(ranges: [Range]) -> GapTree? {
   claim if result is some(tree) { tree.list() == ranges }
   claim every original: GapTree {
@@ -246,26 +246,26 @@ pub fn GapTree.touching(self, ranges: [Range]) -> GapTree {
   GapTree(Gaps(ranges).ranges().flat_map(range => @reaching(range)))
 }
 
-// Returns the kept values of the range.
-pub fn GapTree.kept(self, range: Range) -> List<Range> {
+// Returns the free values of the range.
+pub fn GapTree.free_in(self, range: Range) -> List<Range> {
   claim every value: Int {
     covers(result, value) == (range.has(value) and not @has(value))
   }
 
-  if @node is :leaf(short) { short.kept(range) } else { Gaps(@reaching(range)).kept(range) }
+  if @node is :leaf(short) { short.free_in(range) } else { Gaps(@reaching(range)).free_in(range) }
 }
 
-// Returns the range from its first kept value to its last, or none if it has no kept value.
+// Returns the range from its first free value to its last, or none if it has no free value.
 pub fn GapTree.trim(self, range: Range) -> Range? {
-  claim if result is some(kept) {
-    range.first <= kept.first
-      and kept.last <= range.last
-      and not @has(kept.first)
-      and not @has(kept.last)
+  claim if result is some(free) {
+    range.first <= free.first
+      and free.last <= range.last
+      and not @has(free.first)
+      and not @has(free.last)
   }
 
   claim every value: Int {
-    if range.has(value) and not @has(value) { result is some(kept) and kept.has(value) }
+    if range.has(value) and not @has(value) { result is some(free) and free.has(value) }
   }
 
   Range { first, last } = range
@@ -277,7 +277,7 @@ pub fn GapTree.trim(self, range: Range) -> Range? {
   }
 }
 
-// Returns a value of the range that both keep, if there is one.
+// Returns a value of the range that's free in both, if there is one.
 pub fn GapTree.shared_value(self, other: GapTree, range: Range) -> Int? {
   claim if result is some(value) {
     range.has(value) and not @has(value) and not other.has(value)
@@ -326,7 +326,7 @@ pub fn GapTree.hides(self, other: GapTree, range: Range) -> Bool {
   }
 }
 
-// Returns what a kept value becomes if the gaps are closed up, by moving down what's above them.
+// Returns what a free value becomes if the gaps are closed up, by moving down what's above them.
 pub fn GapTree.squeeze(self, value: Int) -> Int {
   claim never panics
   claim result == @squeezed(value)
@@ -350,7 +350,7 @@ pub fn GapTree.squeeze(self, value: Int) -> Int {
 
 // Undoes `squeeze`.
 pub fn GapTree.stretch(self, squeezed: Int) -> Int {
-  proved require any kept: Int { not @has(kept) and squeezed <= @squeezed(kept) }
+  proved require any free: Int { not @has(free) and squeezed <= @squeezed(free) }
   claim not @has(result) and @squeezed(result) == squeezed
   decreases @size
 

@@ -7,11 +7,11 @@ test "a range is trimmed to the values that are in no hole" (
   corners: Corners<1>,
 ) {
   trimmed = GapTree(ranges(world, holes)).trim(ranges(world, [corners])[0])
-  kept = listed(world, corners, holes)
-  expect trimmed?.first == kept.first() and trimmed?.last == kept.last()
+  free = listed(world, corners, holes)
+  expect trimmed?.first == free.first() and trimmed?.last == free.last()
 }
 
-test "two sets of gaps share a value just when both keep one" (
+test "two sets of gaps share a value just when one is free in both" (
   world: World<1>,
   a: Corners<1>,
   b: List<Corners<1>>,
@@ -22,7 +22,7 @@ test "two sets of gaps share a value just when both keep one" (
     == listed(world, corners, b + [a]).first()
 }
 
-test "gaps hide others just when they keep nothing that those leave out" (
+test "gaps hide others just when they have every value that those have" (
   world: World<1>,
   a: List<Corners<1>>,
   b: List<Corners<1>>,
@@ -55,7 +55,7 @@ test "a tree of many leaves agrees with one flat list" (seed: Int, world: World<
   }
 
   range = random_range(edit rng, origin, width)
-  expect tree.kept(range) == flat.kept(range)
+  expect tree.free_in(range) == flat.free_in(range)
   expect tree.touching([range]).ranges() == flat.touching([range]).ranges()
   expect tree.touching([range]).hides(tree, range) and tree.hides(tree.touching([range]), range)
 }

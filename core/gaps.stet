@@ -1,4 +1,9 @@
-// The values that are left out of one axis. The others are said to be kept.
+// A set of Ints, as a sorted list of the ranges that they make up. Each range is called a gap, and
+// a value that's in none of them is free.
+//
+// This is the plain form, for a set that has one owner: a deck's exclusions, or some ranges that
+// have to be joined. A grid's pieces have many sets that are nearly equal, so they use a GapTree,
+// whose leaves are short lists of this kind.
 
 import ./range { Range, covers }
 import ./shuffle { Count }
@@ -8,7 +13,7 @@ type Gap { values: Range, total: Count }
 
 pub type Gaps { gaps: List<Gap> }
   claim every i, gap in @gaps { gap.total == total_before(@gaps, i) + gap.values.size() }
-  // They're in order, and there's a kept value between any two.
+  // They're in order, and there's a free value between any two.
   claim every j in 0..@gaps.size {
     every i in 0..j {
       @gaps[i].values.last + 1 < @gaps[j].values.first
@@ -58,7 +63,7 @@ pub fn Gaps.ranges(self) -> List<Range> {
   @gaps.map(gap => gap.values)
 }
 
-// Undoes `ranges`. Returns none unless they're in order, with a kept value between each two.
+// Undoes `ranges`. Returns none unless they're in order, with a free value between each two.
 pub fn Gaps.from_ranges(ranges: [Range]) -> Gaps? {
   claim every original: Gaps {
     if original.is_listed_as(ranges) { result == original }
@@ -206,8 +211,8 @@ pub fn Gaps.touching(self, ranges: [Range]) -> Gaps {
   Gaps(found)
 }
 
-// Returns the kept values of the range.
-pub fn Gaps.kept(self, range: Range) -> List<Range> {
+// Returns the free values of the range.
+pub fn Gaps.free_in(self, range: Range) -> List<Range> {
   claim every value: Int {
     covers(result, value) == (range.has(value) and not @has(value))
   }
@@ -231,7 +236,7 @@ pub fn Gaps.kept(self, range: Range) -> List<Range> {
   runs
 }
 
-// Returns what a kept value becomes if the gaps are closed up, by moving down what's above them.
+// Returns what a free value becomes if the gaps are closed up, by moving down what's above them.
 pub fn Gaps.squeeze(self, value: Int) -> Int {
   claim never panics
   claim result == @squeezed(value)
@@ -241,7 +246,7 @@ pub fn Gaps.squeeze(self, value: Int) -> Int {
 
 // Undoes `squeeze`.
 pub fn Gaps.stretch(self, squeezed: Int) -> Int {
-  proved require any kept: Int { not @has(kept) and squeezed <= @squeezed(kept) }
+  proved require any free: Int { not @has(free) and squeezed <= @squeezed(free) }
   claim not @has(result) and @squeezed(result) == squeezed
 
   below = @gaps.partition_point(gap => gap.values.last - gap.total < squeezed)

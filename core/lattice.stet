@@ -193,7 +193,7 @@ pub fn Lattice.split_by<n>(self, others: [Lattice<n>]) -> List<Lattice<n>> {
     used = others.flat_map(other => other.values(axis, side))
     outside = rest.without(axis, used) else continue
     parts.push(outside)
-    rest = rest.without(axis, Gaps(used).kept(side)) else return parts
+    rest = rest.without(axis, Gaps(used).free_in(side)) else return parts
   }
 
   parts.push(rest)
@@ -210,7 +210,7 @@ pub fn Lattice.values<n>(self, axis: Size, window: Range) -> List<Range> {
   side = @block.sides[axis]
   first = max(side.first, window.first)
   last = min(side.last, window.last)
-  if first <= last { @sieve.axes[axis].kept(Range { first, last }) } else { [] }
+  if first <= last { @sieve.axes[axis].free_in(Range { first, last }) } else { [] }
 }
 
 // If the other covers this on all axes but one, returns that one. Any axis would do for one that

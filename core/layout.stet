@@ -146,14 +146,14 @@ pub fn Layout.without<n>(self, set: BlockSet<n>) -> Layout<n> {
     result.has(cell) == (@has(cell) and not covers(set.blocks, cell))
   }
 
-  kept = erase(@pieces.map(piece => piece.cells), set)
+  left = erase(@pieces.map(piece => piece.cells), set)
   prove every cell: [Int; n] { times_in(@lattices(), cell) == Int(@has(cell)) } by {
     @has_cell_once(cell)
   }
 
-  proof @has_room_for(kept)
+  proof @has_room_for(left)
   var rest = Layout<n>.new()
-  rest.append(kept, 0) catch TooLarge {} { never }
+  rest.append(left, 0) catch TooLarge {} { never }
   rest
 }
 
@@ -282,7 +282,7 @@ pub spec fn Layout.is_numbered<n>(self, cell: [Int; n], index: Int) -> Bool {
   }
 }
 
-// The earlier cells have kept their indexes, and no other cell has been given one of those.
+// The earlier cells have left their indexes, and no other cell has been given one of those.
 pub spec fn Layout.extends<n>(self, earlier: Layout<n>) -> Bool {
   @size >= earlier.size and every cell: [Int; n] {
     every index: Count {

@@ -108,7 +108,7 @@ pub fn Numbering.without(self, gaps: Gaps) -> Numbering {
       rest.has(value) == (not gaps.has(value) and any i in 0..at { @runs[i].values.has(value) })
     }
 
-    rest.add_all(gaps.kept(run.values), no_holes)
+    rest.add_all(gaps.free_in(run.values), no_holes)
   }
 
   rest

@@ -90,7 +90,7 @@ pub fn Patch.is_plain_in<n>(self, region: Lattice<n>) -> Bool {
 pub fn Patch.shadow<n>(self) -> Lattice<n> {
   var shadow = copy @outline
   for axis, side in @outline.block.sides {
-    between = Gaps(@pieces.map(piece => piece.block.sides[axis])).kept(side)
+    between = Gaps(@pieces.map(piece => piece.block.sides[axis])).free_in(side)
     if shadow.without(axis, between) is some(narrower) { shadow = narrower }
   }
 

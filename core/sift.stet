@@ -81,7 +81,7 @@ fn Job.without_spaces<n>(take self, axis: Size) -> Job<n>? {
   }
 
   sides = @wanted.map(block => block.sides[axis])
-  spaces = Gaps(sides).kept(@region.block.sides[axis])
+  spaces = Gaps(sides).free_in(@region.block.sides[axis])
   if spaces.is_empty() { return self }
   region = try (try @region.touching(axis, sides)).without(axis, spaces)
   taken = @taken.flat_map(patch => if @has_many_gaps(patch.outline, axis) {
