@@ -40,22 +40,51 @@ fn random_range(edit rng: Rng, origin: Int, longest: Int) -> Range {
   Range(origin + first, origin + min(first + rng.below(longest), width - 1))
 }
 
-test "a tree of many leaves agrees with one flat list" (seed: Int, world: World<1>) {
+// Joins ascending values into as few ranges as can hold them.
+fn runs_of(values: [Int]) -> List<Range> {
+  var runs = List<Range>()
+  for value in values {
+    if edit runs.last() is some(run) and run.last == value - 1 {
+      run.last = value
+    } else {
+      runs.push(Range(value, value))
+    }
+  }
+
+  runs
+}
+
+test "a tree of many leaves agrees with a list of every value" (seed: Int, world: World<1>) {
   center = world.spots[0].center
   origin = Int((i128(center) - width / 2).clamp(Int.min_value(), Int.max_value() - width + 1))
   var rng = random.new(seed)
   holes = List.filled_by(150, _ => random_range(edit rng, origin, 2))
+  values = List.filled_by(width, i => origin + i)
+  gaps = runs_of(values.filter(value => holes.any(hole => hole.has(value))))
   tree = GapTree(holes)
+  expect tree.is_long() and tree.ranges() == gaps
+
+  // A long flat list, as a deck's exclusions may be, has to agree too.
   flat = Gaps(holes)
-  expect tree.is_long() and tree.ranges() == flat.ranges()
-  for value in origin..=origin + (width - 1) {
-    expect tree.has(value) == flat.has(value)
-    if flat.has(value) { continue }
-    expect tree.squeeze(value) == flat.squeeze(value) and tree.stretch(tree.squeeze(value)) == value
+  expect flat.ranges() == gaps
+
+  var free = List<Int>()
+  for value in values {
+    is_in_gap = gaps.any(gap => gap.has(value))
+    expect tree.has(value) == is_in_gap and flat.has(value) == is_in_gap
+    if is_in_gap { continue }
+    squeezed = origin + free.size
+    expect tree.squeeze(value) == squeezed and flat.squeeze(value) == squeezed
+    expect tree.stretch(squeezed) == value
+    free.push(value)
   }
 
   range = random_range(edit rng, origin, width)
-  expect tree.free_in(range) == flat.free_in(range)
-  expect tree.touching([range]).ranges() == flat.touching([range]).ranges()
-  expect tree.touching([range]).hides(tree, range) and tree.hides(tree.touching([range]), range)
+  free_runs = runs_of(free.filter(value => range.has(value)))
+  expect tree.free_in(range) == free_runs and flat.free_in(range) == free_runs
+
+  touching = tree.touching([range])
+  expect touching.ranges()
+    == gaps.filter(gap => gap.first <= range.last and range.first <= gap.last)
+  expect touching.hides(tree, range) and tree.hides(touching, range)
 }
