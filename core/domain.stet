@@ -31,7 +31,7 @@ pub fn Domain.add(edit self, ranges: [Range], holes: [Range]) {
   }
 
   if @excluded.is_empty() { return @numbering.add(ranges, holes) }
-  @numbering.add(ranges, @excluded.touching(ranges).ranges() + (copy holes))
+  @numbering.add(@excluded.free_in_any(ranges), holes)
 }
 
 // Excludes the ranges. If that takes any value's index, the rest are numbered afresh, and it

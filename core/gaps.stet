@@ -164,53 +164,6 @@ fn total_before(gaps: [Gap], at: Int) -> Count {
   if 0 < at <= gaps.size { gaps[at - 1].total } else { 0 }
 }
 
-// Returns the whole of each gap that reaches into the range.
-fn Gaps.reaching(self, range: Range) -> List<Range> {
-  claim every value: Int {
-    if range.has(value) { covers(result, value) == @has(value) }
-  }
-
-  claim every value: Int {
-    if covers(result, value) { @has(value) }
-  }
-
-  var found = List<Range>()
-  start = @count_below(range.first)
-  for at in start..@gaps.size {
-    invariant every value: Int {
-      covers(found, value) == any i in start..at { @gaps[i].values.has(value) }
-    }
-
-    if @gaps[at].values.first > range.last { break }
-    found.push(@gaps[at].values)
-  }
-
-  found
-}
-
-// Returns just the gaps that reach into any of the ranges.
-pub fn Gaps.touching(self, ranges: [Range]) -> Gaps {
-  claim every value: Int {
-    if covers(ranges, value) { result.has(value) == @has(value) }
-  }
-
-  joined = Gaps(ranges).gaps
-  var found = List<Range>()
-  for at, range in joined {
-    invariant every value: Int {
-      if covers(found, value) { @has(value) }
-    }
-
-    invariant every value: Int {
-      if @has(value) and any i in 0..at { joined[i].values.has(value) } { covers(found, value) }
-    }
-
-    found.append(@reaching(range.values))
-  }
-
-  Gaps(found)
-}
-
 // Returns the free values of the range.
 pub fn Gaps.free_in(self, range: Range) -> List<Range> {
   claim every value: Int {
@@ -234,6 +187,16 @@ pub fn Gaps.free_in(self, range: Range) -> List<Range> {
 
   runs.push(Range { first, last: range.last })
   runs
+}
+
+// Returns the free values of all the ranges, which may overlap, in ascending order.
+pub fn Gaps.free_in_any(self, ranges: [Range]) -> List<Range> {
+  claim every value: Int {
+    covers(result, value) == (covers(ranges, value) and not @has(value))
+  }
+
+  // They're joined first, so that no gap is gone through once for each range that has it.
+  Gaps(ranges).gaps.flat_map(joined => @free_in(joined.values))
 }
 
 // Returns what a free value becomes if the gaps are closed up, by moving down what's above them.

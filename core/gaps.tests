@@ -4,6 +4,7 @@ test "the values that are in no hole are free" (
   world: World<1>,
   holes: List<Corners<1>>,
   corners: Corners<1>,
+  others: List<Corners<1>>,
 ) {
   gaps = Gaps(ranges(world, holes))
   range = ranges(world, [corners])[0]
@@ -11,7 +12,8 @@ test "the values that are in no hole are free" (
   for [value] in world.cells() {
     expect gaps.has(value) == world.is_in_any(holes, [value])
     expect gaps.free_in(range).any(run => run.has(value)) == free.has(value)
-    expect not range.has(value) or Gaps(gaps.reaching(range)).has(value) == gaps.has(value)
+    expect gaps.free_in_any(ranges(world, others)).any(run => run.has(value))
+      == (world.is_in_any(others, [value]) and not world.is_in_any(holes, [value]))
   }
 
   for at, value in free {

@@ -68,17 +68,7 @@ pub fn Numbering.add(edit self, ranges: [Range], holes: [Range]) {
     @has(value) == ((old self).has(value) or (covers(ranges, value) and not covers(holes, value)))
   }
 
-  excluded = union(holes)
-  wanted = union(ranges)
-  for at, run in wanted.runs {
-    invariant every value: Int {
-      @has(value)
-        == ((old self).has(value)
-          or (not excluded.has(value) and any i in 0..at { wanted.runs[i].values.has(value) }))
-    }
-
-    @add_range(run.values, excluded)
-  }
+  @add_all(Gaps(holes).free_in_any(ranges))
 }
 
 // Whether any value of the ranges has an index.
@@ -101,73 +91,49 @@ pub fn Numbering.meets(self, ranges: [Range]) -> Bool {
 pub fn Numbering.without(self, gaps: Gaps) -> Numbering {
   claim every value: Int { result.has(value) == (@has(value) and not gaps.has(value)) }
 
-  no_holes = Numbering.new()
   var rest = Numbering.new()
   for at, run in @runs {
     invariant every value: Int {
       rest.has(value) == (not gaps.has(value) and any i in 0..at { @runs[i].values.has(value) })
     }
 
-    rest.add_all(gaps.free_in(run.values), no_holes)
+    rest.add_all(gaps.free_in(run.values))
   }
 
   rest
 }
 
-fn Numbering.add_all(edit self, ranges: [Range], holes: Numbering) {
+fn Numbering.add_all(edit self, ranges: [Range]) {
+  claim @extends(old self)
   claim every value: Int {
-    @has(value) == ((old self).has(value) or (covers(ranges, value) and not holes.has(value)))
+    @has(value) == ((old self).has(value) or covers(ranges, value))
   }
 
   for at, range in ranges {
     invariant every value: Int {
-      @has(value)
-        == ((old self).has(value)
-          or (not holes.has(value) and any i in 0..at { ranges[i].has(value) }))
+      @has(value) == ((old self).has(value) or any i in 0..at { ranges[i].has(value) })
     }
 
-    @add_range(range, holes)
+    @add_range(range)
   }
 }
 
-fn union(ranges: [Range]) -> Numbering {
-  claim every value: Int { result.has(value) == covers(ranges, value) }
-
-  // In this order, ranges that overlap join into one run, so none has many runs to step over.
-  ascending = ranges.sorted_by(range => range.first)
-  no_holes = Numbering.new()
-  var joined = Numbering.new()
-  for at, range in ascending {
-    invariant every value: Int {
-      joined.has(value) == any i in 0..at { ascending[i].has(value) }
-    }
-
-    joined.add_range(range, no_holes)
-  }
-
-  joined
-}
-
-fn Numbering.add_range(edit self, range: Range, holes: Numbering) {
+fn Numbering.add_range(edit self, range: Range) {
   claim @extends(old self)
-  claim every value: Int {
-    @has(value) == ((old self).has(value) or (range.has(value) and not holes.has(value)))
-  }
+  claim every value: Int { @has(value) == ((old self).has(value) or range.has(value)) }
 
   var first = range.first
   loop {
     invariant range.has(first) and @extends(old self)
     invariant every value: Int {
-      @has(value)
-        == ((old self).has(value) or (range.first <= value < first and not holes.has(value)))
+      @has(value) == ((old self).has(value) or range.first <= value < first)
     }
 
     decreases range.last - first
 
-    known = @stretch_from(first)
-    hole = holes.stretch_from(first)
-    last = min(range.last, min(known.last, hole.last))
-    if not known.is_inside and not hole.is_inside { @append(Range { first, last }) }
+    stretch = @stretch_from(first)
+    last = min(range.last, stretch.last)
+    if not stretch.is_inside { @append(Range { first, last }) }
     if last == range.last { return }
     first = last + 1
   }
