@@ -1,7 +1,7 @@
 # Notes
 
 ## Open questions about the spec
-None.
+- Is it worth one more `stet accept` in every caller to tidy the code that a restore reaches? Any edit there asks for one, even a rename, so I took the answer to be no. core/saves/README.md lists what's waiting.
 
 ## Rules that must always hold
 1. Within one round, I am never dealt a value twice, unless I returned it. When a round starts, nothing is dealt.

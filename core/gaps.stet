@@ -85,7 +85,8 @@ pub fn Gaps.from_ranges(ranges: [Range]) -> Gaps? {
   listed
 }
 
-// The same, for ranges that are known to be so. It takes no more memory than they need.
+// The same, for ranges that are known to be so. It takes no more memory than they need. Both are
+// frozen, so neither can be made to call the other (see saves/README.md).
 pub fn Gaps.of_separate(ranges: [Range]) -> Gaps {
   proved require are_separate(ranges)
   claim result.is_listed_as(ranges)
@@ -144,7 +145,8 @@ pub fn Gaps.next_gap(self, value: Int) -> Range? {
   @gaps.get(@count_below(value))?.values
 }
 
-// Returns the position of that gap, or the number of gaps if there is none.
+// Returns the position of that gap, or the number of gaps if there is none. This is how a tree
+// reaches `count_below`, which is frozen as a private function (see saves/README.md).
 pub fn Gaps.next_position(self, value: Int) -> Size {
   claim result <= @list().size
   claim every i, gap in @list() { (i < result) == (gap.last < value) }

@@ -1,5 +1,7 @@
 // A deck of a grid's cells: a layout gives each cell an index, and a shuffle deals the indexes.
 
+part saves/grid
+
 import bytes { Bytes }
 import random { Rng }
 import ./block { Block, covers }
@@ -16,10 +18,6 @@ import ./uniform
 pub type Grid<n> { domain: GridDomain<n>, shuffle: Shuffle, rng: Rng }
   claim @shuffle.size == @domain.layout.size
   claim @shuffle.size <= i128.max_value() - @domain.held.size
-
-// A grid can be a field of a caller's own saved type. It has to stay a record with these names, or
-// earlier saves couldn't be read.
-pub Grid<n> is Bytes { domain as "layout" }
 
 // Returns a grid of the cells that are in any of `blocks` and in none of `holes`. These may
 // overlap, and be in any order. The same seed and the same calls always deal the same cells.
@@ -342,28 +340,4 @@ spec fn Grid.excludes_same_as<n>(self, other: Grid<n>) -> Bool {
 
 spec fn is_wanted<n>(blocks: [Block<n>], holes: [Block<n>], cell: [Int; n]) -> Bool {
   covers(blocks, cell) and not covers(holes, cell)
-}
-
-// A save holds the stand-ins of these two parts, and the generator. Each part is read back as it
-// was.
-pub proof fn a_grid_reads_back<n>(grid: Grid<n>) {
-  require n > 0
-  claim if GridDomain<n>.from_stand_in(grid.domain.stand_in()) returns restored {
-    restored is some(domain) and domain.is_same(grid.domain)
-  }
-
-  claim Shuffle.from_stand_in(grid.shuffle.stand_in()) is some(shuffle)
-    and shuffle.is_same(grid.shuffle)
-}
-
-// A draw depends on nothing but the ranks and the generator, so such grids deal alike.
-pub proof fn same_grids_agree<n>(a: Grid<n>, b: Grid<n>, cell: [Int; n], rank: Count) {
-  require a.is_same(b)
-  claim a.size() == b.size() and a.remaining() == b.remaining()
-  claim a.status(cell) == b.status(cell) and a.has_rank(cell, rank) == b.has_rank(cell, rank)
-  claim a.is_excluded(cell) == b.is_excluded(cell)
-}
-
-pub spec fn Grid.is_same<n>(self, other: Grid<n>) -> Bool {
-  @domain.is_same(other.domain) and @shuffle.is_same(other.shuffle) and identical(@rng, other.rng)
 }

@@ -48,6 +48,7 @@ pub fn has_overlap<n>(lattices: [Lattice<n>], finder: Finder<n>) -> Bool {
 }
 
 // Returns an outline around each run of lattices that have the same sieve, and each lattice's run.
+// `patches_of` finds the same runs, but both are frozen (see saves/README.md).
 fn outline_runs<n>(lattices: [Lattice<n>]) -> (List<Lattice<n>>, List<Size>) {
   claim result.1.size == lattices.size
   claim every id, run in result.1 { run < result.0.size and result.0[run].encloses(lattices[id]) }

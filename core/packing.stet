@@ -1,5 +1,6 @@
 // The form in which a grid's pieces are saved. It lists an axis's gaps once, however many pieces
 // have them, and a long list refers to the runs that it has in common with earlier ones.
+// saves/README.md has the whole form, and says what may change here.
 
 import ./block { Block }
 import ./gap_tree { GapTree }

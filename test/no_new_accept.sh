@@ -2,6 +2,7 @@
 # A caller that saves a deck or a grid has a checksum of this package's saving code in its saved/
 # folder, and has to run `stet accept` again if that changes. Even a rename changes it. This makes
 # such a caller, and checks that its checksum is the one that the last version gave.
+# core/saves/README.md says what may change.
 set -eu
 
 expected=45c0d0564a03cd513f8675981f87400e
