@@ -1,4 +1,5 @@
 // A deck of integers: a numbering gives each value an index, and a shuffle deals the indexes.
+// grid.stet is its twin, and says why there are two.
 
 part saves/deck
 
@@ -79,8 +80,7 @@ pub fn Deck.draw(edit self) -> Int? {
   }
 
   if @remaining() == 0 { return none }
-  index = @shuffle.available_at(uniform.below(edit @rng, @shuffle.remaining()))
-  @shuffle.deal(index)
+  index = @shuffle.draw(edit @rng)
   @domain.numbering.value_at(index)
 }
 

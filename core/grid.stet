@@ -1,4 +1,10 @@
 // A deck of a grid's cells: a layout gives each cell an index, and a shuffle deals the indexes.
+//
+// This is the twin of deck.stet, as grid_domain.stet is of domain.stet, so a change to one usually
+// belongs in the other. What depends on indexes alone is shared, in the shuffle. The rest can't be
+// one generic type, since a deck and a grid are saved as different records, and callers have
+// recorded both. Nor is a deck a grid of one axis: it numbers its values differently, and it has
+// stronger claims, as it's never too large and most of its calls can't panic.
 
 part saves/grid
 
@@ -84,8 +90,7 @@ pub fn Grid.draw<n>(edit self) -> [Int; n]? {
   }
 
   if @remaining() == 0 { return none }
-  index = @shuffle.available_at(uniform.below(edit @rng, @shuffle.remaining()))
-  @shuffle.deal(index)
+  index = @shuffle.draw(edit @rng)
   @domain.layout.cell_at(index)
 }
 

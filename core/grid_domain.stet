@@ -1,4 +1,4 @@
-// A grid's cells, and those that it has excluded for good. It works as a deck's domain does.
+// A grid's cells, and those that it has excluded for good. It's the twin of domain.stet.
 
 part saves/grid_domain
 

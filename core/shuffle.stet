@@ -9,6 +9,9 @@
 
 part saves/shuffle
 
+import random { Rng }
+import ./uniform
+
 // A number of values, or the index of one. The range of all Ints has too many values for an Int.
 pub type Count = i128 where it >= 0
 
@@ -112,6 +115,15 @@ pub fn Shuffle.deal(edit self, index: Count) {
 
   move_to_edge(edit @partners, index, @dealt)
   @dealt += 1
+}
+
+// Deals one of the available indexes, each equally likely, and returns it.
+pub fn Shuffle.draw(edit self, edit rng: Rng) -> Count {
+  require @remaining() > 0
+
+  index = @available_at(uniform.below(edit rng, @remaining()))
+  @deal(index)
+  index
 }
 
 pub fn Shuffle.put_back(edit self, index: Count) {
