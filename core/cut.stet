@@ -2,14 +2,14 @@
 // choice decides how many pieces they're kept in. A block that a cut goes through has to be cut out
 // on both sides, so slicing it once on each axis would multiply its cost by 2^n.
 
-import ./block { Block }
+import ./block { Block, bounds_of }
 import ./range { Range }
 
 // A cut just below the coordinate `at`, with the numbers of blocks that reach each side of it.
-pub data Cut { axis: Size, at: Int, below: Size, above: Size }
+pub data RegionCut { axis: Size, at: Int, below: Size, above: Size }
 
 // Returns a cut along the edge of a block, or none if no block has an edge inside the region.
-pub fn choose_cut<n>(region: Block<n>, blocks: [Block<n>]) -> Cut? {
+pub fn choose_cut<n>(region: Block<n>, blocks: [Block<n>]) -> RegionCut? {
   proved require every block in blocks { block.overlaps(region) }
   claim if result is some(cut) {
     cut.splits(region)
@@ -22,29 +22,26 @@ pub fn choose_cut<n>(region: Block<n>, blocks: [Block<n>]) -> Cut? {
 }
 
 // Returns a cut that takes off a margin which none of the blocks reach, if there is one.
-pub fn margin_cut<n>(region: Block<n>, blocks: [Block<n>]) -> Cut? {
+pub fn margin_cut<n>(region: Block<n>, blocks: [Block<n>]) -> RegionCut? {
   proved require every block in blocks { block.overlaps(region) }
   claim if result is some(cut) { cut.splits(region) }
 
-  var bounds = copy try blocks.first()
-  for block in blocks {
-    invariant bounds.overlaps(region)
-
-    bounds = bounds.joined(block)
-  }
-
+  bounds = try bounds_of(blocks)
   for axis, span in region.sides {
     Range { first, last } = bounds.sides[axis]
-    if first > span.first { return Cut { axis, at: first, below: 0, above: blocks.size } }
+    if first > span.first {
+      return RegionCut { axis, at: first, below: 0, above: blocks.size }
+    }
+
     if last < span.last {
-      return Cut { axis, at: last + 1, below: blocks.size, above: 0 }
+      return RegionCut { axis, at: last + 1, below: blocks.size, above: 0 }
     }
   }
 
   none
 }
 
-fn cheapest_cut<n>(region: Block<n>, blocks: [Block<n>]) -> Cut? {
+fn cheapest_cut<n>(region: Block<n>, blocks: [Block<n>]) -> RegionCut? {
   proved require every block in blocks { block.overlaps(region) }
   claim if result is some(cut) {
     cut.splits(region)
@@ -52,7 +49,7 @@ fn cheapest_cut<n>(region: Block<n>, blocks: [Block<n>]) -> Cut? {
     every block in blocks { block.contains(region) }
   }
 
-  var best: Cut? = none
+  var best: RegionCut? = none
   for axis in 0..n {
     invariant if best is some(cut) {
       cut.splits(region)
@@ -75,7 +72,7 @@ data Edge { at: Int, is_end: Bool }
 
 // Only tries the cuts that slice no block, and those at the central half of the edges. Any other
 // could leave nearly all of the work on both of its sides.
-fn cheapest_on_axis<n>(region: Block<n>, blocks: [Block<n>], axis: Size) -> Cut? {
+fn cheapest_on_axis<n>(region: Block<n>, blocks: [Block<n>], axis: Size) -> RegionCut? {
   require axis < n
   proved require every block in blocks { block.overlaps(region) }
   claim if result is some(cut) {
@@ -87,13 +84,13 @@ fn cheapest_on_axis<n>(region: Block<n>, blocks: [Block<n>], axis: Size) -> Cut?
   edges = edges_inside(region, blocks, axis)
   var below = blocks.count(block => block.sides[axis].first <= region.sides[axis].first)
   var above = blocks.size
-  var best: Cut? = none
+  var best: RegionCut? = none
   for rank, edge in edges {
     invariant if best is some(cut) { cut.splits(region) } else { rank <= edges.size / 2 }
 
     // Where edges coincide, the counts are too high until the last of their ends.
     if edge.is_end { above -= 1 }
-    cut = Cut { axis, at: edge.at, below, above }
+    cut = RegionCut { axis, at: edge.at, below, above }
     if not edge.is_end { below += 1 }
 
     is_central = edges.size / 4 <= rank <= 3 * edges.size / 4
@@ -132,26 +129,24 @@ fn edges_inside<n>(region: Block<n>, blocks: [Block<n>], axis: Size) -> List<Edg
   edges
 }
 
-fn cheaper(best: Cut?, cut: Cut) -> Cut {
+fn cheaper(best: RegionCut?, cut: RegionCut) -> RegionCut {
   claim result == cut or best == result
 
   if best is some(other) and other.cost() <= cut.cost() { other } else { cut }
 }
 
 // This is least for a cut that's clean and even.
-fn Cut.cost(self) -> i128 { i128(@below) * @below + i128(@above) * @above }
+fn RegionCut.cost(self) -> i128 { i128(@below) * @below + i128(@above) * @above }
 
 // Whether the cut slices none of the blocks.
-pub fn Cut.is_clean(self, block_count: Size) -> Bool { @below + @above == block_count }
+pub fn RegionCut.is_clean(self, block_count: Size) -> Bool { @below + @above == block_count }
 
-fn Cut.is_even(self) -> Bool { (@below - @above).abs() <= 1 }
+fn RegionCut.is_even(self) -> Bool { (@below - @above).abs() <= 1 }
 
-pub spec fn Cut.splits<n>(self, region: Block<n>) -> Bool {
+pub spec fn RegionCut.splits<n>(self, region: Block<n>) -> Bool {
   @axis < n and region.sides[@axis].first < @at <= region.sides[@axis].last
 }
 
 spec fn spans<n>(block: Block<n>, region: Block<n>, axis: Int) -> Bool {
-  0 <= axis < n
-    and block.sides[axis].first <= region.sides[axis].first
-    and region.sides[axis].last <= block.sides[axis].last
+  0 <= axis < n and block.sides[axis].contains(region.sides[axis])
 }

@@ -5,8 +5,8 @@
 
 import ./block { Block, covers }
 import ./block_set { BlockSet }
-import ./carve
-import ./lattice { Lattice, any_has, times_in }
+import ./carve { carve }
+import ./lattice { Lattice, any_has, push_lattices, times_in }
 import ./patch { Patch, patches_of, times_held }
 import ./shelf { Shelf }
 import ./slices { without_holes }
@@ -65,15 +65,7 @@ fn carve_out<n>(lattice: Lattice<n>, unwanted: BlockSet<n>, edit left: List<Latt
 
   holes = lattice.clip(unwanted.near([lattice.block]))
   if holes.is_empty() { return left.push(lattice) }
-  blocks = carve.carve([lattice.block], holes, lattice.sieve)
-  for at, block in blocks {
-    invariant every cell: [Int; n] {
-      times_in(left, cell) - times_in(old left, cell)
-        == if lattice.sieve.passes(cell) { carve.times_in(blocks[..at], cell) } else { 0 }
-    }
-
-    left.push(Lattice.of(block, lattice.sieve) else continue)
-  }
+  push_lattices(carve([lattice.block], holes, lattice.sieve), lattice.sieve, edit left)
 }
 
 // Whether there's anything to erase.

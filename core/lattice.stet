@@ -74,6 +74,23 @@ pub fn Lattice.of<n>(block: Block<n>, take sieve: Sieve<n>) -> Lattice<n>? {
   Lattice { block: try sieve.trim(block), sieve }
 }
 
+// Appends a lattice for each block that has a cell which passes the sieve.
+pub fn push_lattices<n>(blocks: [Block<n>], sieve: Sieve<n>, edit found: List<Lattice<n>>) {
+  claim every cell: [Int; n] {
+    times_in(found, cell) - times_in(old found, cell)
+      == if sieve.passes(cell) { carve.times_in(blocks, cell) } else { 0 }
+  }
+
+  for at, block in blocks {
+    invariant every cell: [Int; n] {
+      times_in(found, cell) - times_in(old found, cell)
+        == if sieve.passes(cell) { carve.times_in(blocks[..at], cell) } else { 0 }
+    }
+
+    found.push(Lattice.of(block, sieve) else continue)
+  }
+}
+
 pub fn Lattice.everywhere<n>() -> Lattice<n> {
   claim every cell: [Int; n] { result.has(cell) }
 

@@ -5,10 +5,10 @@
 // piece is either absent or as good as a plain hole. Only plain holes are carved out.
 
 import ./block { Block, bounds_of, covers }
-import ./carve
+import ./carve { carve }
 import ./cut { choose_cut }
 import ./gaps { Gaps }
-import ./lattice { Lattice, any_has, times_in }
+import ./lattice { Lattice, any_has, push_lattices, times_in }
 import ./patch { Patch, any_holds, patches_of }
 import ./slices { FormerSlice, broken_slices, cut_at_ends, without_holes, without_slices }
 
@@ -238,16 +238,8 @@ fn Job.finish<n>(self, edit found: List<Lattice<n>>) {
     times_in(found, cell) == times_in(old found, cell) + Int(@has(cell))
   }
 
-  blocks = @region.clip(carve.carve(@wanted, @holes, @region.sieve))
-  sieve = @region.sieve.touching(blocks)
-  for at, block in blocks {
-    invariant every cell: [Int; n] {
-      times_in(found, cell) - times_in(old found, cell)
-        == if @region.sieve.passes(cell) { carve.times_in(blocks[..at], cell) } else { 0 }
-    }
-
-    found.push(Lattice.of(block, sieve) else continue)
-  }
+  blocks = @region.clip(carve(@wanted, @holes, @region.sieve))
+  push_lattices(blocks, @region.sieve.touching(blocks), edit found)
 }
 
 // The number of these jobs that stand for the cell.

@@ -1,7 +1,7 @@
 // Finds the slices of a region, which are the holes and earlier pieces that limit one axis alone.
 
 import ./block { Block, bounds_of, covers }
-import ./cut { Cut, choose_cut }
+import ./cut { RegionCut, choose_cut }
 import ./lattice { Lattice, Sieve, any_has }
 import ./patch { Patch, any_holds }
 import ./range { Range }
@@ -176,7 +176,7 @@ pub fn former_slices<n>(oldest: Block<n>, excluded: [Block<n>]) -> List<FormerSl
 
 // Returns a cut where some of them end, which brings them nearer to being slices again. Returns
 // none if they're all of one axis, since those don't cross.
-pub fn cut_at_ends<n>(region: Block<n>, slices: [FormerSlice<n>]) -> Cut? {
+pub fn cut_at_ends<n>(region: Block<n>, slices: [FormerSlice<n>]) -> RegionCut? {
   claim if result is some(cut) { cut.splits(region) }
 
   first = try slices.first()
