@@ -14,7 +14,8 @@ import ./screen { Screen }
 import ./shelf { Shelf }
 import ./shuffle { Count }
 import ./sift { sift }
-import ./slices { former_slices, uncrossed }
+import ./former_slices { former_slices }
+import ./uncross { uncrossed }
 
 // The cells of a lattice have consecutive indexes, from `start` on.
 type Piece<n> { cells: Lattice<n>, start: Count }

@@ -10,7 +10,9 @@ import ./cut { choose_cut }
 import ./gaps { Gaps }
 import ./lattice { Lattice, any_has, push_lattices, times_in }
 import ./patch { Patch, any_holds, patches_of }
-import ./slices { FormerSlice, broken_slices, cut_at_ends, without_holes, without_slices }
+import ./broken_slices { broken_slices }
+import ./former_slices { FormerSlice, cut_at_ends }
+import ./slices { without_holes, without_slices }
 
 // Returns lattices that don't overlap, and that together have just the cells that are in any of
 // `wanted`, in `room`, in none of `holes` and in none of `taken`. Those should be in the order they

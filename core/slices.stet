@@ -1,7 +1,7 @@
-// Finds the slices of a region, which are the holes and earlier pieces that limit one axis alone.
+// Turns the slices of a region into its gaps. A slice is a hole or an earlier piece that covers the
+// region on every axis but one.
 
 import ./block { Block, bounds_of, covers }
-import ./cut { RegionCut, choose_cut }
 import ./lattice { Lattice, Sieve, any_has }
 import ./patch { Patch, any_holds }
 import ./range { Range }
@@ -114,86 +114,6 @@ fn without_pieces<n>(region: Lattice<n>, pieces: [Lattice<n>]) -> Lattice<n>? {
   }
 
   rest.without(run_axis, run)
-}
-
-// Returns the parts of the region that the oldest broken slices take, as long as those are of one
-// axis. A broken slice is some pieces that share a stretch of an axis, and together go right
-// through the region, as a filled slice does that had to go around something.
-pub fn broken_slices<n>(region: Lattice<n>, taken: [Patch<n>]) -> List<Lattice<n>> {
-  var found = List<Lattice<n>>(), first_axis: Size? = none
-  for layer in layers(region.block, taken) {
-    if region.block.contains(layer) { continue }
-    axis = region.block.sliced_axis(layer) else continue
-    if first_axis is some(first) and first != axis {
-      // Later slices may cross this one, unless they're all in one patch, as tiles are.
-      if taken.size > 1 { break } else { continue }
-    }
-
-    first_axis = axis
-    found.push(region.within(layer) else continue)
-  }
-
-  found
-}
-
-// Returns the bounds of each group of pieces that take the same stretch of an axis, oldest first.
-fn layers<n>(region: Block<n>, taken: [Patch<n>]) -> List<Block<n>> {
-  var found = Map<(Size, Range), Block<n>>()
-  for patch in taken {
-    for piece in patch.pieces {
-      for axis, side in piece.block.sides {
-        if side.contains(region.sides[axis]) { continue }
-        edit layer = found.get_or_insert((axis, side), piece.block)
-        layer = layer.joined(piece.block)
-      }
-    }
-  }
-
-  found.values()
-}
-
-// Blocks that are slices of different axes would be cut into tiles where they cross. This groups
-// them by their axis, with the other blocks last, so that each group can be gaps in the next.
-pub fn uncrossed<n>(blocks: [Block<n>]) -> List<List<Block<n>>> {
-  claim every cell: [Int; n] {
-    covers(blocks, cell) == any group in result { covers(group, cell) }
-  }
-
-  bounds = bounds_of(blocks) else return []
-  if blocks.any(block => block.contains(bounds)) { return [copy blocks] }
-  var groups = List.filled(n + 1, List<Block<n>>())
-  for block in blocks { groups[bounds.sliced_axis(block) else n].push(block) }
-  if groups[..n].count(group => not group.is_empty()) > 1 { groups } else { [copy blocks] }
-}
-
-// An excluded block that may have been a slice on this axis, until the grid grew past its ends.
-pub data FormerSlice<n> { block: Block<n>, axis: Size }
-
-// A slice covered all that the grid reached at the time, so it's still one of the oldest piece.
-pub fn former_slices<n>(oldest: Block<n>, excluded: [Block<n>]) -> List<FormerSlice<n>> {
-  excluded.filter_map(block => FormerSlice { block, axis: try oldest.sliced_axis(block) })
-}
-
-// Returns a cut where some of them end, which brings them nearer to being slices again. Returns
-// none if they're all of one axis, since those don't cross.
-pub fn cut_at_ends<n>(region: Block<n>, slices: [FormerSlice<n>]) -> RegionCut? {
-  claim if result is some(cut) { cut.splits(region) }
-
-  first = try slices.first()
-  if slices.all(slice => slice.axis == first.axis) { return none }
-
-  // Each is widened to the whole of its own axis, so that just its ends are left as edges.
-  var widened = List<Block<n>>()
-  for slice in slices {
-    var block = copy slice.block
-    for axis, side in region.sides {
-      if axis == slice.axis { block.sides[axis] = side }
-    }
-
-    if block.overlaps(region) { widened.push(block) }
-  }
-
-  choose_cut(region, widened)
 }
 
 // The rest hasn't gained the cell, and has only lost it if it's unwanted.
