@@ -2,8 +2,8 @@
 
 import random
 import unused { Block, Count, Grid, Range }
-import ./checks { check, timed_under }
 import /tests/shapes { cube, every_int }
+import ./checks { check, timed_under }
 
 // Returns the first rows of a triangle, which each run from column 0 to the diagonal.
 fn triangle(rows: Int) -> List<Block<2>> {

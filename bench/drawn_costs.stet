@@ -3,8 +3,8 @@
 
 import random { Rng }
 import unused { Block, Grid, Range }
-import ./checks { check, time_of }
 import /tests/shapes { every_int, with_side }
+import ./checks { check, time_of }
 
 const seeds = 8
 

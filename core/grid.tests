@@ -1,8 +1,8 @@
 import random
+import /tests/shapes { square }
 import ./packing { SavedPiece }
 import ./range { Range }
 import ./shuffle { SavedShuffle }
-import /tests/shapes { square }
 
 // Has a grid's saved form, and none of its rules.
 data Forged is Bytes { layout: List<Block<2>>, shuffle: SavedShuffle, rng: Rng }

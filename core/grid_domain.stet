@@ -1,6 +1,6 @@
 // A grid's cells, and those that it has excluded for good. It's the twin of domain.stet.
 
-part saves/grid_domain
+part saves/grid_domain, whole_screen
 
 import ./block { Block, bounds_of, covers }
 import ./block_set { BlockSet }
@@ -14,15 +14,12 @@ pub type GridDomain<n> {
   pub readonly excluded: BlockSet<n>,
   // The excluded cells that were dealt at the time, and still are.
   pub readonly held: Set<[Int; n]>,
-  // The screen of the last add that had a whole one, which the next may use too.
+  // The last whole screen that an add used, which is kept for the next until more is excluded.
   kept: WholeScreen<n>? = none,
 }
   claim every cell: [Int; n] { not (@layout.has(cell) and covers(@excluded.blocks, cell)) }
   claim every cell in @held { covers(@excluded.blocks, cell) }
   claim if @kept is some(kept) { kept.is_for(@excluded.blocks) }
-
-// A screen of all the exclusions, and of these holes.
-type WholeScreen<n> { holes: Frozen<List<Block<n>>>, screen: Screen<n> }
 
 pub fn GridDomain.new<n>() -> GridDomain<n> {
   GridDomain { layout: Layout<n>.new(), excluded: BlockSet<n>.new(), held: Set() }
@@ -46,35 +43,13 @@ pub fn GridDomain.add<n>(edit self, blocks: [Block<n>], holes: [Block<n>]) fails
     }
   }
 
-  if @whole_screen(blocks, holes) is some(whole) {
-    other_holes = if whole.holes.is_empty() { holes } else { holes[..0] }
-    @layout.add(blocks, other_holes, whole.screen, reserved: @held.size)
-    @kept = whole
-  } else {
-    @layout.add(blocks, holes, Screen.of_blocks(@excluded.near(blocks)), reserved: @held.size)
-  }
-}
-
-// Returns a whole screen, if the blocks meet so much of it that making one takes little longer than
-// gathering that. Whether one is kept mustn't decide it, since a save doesn't have it.
-fn GridDomain.whole_screen<n>(self, blocks: [Block<n>], holes: [Block<n>]) -> WholeScreen<n>? {
-  claim if result is some(whole) {
-    whole.is_for(@excluded.blocks) and (whole.holes.is_empty() or whole.holes.value == holes)
+  match @crowd_around(blocks, holes) {
+    :holes => if @whole_screen(holes) is some(whole) { return @add_through(whole, blocks, []) }
+    :exclusions => if @whole_screen([]) is some(whole) { return @add_through(whole, blocks, holes) }
+    :nothing => {}
   }
 
-  few = few_of(@excluded.blocks.size + holes.size)
-  bounds = try bounds_of(blocks)
-
-  // Many holes in a grid that has cells have probably been named before, and will be again.
-  has_many_holes = @layout.size > 0 and holes.count(hole => hole.overlaps(bounds)) > few
-  if not has_many_holes and not blocks.any(block => @excluded.overlaps_more_than(few, block)) {
-    return none
-  }
-
-  named = if has_many_holes { holes } else { holes[..0] }
-  if @kept is some(kept) and kept.holes.value == named { return kept }
-  screen = try Screen.of_slices(@excluded.blocks + (copy named))
-  WholeScreen { holes: Frozen.of(copy named), screen }
+  @layout.add(blocks, holes, Screen.of_blocks(@excluded.near(blocks)), reserved: @held.size)
 }
 
 // Excludes the blocks. If that takes any cell's index, the rest are numbered afresh, and it returns
@@ -135,10 +110,6 @@ fn ascending<n>(cells: [[Int; n]]) -> List<[Int; n]> {
   prove every i in 1..sorted.size { sorted[i - 1] <= sorted[i] }
   prove every i in 1..sorted.size { sorted[i - 1] != sorted[i] }
   sorted
-}
-
-spec fn WholeScreen.is_for<n>(self, excluded: [Block<n>]) -> Bool {
-  @screen.stops_just(excluded + @holes.value)
 }
 
 pub spec fn GridDomain.excludes<n>(self, cell: [Int; n]) -> Bool { covers(@excluded.blocks, cell) }

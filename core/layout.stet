@@ -7,6 +7,7 @@ import ./block { Block, bounds_of, covers }
 import ./block_set { BlockSet }
 import ./erase { any_meets, erase }
 import ./finder { Entry, Finder }
+import ./former_slices { former_slices }
 import ./lattice { Lattice, any_has, times_in }
 import ./overlap { are_apart, has_overlap }
 import ./packing { SavedPiece, is_packed, pack, unpack }
@@ -14,7 +15,6 @@ import ./screen { Screen }
 import ./shelf { Shelf }
 import ./shuffle { Count }
 import ./sift { sift }
-import ./former_slices { former_slices }
 import ./uncross { uncrossed }
 
 // The cells of a lattice have consecutive indexes, from `start` on.
@@ -99,19 +99,19 @@ pub fn Layout.add<n>(
     }
   }
 
-  Screen { room, blocks: excluded } = screen
-  former = if @oldest_part(blocks, excluded) is some(part) {
-    former_slices(part, excluded)
+  Screen { room, blocks: screened } = screen
+  former = if @oldest_part(blocks, screened) is some(part) {
+    former_slices(part, screened)
   } else {
     []
   }
 
-  var fresh = List<Lattice<n>>(), unwanted = (copy holes) + (copy excluded)
+  var fresh = List<Lattice<n>>(), unwanted = (copy holes) + (copy screened)
   groups = uncrossed(blocks)
   for at, group in groups {
     invariant every cell: [Int; n] {
       is_done = any i in 0..at { covers(groups[i], cell) }
-      is_left_out = covers(holes, cell) or covers(excluded, cell)
+      is_left_out = covers(holes, cell) or covers(screened, cell)
       covers(unwanted, cell) == (is_left_out or is_done)
         and times_in(fresh, cell)
           == Int(is_done and room.has(cell) and not is_left_out and not @has(cell))
@@ -125,10 +125,10 @@ pub fn Layout.add<n>(
 }
 
 // Returns the bounds of the oldest piece. An empty layout has none, so it guesses that the
-// exclusions were meant for a block that begins where they and the new blocks do.
-fn Layout.oldest_part<n>(self, blocks: [Block<n>], excluded: [Block<n>]) -> Block<n>? {
+// screened blocks were meant for a block that begins where they and the new blocks do.
+fn Layout.oldest_part<n>(self, blocks: [Block<n>], screened: [Block<n>]) -> Block<n>? {
   if @pieces.first() is some(oldest) { return oldest.cells.block }
-  both = try (try bounds_of(excluded)).common(try bounds_of(blocks))
+  both = try (try bounds_of(screened)).common(try bounds_of(blocks))
   Block.of_cell(both.corner())
 }
 

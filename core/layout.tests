@@ -1,8 +1,8 @@
 // The claims say which cells a layout has. These tests say how many pieces it may keep them in.
 
 import random { Rng }
-import ./range { Range }
 import /tests/shapes { arena, reach }
+import ./range { Range }
 
 type BlockCount = Int where 1 <= it <= 30
 

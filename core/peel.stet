@@ -8,6 +8,10 @@ import ./block { Block, covers }
 import ./lattice { Lattice, Sieve }
 import ./range { Range }
 
+// Cuts go through all of the holes for each one that they take off. For this many layers that's
+// still little work, and not worth listing the holes by their corners.
+const few_layers = 4
+
 // Returns what's left once no hole makes up a face of it, or none if nothing is. If that would only
 // take off one layer, which cuts do as quickly, it returns the region. The sieve's gaps count as
 // holes too, since one may lie between two faces.
@@ -19,9 +23,10 @@ pub fn peel<n>(region: Block<n>, holes: [Block<n>], sieve: Sieve<n>) -> Block<n>
     }
   }
 
-  layer = 2 * n
+  layer = 2 * n  // A block has this many faces.
   var core = try Lattice.of(region, sieve)
-  if holes.size <= 4 * layer or not holes.any(hole => face_axis(core.block, hole) is not none) {
+  if holes.size <= few_layers * layer
+      or not holes.any(hole => face_axis(core.block, hole) is not none) {
     return region
   }
 

@@ -1,4 +1,5 @@
-// What an add has to leave out.
+// What an add has to leave out, besides its own holes: the exclusions, and any holes that have been
+// put in with them (see whole_screen.stet).
 //
 // Slices that cover every Int are gaps of whatever is added. Where there are thousands, gathering
 // them takes nearly all of an add's time, so a screen has them ready.
@@ -29,7 +30,11 @@ pub fn Screen.of_slices<n>(blocks: [Block<n>]) -> Screen<n>? {
   Screen { room, blocks: others }
 }
 
-// An add that meets no more than this many of some blocks gathers those, and screens no others.
+// How many of `count` blocks an add may meet and still gather them for itself. Making a screen goes
+// through them all, so it only pays if the add meets a fair share: at one in 32, a screen that's
+// used just once goes through at most 32 times as many. The first 32 fit in one leaf of gaps, and
+// are quick to gather whatever the count. A screen hands its blocks that aren't slices to every
+// add, so the same number limits those.
 pub fn few_of(count: Size) -> Size { 32 + count / 32 }
 
 pub spec fn Screen.passes<n>(self, cell: [Int; n]) -> Bool {

@@ -5,13 +5,13 @@
 // piece is either absent or as good as a plain hole. Only plain holes are carved out.
 
 import ./block { Block, bounds_of, covers }
+import ./broken_slices { broken_slices }
 import ./carve { carve }
 import ./cut { choose_cut }
+import ./former_slices { FormerSlice, cut_at_ends }
 import ./gaps { Gaps }
 import ./lattice { Lattice, any_has, push_lattices, times_in }
 import ./patch { Patch, any_holds, patches_of }
-import ./broken_slices { broken_slices }
-import ./former_slices { FormerSlice, cut_at_ends }
 import ./slices { without_holes, without_slices }
 
 // Returns lattices that don't overlap, and that together have just the cells that are in any of
@@ -158,10 +158,14 @@ fn Job.within<n>(self, part: Lattice<n>) -> Job<n>? {
   Job { region, wanted, holes, taken: @taken.flat_map(patch => patch.near(region)), former }
 }
 
+// How many blocks the passes of any job may go through in all. That's too few to take any time, and
+// lets a job of up to about 60 blocks find all of its slices, even if each pass finds only one.
+const small_job_work = 2_000
+
 // Turns the region's slices into its gaps. Returns none if nothing is left.
 //
 // Each pass may make new slices. In a staircase that's one step at a time, so a large job only gets
-// a few passes' worth of work, and what's left is carved out.
+// a pass for each axis and one more, and what's left is carved out.
 fn Job.without_slices<n>(take self) -> Job<n>? {
   require n > 0
   proved require @is_trimmed()
@@ -171,7 +175,7 @@ fn Job.without_slices<n>(take self) -> Job<n>? {
   }
 
   var job = self
-  var work_left = 2_000 + (n + 1) * job.block_count()
+  var work_left = small_job_work + (n + 1) * job.block_count()
   while work_left > 0 {
     invariant every cell: [Int; n] { job.has(cell) == (old self).has(cell) }
 

@@ -1,8 +1,8 @@
 import bytes { Bytes }
 import unused { Deck, Exclusion, Range }
-import ./statistics { is_even }
 import ./dealing { draw_all_values }
 import ./shapes { every_int, trillion }
+import ./statistics { is_even }
 
 // Calls `between` after each step, and returns the deck that's left.
 fn exclude_around_claims(seed: Int, between: fn(Deck) -> Deck) -> Deck {

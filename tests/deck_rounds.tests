@@ -1,7 +1,7 @@
 import unused { Deck, Range }
-import ./statistics { is_even }
 import ./dealing { draw_values }
 import ./shapes { every_int }
+import ./statistics { is_even }
 
 test "a new round takes back what was drawn and claimed" (seed: Int) {
   var deck = Deck(seed, [Range(1, 10)])

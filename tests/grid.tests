@@ -1,7 +1,7 @@
 import unused { Block, Grid, Range, TooLarge }
-import ./statistics { is_even }
 import ./dealing { draw_all_cells, draw_cells }
 import ./shapes { square }
+import ./statistics { is_even }
 
 test "a hole can take nearly all of a huge grid" (seed: Int) {
   side = Range(0, 1 << 50)

@@ -1,9 +1,9 @@
 import bytes { Bytes }
 import random
 import unused { Block, Exclusion, Grid, Range, TooLarge }
-import ./statistics { is_even }
 import ./dealing { draw_cells }
 import ./shapes { cube, every_int, slices }
+import ./statistics { is_even }
 
 fn row(at: Int) -> Block<2> { Block([Range(at, at), every_int]) }
 

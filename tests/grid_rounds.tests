@@ -1,7 +1,7 @@
 import unused { Block, Grid, Range, TooLarge }
-import ./statistics { is_even }
 import ./dealing { draw_cells }
 import ./shapes { every_int, square }
+import ./statistics { is_even }
 
 test "a restored grid starts a round, and a save of that deals alike" (seed: Int) {
   var grid = Grid(seed, [square(1, 3)], holes: [Block.of_cell([2, 2])])

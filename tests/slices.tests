@@ -1,9 +1,9 @@
 // Grids that leave out some values of each axis. bench/scale.stet times the large ones.
 
 import unused { Block, Grid, Range, TooLarge }
-import ./statistics { is_even }
 import ./dealing { draw_cells }
 import ./shapes { cube, everything, million, slice, slices }
+import ./statistics { is_even }
 
 // Draws a thousand cells, checks that the grid is then small and restores, and returns the cells.
 fn sample<n>(grid: Grid<n>) -> List<[Int; n]> {
