@@ -1,26 +1,31 @@
-// A generic claim is proved for each size that the package uses it with. So this uses a grid's
-// calls and laws in one, two and three dimensions.
+// A generic claim is proved for each size that a program uses it with. So this uses all of a grid's
+// calls and laws in one, two and three dimensions, and README.md relies on no other program for
+// them.
+
+must only panic explicitly
 
 import ./core/block { Block }
 import ./core/grid { Grid }
 import ./core/shuffle { Count }
 
-pub fn claim_cells(edit line: Grid<1>, edit plane: Grid<2>, edit space: Grid<3>, at: Int) {
-  line.claim([at; 1])
-  plane.claim([at; 2])
-  space.claim([at; 3])
+pub fn use_grids(at: Int) {
+  use_calls([at; 1])
+  use_calls([at; 2])
+  use_calls([at; 3])
 }
 
-pub fn exclude_cells(edit line: Grid<1>, edit plane: Grid<2>, edit space: Grid<3>, at: Int) {
-  line.exclude([Block.of_cell([at; 1])])
-  plane.exclude([Block.of_cell([at; 2])])
-  space.exclude([Block.of_cell([at; 3])])
-}
+fn use_calls<n>(cell: [Int; n]) {
+  require n > 0
 
-pub fn start_rounds(edit line: Grid<1>, edit plane: Grid<2>, edit space: Grid<3>) {
-  line.start_round()
-  plane.start_round()
-  space.start_round()
+  block = Block(Block.of_cell(cell).sides)
+  var cells = Grid(1, [block])
+  cells.add([block])
+  cells.claim(cell)
+  cells.put_back(cell)
+  cells.exclude([block])
+  cells.start_round()
+  _ = (cells.draw(), cells.status(cell), cells.is_excluded(cell), cells.size(), cells.remaining())
+  _ = Grid<n>.restore(cells.save())
 }
 
 pub proof fn grid_laws_hold(line: Grid<1>, plane: Grid<2>, space: Grid<3>, at: Int, rank: Count) {
