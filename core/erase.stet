@@ -82,6 +82,7 @@ fn patch_meets<n>(patch: Patch<n>, unwanted: BlockSet<n>) -> Bool {
 
   blocks = BlockSet.of(patch.outline.clip(unwanted.near([patch.outline.block])))
   for at, piece in patch.pieces {
+    // No earlier piece meets them. Pruning this would drop `at` too, and the loop is frozen.
     invariant every cell: [Int; n] {
       every i in 0..at {
         not (patch.pieces[i].has(cell) and covers(unwanted.blocks, cell))

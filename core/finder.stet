@@ -201,8 +201,6 @@ fn build<n>(edit entries: [Entry<n>]) -> Tree<n> {
   // Split on the axis where the halves overlap least, so that a search seldom has to enter both.
   var best = plan_cut(entries, 0)
   for axis in 1..n {
-    invariant best.axis < n
-
     cut = plan_cut(entries, axis)
     if cut.overlap < best.overlap { best = cut }
   }

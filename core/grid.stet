@@ -255,9 +255,6 @@ fn deal_again<n>(earlier: Layout<n>, shuffle: Shuffle, edit domain: GridDomain<n
   var again = Shuffle.new()
   again.grow_to(domain.layout.size)
   for position in 0..shuffle.dealt {
-    invariant identical(domain.layout, old domain.layout)
-      and identical(domain.excluded, old domain.excluded)
-    invariant again.size == domain.layout.size
     invariant again.dealt + domain.held.size == position + (old domain).held.size
     invariant is_dealt_again(earlier, shuffle, position, old domain, domain, again)
 

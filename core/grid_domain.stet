@@ -96,7 +96,6 @@ pub fn GridDomain.held_in<n>(self, blocks: [Block<n>]) -> List<[Int; n]> {
 
   wanted = BlockSet.of(blocks)
   found = @held.keys().filter(cell => wanted.has(cell))
-  prove found.all_distinct(cell => cell)
   ascending(found)
 }
 
@@ -106,9 +105,7 @@ fn ascending<n>(cells: [[Int; n]]) -> List<[Int; n]> {
   claim every i in 1..result.size { result[i - 1] < result[i] }
 
   sorted = cells.sorted()
-  prove sorted.all_distinct(cell => cell)
   prove every i in 1..sorted.size { sorted[i - 1] <= sorted[i] }
-  prove every i in 1..sorted.size { sorted[i - 1] != sorted[i] }
   sorted
 }
 

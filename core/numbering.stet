@@ -94,13 +94,7 @@ pub fn Numbering.without(self, gaps: Gaps) -> Numbering {
   claim every value: Int { result.has(value) == (@has(value) and not gaps.has(value)) }
 
   var rest = Numbering.new()
-  for at, run in @runs {
-    invariant every value: Int {
-      rest.has(value) == (not gaps.has(value) and any i in 0..at { @runs[i].values.has(value) })
-    }
-
-    rest.add_all(gaps.free_in(run.values))
-  }
+  for run in @runs { rest.add_all(gaps.free_in(run.values)) }
 
   rest
 }
@@ -111,13 +105,7 @@ fn Numbering.add_all(edit self, ranges: [Range]) {
     @has(value) == ((old self).has(value) or covers(ranges, value))
   }
 
-  for at, range in ranges {
-    invariant every value: Int {
-      @has(value) == ((old self).has(value) or any i in 0..at { ranges[i].has(value) })
-    }
-
-    @add_range(range)
-  }
+  for range in ranges { @add_range(range) }
 }
 
 fn Numbering.add_range(edit self, range: Range) {
@@ -281,6 +269,7 @@ pub proof fn Numbering.same_gives_same_index(self, other: Numbering, value: Int)
   require @is_same(other)
   claim @index_of(value) == other.index_of(value)
 
+  // An index that either gives the value is its index in the other too.
   if @index_of(value) is some(index) { prove other.is_numbered(value, index) }
   if other.index_of(value) is some(index) { prove @is_numbered(value, index) }
 }

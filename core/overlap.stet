@@ -26,7 +26,6 @@ pub fn has_overlap<n>(lattices: [Lattice<n>], finder: Finder<n>) -> Bool {
     others = finder.overlapping(lattice.block)
     prove every i in 0..id { others.has(i) or lattices[i].is_apart_from(lattice) }
     for at, other in others {
-      invariant are_true(verdicts, outlines)
       invariant every k in 0..at {
         others[k] >= id or lattices[others[k]].is_apart_from(lattice)
       }

@@ -34,7 +34,7 @@ Every earlier save has to restore, and tests/earlier_saves.tests reads some of e
 ## What's frozen
 A caller that saves a deck or a grid has a copy, in its own saved/ folder, of every type and function that saving or restoring reaches. If one of those is edited, the caller has to run `stet accept` again, even though no byte of a save has changed. Renaming a local variable counts, and so do adding `pub` and moving a declaration to another module. Comments, a function's claims and proof steps don't, and nor does moving code between the parts of one module.
 
-That freezes this folder, packing.stet, splices.stet, sections.stet, overlap.stet and shelf.stet, every type that a deck or a grid holds, and many of those types' methods. test/no_new_accept.sh fails if any of it changes.
+That freezes this folder, packing.stet, splices.stet, sections.stet, overlap.stet and shelf.stet, every type that a deck or a grid holds, and many of those types' methods. test/no_new_accept.sh fails if any of it changes. Run it after `stet prove --prune` too, which may rewrite a loop.
 
 These would be worth tidying in a version that makes callers accept a change anyway:
 - `Gaps.of_separate` nearly copies `Gaps.from_ranges`, and `Gaps.next_position` only exposes `count_below`.
