@@ -7,13 +7,7 @@ set -eu
 
 expected=45c0d0564a03cd513f8675981f87400e
 
-package=$(pwd)
-caller=$(mktemp -d)
-trap 'rm -rf "$caller"' EXIT
-cd "$caller"
-
-mkdir src
-head -n 1 "$package/package.stet" > package.stet
+. test/shared/new_caller.sh
 cat > src/main.stet <<'END'
 import bytes { Bytes }
 import local/unused { Deck, Grid }
@@ -26,7 +20,6 @@ fn main() {
 }
 END
 
-stet add "$package" local/unused
 stet accept
 found=$(awk '$1 == "sum" { print $3 }' saved/*.saved)
 if [ "$found" != "$expected" ]; then

@@ -2,13 +2,7 @@
 # Runs README.md's example in a new program, and looks for the count that its comment gives.
 set -eu
 
-package=$(pwd)
-caller=$(mktemp -d)
-trap 'rm -rf "$caller"' EXIT
-cd "$caller"
-
-stet new . tool empty
-stet add "$package" local/unused
+. test/shared/new_caller.sh
 awk '/^```/ { is_code = ($0 == "```stet"); next } is_code' "$package/README.md" > src/main.stet
 stet run > printed.txt
 grep -Fx "$(sed -n 's|.*Console.print.*  // ||p' src/main.stet)" printed.txt
